@@ -1,0 +1,15 @@
+# Notes
+
+## Open questions about the spec
+- Does the last trick's winner rewrite a rule too? The spec says "whoever wins a trick", so here they do, and the hand is scored after that.
+- May a winner leave the rules alone? The spec says that they rewrite one, so here they can't pass.
+- May any rule be rewritten at any time? The menu is left to the builder, and here the rule that was rewritten last is off it for one trick. Otherwise two players could spend a hand flipping hearts back and forth.
+
+## What must always hold
+1. Opponents never peek. What they do depends only on their own cards and on what everyone has seen.
+2. The hands that an opponent imagines fit what's been seen. A player who has failed to follow a suit is never imagined holding it.
+3. My final score is what the posted rules say my captured cards are worth, and the tally shows it card by card.
+4. The preview tells the truth. It lists every rewrite I may make, and each moves the scores just as shown.
+5. Only a trick's winner rewrites, once for each trick, and changes just one rule's suit, rank or value.
+6. Everyone plays fair: in turn, from their own hand, following suit if they can. The highest card of the suit led takes the trick.
+7. The hand keeps moving. An opponent always comes up with a legal move, and doesn't keep me waiting.
