@@ -1,4 +1,4 @@
-import ./notation { card }
+import ./helpers { card }
 
 test "the opening rules price each card, and overlapping rules add up" {
   expect worth(opening_rules, card("7♥")) == 3

@@ -1,0 +1,108 @@
+// The public record of one hand: the posted rules, and every card and rewrite so far. Nothing in
+// it is secret, so any player may be given all of it.
+import ./cards { Card, Seat, Suit, hand_size, seat_count }
+import ./rules { Rewrite, Rule, Rules, Slot, differs_in_one_part, opening_rules, rule_count }
+
+pub data Play { seat: Seat, card: Card }
+pub data Trick { plays: [Play; seat_count], winner: Seat }
+
+// A rewrite that has been made.
+pub data Amendment { seat: Seat, slot: Slot, before: Rule, after: Rule }
+
+pub type Turn = play(Seat) | rewrite(Seat) | over
+
+pub type Board {
+  first_leader: Seat,
+  pub readonly rules: Rules = opening_rules,
+  pub readonly tricks: List<Trick> = [],
+  pub readonly current: List<Play> = [],  // the trick that's being played
+  pub readonly amendments: List<Amendment> = [],
+}
+  claim @current.size < seat_count
+  claim every trick in @tricks { is_won_by(trick.plays, trick.winner) }
+
+  // Each trick is followed by one rewrite, by its winner, before another card is played.
+  claim @amendments.size == @tricks.size
+    or (@amendments.size == @tricks.size - 1 and @current.is_empty())
+  claim every i, amendment in @amendments {
+    i < @tricks.size and amendment.seat == @tricks[i].winner
+  }
+
+// Says whether `seat` played the highest card of the suit that was led.
+pub spec fn is_won_by(plays: [Play], seat: Seat) -> Bool {
+  any best in plays {
+    best.seat == seat and best.card.suit == plays[0].card.suit and every other in plays {
+      if other.card.suit == plays[0].card.suit { Int(other.card.rank) <= Int(best.card.rank) }
+    }
+  }
+}
+
+// Returns the play that takes the trick, unless a later one beats it.
+pub fn winning_play(plays: [Play]) -> Play {
+  require not plays.is_empty()
+  claim plays.has(result) and result.card.suit == plays[0].card.suit
+  claim every other in plays { not other.card.beats(result.card) }
+
+  var best = plays[0]
+  for play in plays {
+    if play.card.beats(best.card) { best = play }
+  }
+
+  best
+}
+
+pub fn Board.new(first_leader: Seat) -> Board { Board { first_leader } }
+
+pub fn Board.turn(self) -> Turn {
+  if @current.last() is some(play) { return :play(play.seat.next()) }
+  last = @tricks.last() else return :play(@first_leader)
+  if @amendments.size < @tricks.size { return :rewrite(last.winner) }
+  if @tricks.size == hand_size { :over } else { :play(last.winner) }
+}
+
+pub fn Board.led_suit(self) -> Suit? { @current.first()?.card.suit }
+
+// Records a card from the player whose turn it is. Only a Deal can tell whether they may play it.
+pub fn Board.add_play(edit self, play: Play) {
+  require @turn() == :play(play.seat)
+  claim @rules == old @rules
+
+  if @current is [first, second, third] {
+    plays = [first, second, third, play]
+    @tricks.push(Trick { plays, winner: winning_play(plays).seat })
+    @current.clear()
+  } else {
+    @current.push(play)
+  }
+}
+
+// The rule that was rewritten last is still wet, and the next winner has to leave it alone.
+pub fn Board.wet_slot(self) -> Slot? { @amendments.last()?.slot }
+
+pub fn Board.allows(self, rewrite: Rewrite) -> Bool {
+  @wet_slot() != rewrite.slot and @rules[rewrite.slot].alternatives().has(rewrite.rule)
+}
+
+// Returns the rewrites that the next winner may choose from.
+pub fn Board.rewrites(self) -> List<Rewrite> {
+  var found = List<Rewrite>()
+  for slot in 0..rule_count {
+    if @wet_slot() == slot { continue }
+    for rule in @rules[slot].alternatives() { found.push(Rewrite { slot, rule }) }
+  }
+
+  found
+}
+
+pub fn Board.rewrite(edit self, seat: Seat, rewrite: Rewrite) {
+  require @turn() == :rewrite(seat) and @allows(rewrite)
+  claim @rules[rewrite.slot] == rewrite.rule and @tricks == old @tricks
+  claim differs_in_one_part((old @rules)[rewrite.slot], @rules[rewrite.slot])
+  claim every slot in 0..rule_count {
+    if slot != rewrite.slot { @rules[slot] == (old @rules)[slot] }
+  }
+
+  Rewrite { slot, rule } = rewrite
+  @amendments.push(Amendment { seat, slot, before: @rules[slot], after: rule })
+  @rules[slot] = rule
+}

@@ -1,0 +1,85 @@
+// One hand in progress, with the cards that each player holds. The hands are private to this
+// module, which gives a player only a Sight.
+import random { Rng }
+import ./board { Board, Play }
+import ./cards { Card, Seat, deck, hand_size, seat_count }
+import ./rules { Rewrite }
+
+// What each seat holds, by `Int(seat)`.
+pub type Hands = [List<Card>; seat_count]
+
+pub type Deal { hands: Hands, pub readonly board: Board }
+
+// All that one player knows.
+pub data Sight { seat: Seat, hand: List<Card>, board: Board }
+
+pub type Move = play(Card) | rewrite(Rewrite)
+
+// Sets up a hand, real or imagined, at the point that `board` has reached.
+pub fn Deal.new(take hands: Hands, take board: Board) -> Deal { Deal { hands, board } }
+
+pub fn Deal.shuffled(first_leader: Seat, edit rng: Rng) -> Deal {
+  var owners = Seat.all.flat_map(seat => List.filled(hand_size, seat))
+  rng.shuffle(edit owners)
+
+  // Going through the deck in order leaves each hand sorted.
+  var hands: Hands = [[], [], [], []]
+  for at, card in deck { hands[Int(owners[at])].push(card) }
+  Deal.new(hands, Board.new(first_leader))
+}
+
+pub fn Deal.sight(self, seat: Seat) -> Sight {
+  Sight { seat, hand: @hands[Int(seat)], board: @board }
+}
+
+// Says whether `card` may be played from `hand` to the current trick.
+pub fn is_playable(card: Card, hand: [Card], board: Board) -> Bool {
+  if not hand.has(card) { return false }
+  led = board.led_suit() else return true
+  card.suit == led or not hand.any(other => other.suit == led)
+}
+
+// Returns the moves that this player may make now, which is none unless it's their turn.
+pub fn Sight.moves(self) -> List<Move> {
+  match @board.turn() {
+    :play(seat) if seat == @seat =>
+      @hand.filter(card => is_playable(card, @hand, @board)).map(card => Move.play(card))
+    :rewrite(seat) if seat == @seat => @board.rewrites().map(rewrite => Move.rewrite(rewrite))
+    else => []
+  }
+}
+
+// Makes the move if it's legal, and returns whether it was.
+pub fn Deal.apply(edit self, seat: Seat, move: Move) -> Bool {
+  spec held = (old @hands)[Int(seat)]
+  claim if not result { identical(self, old self) }
+
+  // A card is accepted just when it's played in turn, from the hand, and follows suit if possible.
+  claim if move is :play(card) {
+    result
+      == ((old @board).turn() == :play(seat)
+        and held.has(card)
+        and if (old @board).current.first() is some(lead) and card.suit != lead.card.suit {
+          every other in held { other.suit != lead.card.suit }
+        })
+  }
+
+  claim if move is :play(_) { @board.rules == (old @board).rules }
+  claim if move is :rewrite(rewrite) {
+    result == ((old @board).turn() == :rewrite(seat) and (old @board).allows(rewrite))
+  }
+
+  match (move, @board.turn()) {
+    (:play(card), :play(player)) if player == seat => {
+      edit hand = @hands[Int(seat)]
+      if not is_playable(card, hand, @board) { return false }
+      hand.retain(other => other != card)
+      @board.add_play(Play { seat, card })
+    }
+    (:rewrite(rewrite), :rewrite(winner)) if winner == seat and @board.allows(rewrite) =>
+      @board.rewrite(seat, rewrite)
+    else => return false
+  }
+
+  true
+}
