@@ -80,6 +80,19 @@ pub fn Rule.alternatives(self) -> List<Rule> {
   found
 }
 
+pub fn Rewrite.applied_to(self, rules: Rules) -> Rules {
+  var rewritten = rules
+  rewritten[@slot] = @rule
+  rewritten
+}
+
+// Returns how much more the card would be worth after this rewrite.
+pub fn Rewrite.shift(self, rules: Rules, card: Card) -> Int {
+  claim result == posted_worth(@applied_to(rules), card) - posted_worth(rules, card)
+
+  Int(@rule.points(card)) - rules[@slot].points(card)
+}
+
 // Names the cards that the rule covers, as in "Hearts", "Jacks" or "The Q♠".
 pub fn Rule.subject(self) -> Text {
   match (@suit, @rank) {

@@ -1,0 +1,95 @@
+// Scores, the tally that explains them, and the preview of a rewrite. No score is ever stored, so
+// each comes from the rules that are posted when it's asked for.
+import arrays
+import ./board { Board, Trick }
+import ./cards { Card, Seat, seat_count }
+import ./rules { Rewrite, Rules, Value, posted_worth, rule_count, worth }
+
+// A number for each player, by `Int(seat)`.
+pub type Scores = [Int; seat_count]
+
+// What the posted rules say that a player's captured cards are worth.
+pub spec fn posted_score(rules: Rules, tricks: [Trick], seat: Seat) -> Int {
+  tricks.sum(trick => {
+    if trick.winner == seat { trick.plays.sum(play => posted_worth(rules, play.card)) } else { 0 }
+  })
+}
+
+// Returns what each player would score if the hand ended now.
+pub fn scores(board: Board) -> Scores {
+  claim every seat: Seat {
+    result[Int(seat)] == posted_score(board.rules, board.tricks, seat)
+  }
+
+  var totals: Scores = [0; seat_count]
+  for trick in board.tricks {
+    totals[Int(trick.winner)] += trick.plays.sum(play => worth(board.rules, play.card))
+  }
+
+  totals
+}
+
+// One captured card, with the points that each rule gives it.
+pub data TallyLine { trick_number: Int, card: Card, points: [Value; rule_count], total: Int }
+
+// Returns a line for each card that this player has captured, in the order they were played.
+pub fn tally(board: Board, seat: Seat) -> List<TallyLine> {
+  claim result.sum(line => line.total) == posted_score(board.rules, board.tricks, seat)
+  claim every line in result {
+    line.total == posted_worth(board.rules, line.card) and line.total == line.points.sum()
+  }
+
+  var lines = List<TallyLine>()
+  for at, trick in board.tricks {
+    if trick.winner != seat { continue }
+    lines.extend(trick.plays.map(play => tally_line(board.rules, at + 1, play.card)))
+  }
+
+  lines
+}
+
+fn tally_line(rules: Rules, trick_number: Int, card: Card) -> TallyLine {
+  points = arrays.map(rules, rule => rule.points(card))
+  TallyLine { trick_number, card, points, total: worth(rules, card) }
+}
+
+// Returns how far the rewrite would move each player's score.
+pub fn preview(board: Board, rewrite: Rewrite) -> Scores {
+  claim every seat: Seat {
+    result[Int(seat)]
+      == posted_score(rewrite.applied_to(board.rules), board.tricks, seat)
+        - posted_score(board.rules, board.tricks, seat)
+  }
+
+  var shifts: Scores = [0; seat_count]
+  for at, trick in board.tricks {
+    invariant every seat: Seat {
+      shifts[Int(seat)]
+        == posted_score(rewrite.applied_to(board.rules), board.tricks[..at], seat)
+          - posted_score(board.rules, board.tricks[..at], seat)
+    }
+
+    shifts[Int(trick.winner)] += trick_shift(board.rules, rewrite, trick)
+  }
+
+  shifts
+}
+
+fn trick_shift(rules: Rules, rewrite: Rewrite, trick: Trick) -> Int {
+  claim result
+    == trick.plays.sum(play => posted_worth(rewrite.applied_to(rules), play.card))
+      - trick.plays.sum(play => posted_worth(rules, play.card))
+
+  trick.plays.sum(play => rewrite.shift(rules, play.card))
+}
+
+// Making a rewrite moves each score by just what its preview said.
+pub fn preview_comes_true(board: Board, winner: Seat, rewrite: Rewrite, seat: Seat) -> Bool {
+  require board.turn() == :rewrite(winner) and board.allows(rewrite)
+  claim result
+
+  var after = copy board
+  after.rewrite(winner, rewrite)
+  at = Int(seat)
+  scores(after)[at] == scores(board)[at] + preview(board, rewrite)[at]
+}
