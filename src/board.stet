@@ -106,3 +106,46 @@ pub fn Board.rewrite(edit self, seat: Seat, rewrite: Rewrite) {
   @amendments.push(Amendment { seat, slot, before: @rules[slot], after: rule })
   @rules[slot] = rule
 }
+
+// Says whether this player has played another suit to a trick in which `suit` was led.
+pub spec fn has_failed_to_follow(board: Board, seat: Seat, suit: Suit) -> Bool {
+  board.tricks.any(trick => discards_on(trick.plays, seat, suit))
+    or discards_on(board.current, seat, suit)
+}
+
+spec fn discards_on(plays: [Play], seat: Seat, suit: Suit) -> Bool {
+  any play in plays {
+    play.seat == seat and plays[0].card.suit == suit and play.card.suit != suit
+  }
+}
+
+// Says whether everyone can tell that this player has no cards of this suit.
+pub fn Board.shows_void(self, seat: Seat, suit: Suit) -> Bool {
+  claim result == has_failed_to_follow(self, seat, suit)
+
+  suit_missed_by(seat, @current) == suit
+    or @tricks.any(trick => suit_missed_by(seat, trick.plays) == suit)
+}
+
+// Returns the suit that was led, if this player didn't follow it.
+fn suit_missed_by(seat: Seat, plays: [Play]) -> Suit? {
+  led = try plays.first()?.card.suit
+  if plays.any(play => play.seat == seat and play.card.suit != led) { led } else { none }
+}
+
+pub fn Board.taker_of(self, card: Card) -> Seat? {
+  @tricks.first_where(trick => trick.plays.any(play => play.card == card))?.winner
+}
+
+pub fn Board.was_played(self, card: Card) -> Bool {
+  claim result
+    == (@current.any(play => play.card == card) or any trick in @tricks {
+      any play in trick.plays { play.card == card }
+    })
+
+  @taker_of(card) is not none or @current.any(play => play.card == card)
+}
+
+pub fn Board.cards_held_by(self, seat: Seat) -> Int {
+  hand_size - @tricks.size - @current.count(play => play.seat == seat)
+}
