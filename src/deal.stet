@@ -40,14 +40,19 @@ pub fn is_playable(card: Card, hand: [Card], board: Board) -> Bool {
 }
 
 // Returns the moves that this player may make now, which is none unless it's their turn.
-pub fn Sight.moves(self) -> List<Move> {
-  match @board.turn() {
-    :play(seat) if seat == @seat =>
-      @hand.filter(card => is_playable(card, @hand, @board)).map(card => Move.play(card))
-    :rewrite(seat) if seat == @seat => @board.rewrites().map(rewrite => Move.rewrite(rewrite))
+fn legal_moves(seat: Seat, hand: [Card], board: Board) -> List<Move> {
+  match board.turn() {
+    :play(player) if player == seat =>
+      hand.filter(card => is_playable(card, hand, board)).map(card => Move.play(card))
+    :rewrite(winner) if winner == seat => board.rewrites().map(rewrite => Move.rewrite(rewrite))
     else => []
   }
 }
+
+pub fn Sight.moves(self) -> List<Move> { legal_moves(@seat, @hand, @board) }
+
+// This saves copying the board into a Sight at each step of a playout.
+pub fn Deal.moves(self, seat: Seat) -> List<Move> { legal_moves(seat, @hands[Int(seat)], @board) }
 
 // Makes the move if it's legal, and returns whether it was.
 pub fn Deal.apply(edit self, seat: Seat, move: Move) -> Bool {

@@ -1,0 +1,60 @@
+// How a computer player chooses a card or a rewrite. It's given a Sight and never a real Deal, so
+// it has nothing to peek at.
+import random
+import ./cards { Seat }
+import ./deal { Move, Sight }
+import ./guessing { Possibilities }
+import ./playout
+import ./scoring { Scores }
+
+// How much each temperament cares about a point won, a point lost, and a point for its best rival.
+pub table Temperament | gain_weight: Int | loss_weight: Int | rival_weight: Int {
+  greedy              | 6                | 3                | 1
+  cautious            | 2                | 8                | 1
+  spiteful            | 2                | 2                | 4
+}
+
+// How many imagined hands are played out for one decision, shared among the moves on offer.
+pub type Effort = Int where it >= 1
+pub const full_effort: Effort = 2000
+
+// Returns how pleased a player would be if the hand ended with `outcome`. `banked` holds the points
+// from earlier hands, which count toward who the best rival is.
+fn Temperament.satisfaction(self, seat: Seat, outcome: Scores, banked: Scores) -> Int {
+  own = outcome[Int(seat)]
+  rivals = Seat.all.filter(other => other != seat)
+  best_rival = rivals.map(rival => banked[Int(rival)] + outcome[Int(rival)]).max()
+    else panic("there are rivals")
+  own * (if own > 0 { @gain_weight } else { @loss_weight }) - best_rival * @rival_weight
+}
+
+// Returns the move that turns out best over many imagined deals. It has to be this player's turn.
+pub fn choose(
+  sight: Sight,
+  temperament: Temperament,
+  banked: Scores,
+  effort: Effort,
+  seed: u64,
+) -> Move {
+  claim sight.moves().has(result)
+
+  moves = sight.moves()
+  if moves is [only] { return only }
+
+  possible = Possibilities(sight)
+  var totals = List.filled(moves.size, 0), rng = random.new(seed)
+  for _ in 0..effort.ceil_div(moves.size) {
+    imagined = possible.imagine(edit rng)
+
+    // Every move meets the same cards and the same luck, so that a few deals can tell them apart.
+    luck = rng.next()
+    for at, move in moves {
+      var trial = copy imagined, trial_rng = random.new(luck)
+      if not trial.apply(sight.seat, move) { panic("an imagined deal allows the same moves") }
+      outcome = playout.final_scores(trial, edit trial_rng)
+      totals[at] += temperament.satisfaction(sight.seat, outcome, banked)
+    }
+  }
+
+  moves[totals.find_max_by(total => total) else panic("there's a move")]
+}

@@ -1,0 +1,70 @@
+import arrays
+import ./deal { Deal }
+import ./helpers { MoveCount, mover, moves_per_hand, random_deal }
+import ./scoring { preview, scores }
+
+const nothing_banked: Scores = [0; 4]
+
+fn quick_choice(deal: Deal, seat: Seat, temperament: Temperament, effort: Effort) -> Move {
+  choose(deal.sight(seat), temperament, nothing_banked, effort, 1)
+}
+
+test "there's always a legal move" (seed: u32, moves: MoveCount, temperament: Temperament) {
+  var deal = random_deal(seed, moves)
+  seat = mover(deal) else return
+  expect deal.apply(seat, quick_choice(deal, seat, temperament, 1))
+}
+
+test "the temperaments want different endings" {
+  favorite = arrays.map(Temperament.all, temperament => {
+    // South's score after each of two equally likely endings, and then West's.
+    gambles = [("gamble", [30, -10], 0), ("sure thing", [9, 9], 0), ("sabotage", [2, 2], -12)]
+    gambles.max_by(((_, endings, rival)) => {
+      endings.sum(own => temperament.satisfaction(:south, [own, rival, 0, 0], [0, 40, 0, 0]))
+    })?.0
+  })
+
+  expect favorite == ["gamble", "sure thing", "sabotage"]
+}
+
+test "the last rewrite is the best one, since nothing is left to guess" (
+  seed: u32,
+  temperament: Temperament,
+) {
+  deal = random_deal(seed, moves_per_hand - 1)
+  seat = mover(deal) else panic("a rewrite is due")
+  :rewrite(chosen) = quick_choice(deal, seat, temperament, 1) else panic("it played a card")
+  for other in deal.board.rewrites() {
+    [got, passed_up] = [chosen, other].map(rewrite => {
+      outcome = arrays.map(Seat.all, player => {
+        scores(deal.board)[Int(player)] + preview(deal.board, rewrite)[Int(player)]
+      })
+
+      temperament.satisfaction(seat, outcome, nothing_banked)
+    }) else panic("there are two")
+
+    expect got >= passed_up
+  }
+}
+
+test "each temperament outscores players who only go by rules of thumb" {
+  set_time_limit(120s)
+  temperament = each(Temperament.all)
+  var rng = random.new(7), totals = [0; 4]
+  for hand in 0..24 {
+    var deal = Deal.shuffled(Seat.all[hand % 4], edit rng)
+    while mover(deal) is some(seat) {
+      move = if seat == :south {
+        quick_choice(deal, seat, temperament, 200)
+      } else {
+        playout.rule_of_thumb(deal.moves(seat), seat, deal.board, edit rng)
+      }
+
+      expect deal.apply(seat, move)
+    }
+
+    for at, score in scores(deal.board) { totals[at] += score }
+  }
+
+  expect totals[1..].all(rival => totals[0] > rival)
+}

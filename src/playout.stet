@@ -1,0 +1,47 @@
+// Plays an imagined hand to its end by rules of thumb, to see where a move might lead.
+import random { Rng }
+import ./board { Board, winning_play }
+import ./cards { Card, Seat }
+import ./deal { Deal, Move }
+import ./rules { worth }
+import ./scoring { Scores, preview, scores }
+
+// One card in this many is played at random, so that a plan can't count on one line of play.
+const whim_odds = 5
+
+// A trick is usually worth taking for its rewrite, unless it costs at least this much.
+const ducking_cost = 6
+
+pub fn final_scores(take imagined: Deal, edit rng: Rng) -> Scores {
+  while imagined.board.turn() is :play(seat) | :rewrite(seat) {
+    move = rule_of_thumb(imagined.moves(seat), seat, imagined.board, edit rng)
+    if not imagined.apply(seat, move) { panic("a move that's on offer is legal") }
+  }
+
+  scores(imagined.board)
+}
+
+pub fn rule_of_thumb(moves: [Move], seat: Seat, board: Board, edit rng: Rng) -> Move {
+  require not moves.is_empty()
+
+  if moves[0] is :play(_) and rng.below(whim_odds) == 0 { return moves[rng.below(moves.size)] }
+  best = moves.max_by(move => match move {
+    :play(card) => card_appeal(card, board)
+    :rewrite(rewrite) => advantage(seat, preview(board, rewrite))
+  })
+
+  best else panic("there's a move")
+}
+
+// Tries to take the trick with a high card, or else to lose it with a low one.
+fn card_appeal(card: Card, board: Board) -> Int {
+  height = Int(card.rank) + 1
+  if board.current.is_empty() { return height }
+  if not card.beats(winning_play(board.current).card) { return -height }
+
+  prize = worth(board.rules, card) + board.current.sum(play => worth(board.rules, play.card))
+  if prize <= -ducking_cost { -100 - height } else { height }
+}
+
+// Returns how much this player gains on the other three together.
+fn advantage(seat: Seat, shifts: Scores) -> Int { shifts.size * shifts[Int(seat)] - shifts.sum() }
