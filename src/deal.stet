@@ -29,6 +29,8 @@ pub fn Deal.shuffled(first_leader: Seat, edit rng: Rng) -> Deal {
 }
 
 pub fn Deal.sight(self, seat: Seat) -> Sight {
+  claim result.hand == @hands[Int(seat)] and result.board == @board
+
   Sight { seat, hand: @hands[Int(seat)], board: @board }
 }
 

@@ -1,0 +1,103 @@
+// A game of four hands between you and three opponents. The real Deal is private to this module,
+// so the screen can't peek at it any more than the opponents can.
+import arrays
+import random { Rng }
+import ./board { Board }
+import ./cards { Seat }
+import ./deal { Deal, Move, Sight }
+import ./opponent { Effort, Temperament }
+import ./scoring { Scores, scores }
+
+// Each player leads the first trick of one hand.
+pub const hand_count = 4
+pub const you = Seat.south
+
+pub table player_name(seat: Seat) -> Str {
+  :south => "You"
+  :west  => "Mags"
+  :north => "Otto"
+  :east  => "Vex"
+}
+
+pub table temperament_at(seat: Seat) -> Temperament? {
+  :south => none
+  :west  => :greedy
+  :north => :cautious
+  :east  => :spiteful
+}
+
+pub type Game {
+  deal: Deal,
+  pub readonly earlier_hands: List<Scores> = [],
+  shuffler: Rng,
+  // This seeds the opponents' guesses. It's kept apart from the generator that dealt the cards.
+  inspiration: u64,
+}
+
+pub fn Game.new(seed: u64) -> Game {
+  var shuffler = random.stream(seed, 0), guesser = random.stream(seed, 1)
+  deal = Deal.shuffled(you, edit shuffler)
+  Game { deal, shuffler, inspiration: guesser.next() }
+}
+
+pub fn Game.board(self) -> read Board { @deal.board }
+pub fn Game.your_sight(self) -> Sight { @deal.sight(you) }
+pub fn Game.hand_number(self) -> Int { @earlier_hands.size + 1 }
+pub fn Game.is_over(self) -> Bool { @hand_number() == hand_count and @board().turn() == :over }
+
+// Returns false if the move isn't legal.
+pub fn Game.make_your_move(edit self, move: Move) -> Bool { @deal.apply(you, move) }
+
+// Returns the opponent whose turn it is.
+pub fn Game.opponent_to_move(self) -> Seat? {
+  if @board().turn() is :play(seat) | :rewrite(seat) and seat != you { seat } else { none }
+}
+
+fn Game.opponent_choice(self, seat: Seat, effort: Effort) -> Move {
+  temperament = temperament_at(seat) else panic("only an opponent is asked")
+  opponent.choose(@deal.sight(seat), temperament, @banked(), effort, @inspiration)
+}
+
+// However the other players' cards lie, and whatever shuffle put them there, an opponent makes the
+// same choice.
+pub fn opponents_never_peek(a: Game, b: Game, seat: Seat, effort: Effort) -> Bool {
+  require a.opponent_to_move() == seat
+  require a.deal.board == b.deal.board and a.deal.sight(seat).hand == b.deal.sight(seat).hand
+  require a.earlier_hands == b.earlier_hands and a.inspiration == b.inspiration
+  claim result
+
+  a.opponent_choice(seat, effort) == b.opponent_choice(seat, effort)
+}
+
+pub fn Game.move_opponent(edit self, effort: Effort) {
+  seat = @opponent_to_move() else panic("it's an opponent's turn")
+  if not @deal.apply(seat, @opponent_choice(seat, effort)) { panic("an opponent's move is legal") }
+
+  var guesser = random.new(@inspiration)
+  @inspiration = guesser.next()
+}
+
+// Banks the finished hand's scores, and deals again under the opening rules.
+pub fn Game.deal_next_hand(edit self) {
+  require @board().turn() == :over and @hand_number() < hand_count
+  claim @earlier_hands == old @earlier_hands + [scores((old @deal).board)]
+
+  @earlier_hands.push(scores(@board()))
+  @deal = Deal.shuffled(Seat.all[@earlier_hands.size], edit @shuffler)
+}
+
+fn Game.banked(self) -> Scores {
+  arrays.map(Seat.all, seat => @earlier_hands.sum(hand => hand[Int(seat)]))
+}
+
+// Returns each player's total, counting this hand as if it ended now.
+pub fn Game.totals(self) -> Scores {
+  banked = @banked()
+  current = scores(@board())
+  arrays.map(Seat.all, seat => banked[Int(seat)] + current[Int(seat)])
+}
+
+// Returns the players who share the highest of these scores.
+pub fn leaders(totals: Scores) -> List<Seat> {
+  Seat.all.filter(seat => totals[Int(seat)] == totals.max())
+}

@@ -1,0 +1,44 @@
+import ./guessing { Possibilities }
+import ./helpers { MoveCount, random_deal }
+import ./rules { opening_rules }
+
+fn finish_hand(edit game: Game) {
+  while game.board().turn() != :over {
+    if game.your_sight().moves().first() is some(move) {
+      expect game.make_your_move(move)
+    } else {
+      game.move_opponent(1)
+    }
+  }
+}
+
+test "a game is four hands, each with a new leader and the opening rules, and they add up" {
+  var game = Game.new(each(1, 2, 3)), expected = [0; 4]
+  for leader in Seat.all {
+    if leader != you { game.deal_next_hand() }
+    expect game.board().turn() == :play(leader) and game.board().rules == opening_rules
+    expect not game.is_over()
+    finish_hand(edit game)
+    for at, score in scores(game.board()) { expected[at] += score }
+    expect game.totals() == expected
+  }
+
+  expect game.is_over()
+}
+
+test "a seed repeats its cards, and another seed doesn't" {
+  expect Game.new(1).your_sight() == Game.new(1).your_sight()
+  expect Game.new(1).your_sight() != Game.new(2).your_sight()
+}
+
+test "swapping hidden cards doesn't change what an opponent does" (seed: u32, moves: MoveCount) {
+  var game = Game { ..Game.new(seed), deal: random_deal(seed, moves) }, rng = random.new(seed)
+  seat = game.opponent_to_move() else return
+  var swapped = Game { ..game, deal: Possibilities(game.deal.sight(seat)).imagine(edit rng) }
+  game.move_opponent(10)
+  swapped.move_opponent(10)
+  expect game.board() == swapped.board()
+}
+
+expect leaders([3, -1, 7, 0]) == [:north]
+expect leaders([-2, -2, -9, -3]) == [:south, :west]
