@@ -1,6 +1,9 @@
 // The wording and colors that several parts of the screen share.
-import extra/tui { Color }
+import extra/tui { Color, Run, Style }
 import ./cards { Seat }
+import ./rules { Rule }
+
+pub const muted = Style { dim: true }
 
 pub fn signed(points: Int) -> Text {
   if points > 0 { "+{points}" } else { "{points}" }
@@ -11,4 +14,21 @@ pub table seat_color(seat: Seat) -> Color {
   :west  => :yellow
   :north => :blue
   :east  => :magenta
+}
+
+pub fn seat_style(seat: Seat) -> Style { Style { color: seat_color(seat), bold: true } }
+
+pub fn points_style(points: Int) -> Style {
+  if points == 0 {
+    muted
+  } else {
+    Style { color: if points > 0 { :green } else { :red } }
+  }
+}
+
+pub fn run(text: Str, style: Style = Style {}) -> Run { Run { text, style } }
+
+// Writes a rule in a few columns, as in "♥+3", "J+2" or "Q♠-10".
+pub fn shorthand(rule: Rule) -> Text {
+  "{rule.rank?.symbol else ""}{rule.suit?.symbol else ""}{signed(rule.value)}"
 }

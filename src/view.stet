@@ -6,6 +6,7 @@ import ./felt
 import ./game { player_name, you }
 import ./look { signed }
 import ./rules { worth }
+import ./sidebar
 
 // How long the game waits before it goes on by itself.
 table pause_for(stage: Stage) -> Duration? {
@@ -17,7 +18,11 @@ table pause_for(stage: Stage) -> Duration? {
 
 // This runs again after every key or timer, so it changes the state only inside a handler.
 pub fn show(edit app: App) {
-  ui.canvas((edit frame) => felt.draw(edit frame, app))
+  ui.row(height: :fill, () => {
+    ui.canvas((edit frame) => felt.draw(edit frame, app))
+    sidebar.show(app)
+  })
+
   ui.label(" {status(app)}", style: Style { bold: true })
   key_hints(app)
   table_keys(edit app)

@@ -75,3 +75,25 @@ test "a card that doesn't follow suit can't be chosen" {
   player.press(each("1", "2", "3", "4", "5", "6", "7", "8", left, right))
   expect player.app.selected_card()?.suit == led
 }
+
+test "the rules are posted beside the table" {
+  player = Player()
+  expect ["1 Hearts ♥ +3", "2 Clubs ♣ -1", "3 Jacks +2", "4 The Q♠ -10", "Hand 1 of 4"].all(
+    text => player.sees(text)
+  )
+}
+
+test "the sidebar shows who has taken each card, and what that scores" {
+  var player = Player()
+  player.press("6\r   ")
+  expect player.sees("♥ Y · · · Y · Y ·") and player.sees("♣ · · · Y · · · ·")
+  expect player.sees("You +10 +10")
+}
+
+test "an opponent's rewrite is posted as wet, and a tall screen lists it" {
+  var player = Player(size: (100, 40))
+  player.press("7\r     ")
+  [amendment] = player.app.game.board().amendments else panic("there's been one rewrite")
+  expect player.sees("{amendment.after.subject()} {signed(amendment.after.value)} wet ink")
+  expect player.sees("{look.shorthand(amendment.before)} → {look.shorthand(amendment.after)}")
+}
