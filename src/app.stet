@@ -2,6 +2,7 @@
 import ./cards { Card }
 import ./game { Game, you }
 import ./opponent { Effort }
+import ./rules { Rewrite }
 
 // What the game is waiting for.
 pub type Stage =
@@ -20,6 +21,7 @@ pub type App {
   // This counts moves and pauses, so that each gets a timer of its own.
   pub readonly beat: Int = 0,
   chosen_card: Card? = none,
+  chosen_rewrite: Rewrite? = none,
 }
 
 pub fn App.new(take game: Game, effort: Effort) -> App { App { game, effort } }
@@ -55,6 +57,7 @@ fn App.after_move(edit self) {
   @is_lingering = @game.board().current.is_empty()
   @beat += 1
   @chosen_card = none
+  @chosen_rewrite = none
 }
 
 // Returns the cards that the player may play now.
@@ -81,6 +84,41 @@ pub fn App.step_card(edit self, step: Int) {
 pub fn App.play_selected(edit self) {
   card = @selected_card() else return
   if not @game.make_your_move(:play(card)) { panic("only a playable card can be selected") }
+  @after_move()
+}
+
+// Returns the rewrites that the player may make now.
+fn App.rewrites(self) -> List<Rewrite> {
+  if @stage() == :your_rewrite { @game.board().rewrites() } else { [] }
+}
+
+// Returns the rewrite that's being previewed, which Enter would make.
+pub fn App.selected_rewrite(self) -> Rewrite? { @chosen_rewrite else @rewrites().first() }
+
+// Turns to the rule in this slot, if it may be rewritten.
+pub fn App.choose_rule(edit self, slot: Int) {
+  if @rewrites().first_where(rewrite => rewrite.slot == slot) is some(first) {
+    @chosen_rewrite = first
+  }
+}
+
+pub fn App.step_rule(edit self, step: Int) {
+  selected = @selected_rewrite() else return
+  var slots = @rewrites().map(rewrite => rewrite.slot)
+  slots.dedup()
+  @choose_rule(neighbor(slots, selected.slot, step))
+}
+
+// Moves through the rewrites of the selected rule.
+pub fn App.step_rewrite(edit self, step: Int) {
+  selected = @selected_rewrite() else return
+  @chosen_rewrite =
+    neighbor(@rewrites().filter(rewrite => rewrite.slot == selected.slot), selected, step)
+}
+
+pub fn App.make_selected_rewrite(edit self) {
+  rewrite = @selected_rewrite() else return
+  if not @game.make_your_move(:rewrite(rewrite)) { panic("only a legal rewrite can be selected") }
   @after_move()
 }
 

@@ -2,36 +2,26 @@
 import extra/tui { Color, Frame, Style }
 import ./app { App }
 import ./board { Board, winning_play }
-import ./cards { Card, Seat, Suit, hand_size }
+import ./cards { Seat, Suit, hand_size }
 import ./game { player_name, temperament_at, you }
 import ./look { seat_color, signed }
+import ./paper { Extent, Face, draw_card }
 import ./rules { Rules, worth }
 import ./scoring { scores }
+import ./sheets
 
-// These are from the 256 fixed colors, so that a terminal's theme can't make a card unreadable.
 const cloth: Color = :numbered(22)
-const ink: Color = :numbered(16)
-const red_ink: Color = :numbered(160)
-const gain_ink: Color = :numbered(28)
 const on_cloth = Style { color: :numbered(151), background: cloth }
 const gold_on_cloth = Style { color: :numbered(220), background: cloth, bold: true }
 const rail = Style { color: :numbered(94), background: cloth }
 const card_back = Style { color: :numbered(153), background: :numbered(25) }
 
-table Face | paper: Color {
-  plain    | :numbered(231)
-  lit      | :numbered(229)
-  dull     | :numbered(248)
-}
-
-data CardSize { width: Int, height: Int }
-
 // From largest to smallest.
 const card_sizes = [
-  CardSize { width: 11, height: 9 },
-  CardSize { width: 9, height: 7 },
-  CardSize { width: 7, height: 5 },
-  CardSize { width: 5, height: 4 },
+  Extent { width: 11, height: 9 },
+  Extent { width: 9, height: 7 },
+  Extent { width: 7, height: 5 },
+  Extent { width: 5, height: 4 },
 ]
 
 const seat_width = 14
@@ -40,7 +30,10 @@ const seat_height = 4
 // The rail, North's seat, the player's name, and the rows above and below the hand.
 const rows_around_cards = 2 + seat_height + 3
 
-fn card_size(frame: Frame) -> CardSize {
+// A single card's rule has 13 rewrites, which come with tabs, a heading and a border.
+const tallest_menu = 17
+
+fn card_size(frame: Frame) -> Extent {
   card_sizes.first_where(size => {
     hand_size * (size.width + 1) + 2 <= frame.columns
       and 3 * size.height + rows_around_cards <= frame.rows
@@ -59,9 +52,22 @@ pub fn draw(edit frame: Frame, app: App) {
   draw_opponent(edit frame, center, 1, :north, board)
   draw_opponent(edit frame, side, middle - seat_height / 2, :west, board)
   draw_opponent(edit frame, frame.columns - side, middle - seat_height / 2, :east, board)
-  draw_trick(edit frame, middle, size, app)
+
+  if app.selected_rewrite() is some(rewrite) {
+    // The hand slides down to make room, and shows what its cards would be worth.
+    lower_top = hand_top + 2
+    draw_hand(edit frame, lower_top, size, app, rewrite.applied_to(board.rules))
+    sheets.rewrite_menu(board, rewrite).draw(edit frame, (lower_top - tallest_menu) / 2)
+    return
+  }
+
+  draw_trick(edit frame, middle, size, board)
   draw_hand(edit frame, hand_top, size, app, board.rules)
   draw_name(edit frame, center, frame.rows - 2, you, board)
+  if app.stage() == :showing_rewrite {
+    sheet = sheets.announcement(board)
+    sheet.draw(edit frame, middle - sheet.lines.size / 2 - 1)
+  }
 }
 
 fn put_centered(edit frame: Frame, center: Int, row: Int, text: Str, style: Style) {
@@ -101,8 +107,7 @@ fn draw_opponent(edit frame: Frame, center: Int, top: Int, seat: Seat, board: Bo
 }
 
 // Each card lies on its player's side, and the one that's winning is lit.
-fn draw_trick(edit frame: Frame, middle: Int, size: CardSize, app: App) {
-  board = app.game.board()
+fn draw_trick(edit frame: Frame, middle: Int, size: Extent, board: Board) {
   plays = match (board.turn(), board.tricks.last()) {
     (:rewrite(_), some(finished)) => copy finished.plays[..]
     else => board.current
@@ -118,12 +123,12 @@ fn draw_trick(edit frame: Frame, middle: Int, size: CardSize, app: App) {
     }
 
     face = if play == winning_play(plays) { Face.lit } else { Face.plain }
-    draw_card(edit frame, column, row, size, play.card, face, board.rules)
+    draw_card(edit frame, column, row, size, play.card, face, worth(board.rules, play.card))
   }
 }
 
 // The selected card is raised, and each that may be played has its key below it.
-fn draw_hand(edit frame: Frame, top: Int, size: CardSize, app: App, rules: Rules) {
+fn draw_hand(edit frame: Frame, top: Int, size: Extent, app: App, rules: Rules) {
   hand = app.game.your_sight().hand
   playable = app.playable()
   left = (frame.columns - hand.size * (size.width + 1) + 1) / 2
@@ -132,50 +137,11 @@ fn draw_hand(edit frame: Frame, top: Int, size: CardSize, app: App, rules: Rules
     is_selected = app.selected_card() == card
     is_barred = not playable.is_empty() and not playable.has(card)
     face = if is_selected { Face.lit } else if is_barred { Face.dull } else { Face.plain }
-    draw_card(edit frame, column, if is_selected { top - 1 } else { top }, size, card, face, rules)
+    row = if is_selected { top - 1 } else { top }
+    draw_card(edit frame, column, row, size, card, face, worth(rules, card))
     if playable.has(card) {
       style = if is_selected { gold_on_cloth } else { on_cloth }
       frame.put(column + size.width / 2, top + size.height, "{at + 1}", style)
     }
   }
-}
-
-fn draw_box(edit frame: Frame, left: Int, top: Int, width: Int, height: Int, style: Style) {
-  frame.put(left, top, "╭{"─".repeat(width - 2)}╮", style)
-  for row in 1..height - 1 {
-    frame.put(left, top + row, "│{" ".repeat(width - 2)}│", style)
-  }
-
-  frame.put(left, top + height - 1, "╰{"─".repeat(width - 2)}╯", style)
-}
-
-// The bottom corner says what the card is worth under `rules`.
-fn draw_card(
-  edit frame: Frame,
-  left: Int,
-  top: Int,
-  size: CardSize,
-  card: Card,
-  face: Face,
-  rules: Rules,
-) {
-  paper = Style { color: :numbered(244), background: face.paper }
-  draw_box(edit frame, left, top, size.width, size.height, paper)
-
-  suit_style = Style { ..paper, color: if card.suit.is_red { red_ink } else { ink } }
-  frame.put(left + 1, top + 1, card.label(), Style { ..suit_style, bold: true })
-  if size.height > 4 {
-    frame.put(left + size.width / 2, top + size.height / 2, card.suit.symbol, suit_style)
-  }
-
-  points = worth(rules, card)
-  if points != 0 {
-    text = signed(points)
-    frame.put(left + size.width - 1 - text.size, top + size.height - 2, text, inked(points, paper))
-  }
-}
-
-fn inked(points: Int, paper: Style) -> Style {
-  if points == 0 { return paper }
-  Style { ..paper, color: if points > 0 { gain_ink } else { red_ink } }
 }

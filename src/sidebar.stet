@@ -3,10 +3,10 @@ import extra/term_ui as ui
 import extra/tui { Run, Style }
 import ./app { App }
 import ./board { Board }
-import ./cards { Card, Rank, Seat, Suit }
+import ./cards { Card, Rank, Seat, Suit, seat_count }
 import ./game { hand_count, player_name }
 import ./look { muted, points_style, run, seat_style, shorthand, signed }
-import ./scoring { scores }
+import ./scoring { preview, scores }
 
 const width = 29
 
@@ -41,15 +41,23 @@ fn posted_rules(board: Board) {
   }
 }
 
+// While the player is choosing a rewrite, this also shows the scores that it would leave.
 fn standings(app: App) {
-  current = scores(app.game.board())
+  board = app.game.board()
+  current = scores(board)
   totals = app.game.totals()
-  ui.label("       this hand     game", style: muted)
+  shifts = app.selected_rewrite().map(rewrite => preview(board, rewrite)) else [0; seat_count]
+  ui.label("     this hand        game", style: muted)
   for at, seat in Seat.all {
+    after = current[at] + shifts[at]
     line([
       run(" {player_name(seat)}".pad_end(6), seat_style(seat)),
-      run(signed(current[at]).pad_start(10), points_style(current[at])),
-      run(signed(totals[at]).pad_start(9)),
+      run(signed(current[at]).pad_start(8), points_style(current[at])),
+      run(
+        (if shifts[at] == 0 { "" } else { " → {signed(after)}" }).pad_end(7),
+        points_style(after),
+      ),
+      run(signed(totals[at]).pad_start(5)),
     ])
   }
 }

@@ -31,6 +31,7 @@ pub fn show(edit app: App) {
 
 fn table_keys(edit app: App) {
   if app.stage() == :your_play { card_keys(edit app) }
+  if app.stage() == :your_rewrite { rewrite_keys(edit app) }
 
   // Hurrying has a key of its own, so that one press too many can't play a card.
   if pause_for(app.stage()) is some(pause) {
@@ -49,11 +50,24 @@ fn card_keys(edit app: App) {
   if ui.is_pressed(:enter) { app.play_selected() }
 }
 
+fn rewrite_keys(edit app: App) {
+  if ui.is_pressed(:left) { app.step_rule(-1) }
+  if ui.is_pressed(:right) { app.step_rule(1) }
+  for slot, digit in "1234".char_list() {
+    if ui.is_pressed(:char(digit)) { app.choose_rule(slot) }
+  }
+
+  if ui.is_pressed(:up) { app.step_rewrite(-1) }
+  if ui.is_pressed(:down) { app.step_rewrite(1) }
+  if ui.is_pressed(:enter) { app.make_selected_rewrite() }
+}
+
 fn key_hints(app: App) {
   hints: List<(Str, Str)> = match app.stage() {
     :your_play => [("←→ 1-8", "choose"), ("Enter", "play")]
     :opponent_thinking | :showing_trick | :showing_rewrite => [("Space", "hurry")]
-    :your_rewrite | :hand_over => []
+    :your_rewrite => [("←→ 1-4", "rule"), ("↑↓", "change"), ("Enter", "rewrite")]
+    :hand_over => []
   }
 
   var runs = List<Run>()
@@ -74,7 +88,7 @@ fn status(app: App) -> Text {
       can_follow = app.playable().any(card => card.suit == led)
       if can_follow { "Your turn. Follow {suit}." } else { "You have no {suit}, so play any card." }
     }
-    :your_rewrite => "You won the trick, so you rewrite one rule."
+    :your_rewrite => "You rewrite one rule. Each line shows how it would move everyone's score."
     :opponent_thinking => match board.turn() {
       :play(seat) => "{player_name(seat)} is thinking…"
       :rewrite(seat) => "{player_name(seat)} is eyeing the rules…"

@@ -1,4 +1,5 @@
 import ./game { Game }
+import ./rules { Rewrite }
 
 // Runs the view with no terminal.
 type Player { app: App, session: ui.Session, screen: Text = "" }
@@ -96,4 +97,72 @@ test "an opponent's rewrite is posted as wet, and a tall screen lists it" {
   [amendment] = player.app.game.board().amendments else panic("there's been one rewrite")
   expect player.sees("{amendment.after.subject()} {signed(amendment.after.value)} wet ink")
   expect player.sees("{look.shorthand(amendment.before)} → {look.shorthand(amendment.after)}")
+}
+
+const up = "\x1b[A"
+const down = "\x1b[B"
+
+// Takes the first trick, which is K♥ J♥ 10♣ 7♥.
+fn first_winner() -> Player {
+  var player = Player()
+  player.press("6\r    ")
+  player
+}
+
+test "the preview lists each rewrite of a rule with its effect on everyone" {
+  var player = first_winner()
+  expect ["Rewrite rule 1: Hearts ♥ +3", "▸ Hearts ♥ +2 -3 · · ·", "Hearts ♥ -3 -18 · · ·"].all(
+    text => player.sees(text)
+  )
+  expect player.sees("Clubs ♣ +3 -6 · · ·") and player.sees("You +10 → +7")
+  player.press("3")
+  expect player.sees("Rewrite rule 3: Jacks +2") and player.sees("Jacks -4 -6 · · ·")
+}
+
+test "the longest menu fits on the smallest screen, along with the hand" {
+  var player = first_winner()
+  player.press("{left}{up}")
+  expect player.sees("The Q♠ +10 · · · ·") and player.sees("▸ The A♠ -10 · · · ·")
+  expect player.sees("│J♠ │ │Q♠ │ │8♥ │ │10♥│")
+}
+
+test "a rewrite is announced, and the new rule is posted" {
+  var player = first_winner()
+  player.press("{down.repeat(4)}\r")
+  expect player.sees("You rewrite rule 1") and player.sees("Hearts ♥ +3 → Hearts ♥ -3")
+  expect player.sees("-18 · · ·") and player.sees("You -8 -8")
+  expect player.sees("1 Hearts ♥ -3 wet ink")
+  player.wait(3s)
+  expect player.sees("Your lead.")
+}
+
+// Returns the four numbers on the menu's selected line.
+fn Player.previewed_shifts(self) -> List<Int> {
+  selected = @screen.lines().first_where(line => line.contains("│  ▸ ")) else panic("no menu")
+  words = (selected.split_text("│").get(1) else panic("no border")).words().list()
+  words.last_items(4).map(word => if word == "·" { 0 } else { word.to_int() else panic("{word}") })
+}
+
+test "every legal rewrite can be reached, and does what its line says" {
+  var player = Player(seed: each(1, 2, 3))
+  while player.app.stage() != :your_rewrite or player.app.game.board().tricks.size < 2 {
+    player.press(if player.app.stage() is :your_play | :your_rewrite { "{left}\r" } else { " " })
+  }
+
+  before = player.app.game.totals()
+  var reached = List<Rewrite>()
+  for _ in 0..3 {
+    while player.app.selected_rewrite() is some(rewrite) and not reached.has(rewrite) {
+      reached.push(rewrite)
+      var trial = copy player.app
+      trial.make_selected_rewrite()
+      expect player.previewed_shifts()
+        == List.filled_by(4, at => trial.game.totals()[at] - before[at])
+      player.press(down)
+    }
+
+    player.press(right)
+  }
+
+  expect reached == player.app.game.board().rewrites()
 }
