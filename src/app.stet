@@ -1,5 +1,5 @@
 // The state of the interface, and what the player can do to it. It knows nothing about the screen.
-import ./cards { Card }
+import ./cards { Card, Seat }
 import ./game { Game, you }
 import ./opponent { Effort }
 import ./rules { Rewrite }
@@ -13,6 +13,9 @@ pub type Stage =
   | showing_rewrite
   | hand_over
 
+// The game only moves on while the table is showing.
+pub type Page = card_table | tally
+
 pub type App {
   pub readonly game: Game,
   effort: Effort,
@@ -22,6 +25,9 @@ pub type App {
   pub readonly beat: Int = 0,
   chosen_card: Card? = none,
   chosen_rewrite: Rewrite? = none,
+  opened: Page = :card_table,
+  pub readonly tally_seat: Seat = you,
+  pub tally_row: Size = 0,
 }
 
 pub fn App.new(take game: Game, effort: Effort) -> App { App { game, effort } }
@@ -35,6 +41,32 @@ pub fn App.stage(self) -> Stage {
     :play(_) | :rewrite(_) => :opponent_thinking
     :over => :hand_over
   }
+}
+
+// Once a hand is over, its tally takes the table's place.
+pub fn App.page(self) -> Page {
+  if @opened == :card_table and @stage() == :hand_over { :tally } else { @opened }
+}
+
+pub fn App.open(edit self, page: Page) {
+  @opened = page
+  @inspect(you)
+}
+
+// Shows this player's cards in the tally.
+pub fn App.inspect(edit self, seat: Seat) {
+  @tally_seat = seat
+  @tally_row = 0
+}
+
+pub fn App.step_tally(edit self, step: Int) { @inspect(neighbor(Seat.all, @tally_seat, step)) }
+
+// Deals the next hand, or the first of a new game.
+pub fn App.deal_again(edit self) {
+  require @stage() == :hand_over
+
+  if @game.is_over() { @game.start_again() } else { @game.deal_next_hand() }
+  @open(:card_table)
 }
 
 // Ends a pause, or has an opponent move. It does nothing if the game is waiting for the player.

@@ -86,6 +86,11 @@ pub fn Game.deal_next_hand(edit self) {
   @deal = Deal.shuffled(Seat.all[@earlier_hands.size], edit @shuffler)
 }
 
+pub fn Game.start_again(edit self) {
+  @earlier_hands.clear()
+  @deal = Deal.shuffled(you, edit @shuffler)
+}
+
 fn Game.banked(self) -> Scores {
   arrays.map(Seat.all, seat => @earlier_hands.sum(hand => hand[Int(seat)]))
 }

@@ -2,11 +2,13 @@
 import extra/term_ui as ui
 import extra/tui { Run, Style }
 import ./app { App, Stage }
+import ./cards { Seat }
 import ./felt
 import ./game { player_name, you }
 import ./look { signed }
 import ./rules { worth }
 import ./sidebar
+import ./tally_view
 
 // How long the game waits before it goes on by itself.
 table pause_for(stage: Stage) -> Duration? {
@@ -19,19 +21,28 @@ table pause_for(stage: Stage) -> Duration? {
 // This runs again after every key or timer, so it changes the state only inside a handler.
 pub fn show(edit app: App) {
   ui.row(height: :fill, () => {
-    ui.canvas((edit frame) => felt.draw(edit frame, app))
+    match app.page() {
+      :card_table => ui.canvas((edit frame) => felt.draw(edit frame, app))
+      :tally => tally_view.show(edit app)
+    }
+
     sidebar.show(app)
   })
 
   ui.label(" {status(app)}", style: Style { bold: true })
   key_hints(app)
-  table_keys(edit app)
+  match app.page() {
+    :card_table => table_keys(edit app)
+    :tally => tally_keys(edit app)
+  }
+
   if ui.is_pressed(:char('q')) { ui.quit() }
 }
 
 fn table_keys(edit app: App) {
   if app.stage() == :your_play { card_keys(edit app) }
   if app.stage() == :your_rewrite { rewrite_keys(edit app) }
+  if ui.is_pressed(:char('t')) { app.open(:tally) }
 
   // Hurrying has a key of its own, so that one press too many can't play a card.
   if pause_for(app.stage()) is some(pause) {
@@ -62,16 +73,44 @@ fn rewrite_keys(edit app: App) {
   if ui.is_pressed(:enter) { app.make_selected_rewrite() }
 }
 
-fn key_hints(app: App) {
-  hints: List<(Str, Str)> = match app.stage() {
-    :your_play => [("←→ 1-8", "choose"), ("Enter", "play")]
-    :opponent_thinking | :showing_trick | :showing_rewrite => [("Space", "hurry")]
-    :your_rewrite => [("←→ 1-4", "rule"), ("↑↓", "change"), ("Enter", "rewrite")]
-    :hand_over => []
+// Dealing again isn't on Enter, so that one press too many can't sweep the tally away.
+fn tally_keys(edit app: App) {
+  if ui.is_pressed(:left) { app.step_tally(-1) }
+  if ui.is_pressed(:right) { app.step_tally(1) }
+  for at, digit in "1234".char_list() {
+    if ui.is_pressed(:char(digit)) { app.inspect(Seat.all[at]) }
   }
 
+  if app.stage() == :hand_over {
+    if ui.is_pressed(:char('n')) { app.deal_again() }
+  } else if ui.is_pressed(:char('t')) or ui.is_pressed(:escape) {
+    app.open(:card_table)
+  }
+}
+
+// Returns the keys that work now, each with what it does.
+fn hints(app: App) -> List<(Str, Str)> {
+  browsing = [("←→ 1-4", "player"), ("↑↓", "scroll")]
+  match (app.page(), app.stage()) {
+    (_, :hand_over) => browsing + [("n", if app.game.is_over() { "new game" } else { "next hand" })]
+    (:tally, _) => browsing + [("t", "back")]
+    (_, :your_play) => [("←→ 1-8", "choose"), ("Enter", "play"), ("t", "tally")]
+    (_, :your_rewrite) => [
+      ("←→ 1-4", "rule"),
+      ("↑↓", "change"),
+      ("Enter", "rewrite"),
+      ("t", "tally"),
+    ]
+    (_, :opponent_thinking | :showing_trick | :showing_rewrite) => [
+      ("Space", "hurry"),
+      ("t", "tally"),
+    ]
+  }
+}
+
+fn key_hints(app: App) {
   var runs = List<Run>()
-  for (keys, action) in hints + [("q", "quit")] {
+  for (keys, action) in hints(app) + [("q", "quit")] {
     runs.push(Run { text: " {keys} ", style: Style { color: :cyan, bold: true } })
     runs.push(Run { text: "{action} ", style: Style { dim: true } })
   }
@@ -80,6 +119,8 @@ fn key_hints(app: App) {
 }
 
 fn status(app: App) -> Text {
+  if app.page() != :card_table and app.stage() != :hand_over { return "The game is paused." }
+
   board = app.game.board()
   match app.stage() {
     :your_play => {
@@ -101,6 +142,6 @@ fn status(app: App) -> Text {
       "{player_name(trick.winner)} {verb} the trick. It's worth {signed(points)}, for now."
     }
     :showing_rewrite => "The rules have changed."
-    :hand_over => "The hand is over."
+    :hand_over => "The {if app.game.is_over() { "game" } else { "hand" }} is over."
   }
 }

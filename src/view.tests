@@ -1,3 +1,5 @@
+import ./board { Play }
+import ./cards { Card }
 import ./game { Game }
 import ./rules { Rewrite }
 
@@ -165,4 +167,61 @@ test "every legal rewrite can be reached, and does what its line says" {
   }
 
   expect reached == player.app.game.board().rewrites()
+}
+
+fn Player.finish_hand(edit self) {
+  while @app.stage() != :hand_over { @press(" \r") }
+}
+
+test "the tally can be opened at any time, and the game waits" {
+  var player = Player()
+  player.press("6\r   t")
+  expect player.sees("Tally if the hand ended now") and player.sees("♥+3 ♣-1 J+2 Q♠-10 Sum")
+  expect player.sees("1 J♥ +3 · +2 · +5") and player.sees("1 10♣ · -1 · · -1")
+  expect player.sees("You: 4 cards, worth +10")
+  player.wait(1m)
+  player.press(right)
+  expect player.sees("Mags: 0 cards, worth 0")
+  player.press("nt")
+  expect player.sees("You take the trick.")
+}
+
+test "the final tally shows every card, at what the posted rules make it worth" {
+  var player = Player(seed: each(1, 2, 3, 4)), seen = 0
+  player.finish_hand()
+  expect player.sees("Final tally")
+  board = copy player.app.game.board()
+  for seat in Seat.all {
+    var cards = List<Card>(), total = 0
+    for at, trick in board.tricks {
+      if trick.winner != seat { continue }
+      for Play { card, .. } in trick.plays {
+        points = board.rules.map(rule => Int(rule.points(card)))
+        shown = points.map(each => if each == 0 { "·" } else { signed(each) }).join(" ")
+        expect player.sees("{at + 1} {card.label()} {shown} {signed(points.sum())}")
+        cards.push(card)
+        total += points.sum()
+        player.press(down)
+      }
+    }
+
+    expect player.sees("{player_name(seat)}: {cards.size} cards, worth {signed(total)}")
+    seen += cards.size
+    player.press(right)
+  }
+
+  expect seen == 32
+}
+
+test "n deals the next hand, and a new game after the fourth" {
+  var player = Player()
+  for hand in 1..=4 {
+    expect player.sees("Hand {hand} of 4") and player.sees("1 Hearts ♥ +3")
+    player.finish_hand()
+    player.press("\r")
+    expect player.sees(if hand < 4 { "hand {hand} with" } else { "the game with" })
+    player.press("n")
+  }
+
+  expect player.sees("Hand 1 of 4") and player.app.game.totals() == [0; 4]
 }

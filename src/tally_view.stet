@@ -1,0 +1,81 @@
+// The tally, which shows what each rule gives each card that a player has captured.
+import extra/term_ui as ui
+import extra/tui { Style }
+import ./app { App }
+import ./cards { Seat }
+import ./game { Game, leaders, player_name, you }
+import ./look { muted, points_style, run, seat_style, shorthand, signed }
+import ./rules { rule_count }
+import ./scoring { Scores, TallyLine, scores, tally }
+
+// The trick's number and the card come before the rules.
+const first_rule_column = 2
+
+pub fn show(edit app: App) {
+  board = app.game.board()
+  seat = app.tally_seat
+  lines = tally(board, seat)
+  title = if board.turn() == :over { "Final tally" } else { "Tally if the hand ended now" }
+  var row = app.tally_row
+  ui.panel(title, width: :fill, height: :fill, padding: (1, 0), () => {
+    if board.turn() == :over { ui.label(outcome(app.game), style: Style { bold: true }) }
+    player_tabs(scores(board), seat)
+    ui.separator()
+
+    rule_titles = board.rules.map(rule => shorthand(rule))
+    titles: List<Text> = ["Trick", "Card"] + rule_titles + ["Sum"]
+    columns = titles.map(text => ui.TableColumn { title: text, align: :right })
+    row = ui.table_list("cards of {seat}", columns, lines.size, row, (at, column) => {
+      cell(lines[at], column)
+    })
+
+    ui.separator()
+    total = signed(lines.sum(line => line.total))
+    summary = "{player_name(seat)}: {lines.size} cards, worth {total}"
+    ui.label(summary, style: seat_style(seat), align: :right)
+  })
+
+  app.tally_row = row
+}
+
+fn player_tabs(hand_scores: Scores, selected: Seat) {
+  tabs = Seat.all.map(seat => {
+    style = Style { ..seat_style(seat), reverse: seat == selected }
+    run(" {player_name(seat)} {signed(hand_scores[Int(seat)])} ", style)
+  })
+
+  ui.styled_text(tabs, wraps: false)
+}
+
+fn cell(line: TallyLine, column: Int) {
+  slot = column - first_rule_column
+  (text, style) = match column {
+    0 => ("{line.trick_number}", muted)
+    1 => (line.card.label(), Style { color: if line.card.suit.is_red { :red } else { :usual } })
+    _ if slot == rule_count =>
+      (signed(line.total), Style { ..points_style(line.total), bold: true })
+    _ if line.points[slot] == 0 => ("·", muted)
+    else => (signed(line.points[slot]), points_style(line.points[slot]))
+  }
+
+  ui.label(text, style: style, align: :right)
+}
+
+fn outcome(game: Game) -> Text {
+  if game.is_over() {
+    victory(game.totals(), "the game")
+  } else {
+    victory(scores(game.board()), "hand {game.hand_number()}")
+  }
+}
+
+fn victory(points: Scores, prize: Str) -> Text {
+  winners = leaders(points)
+  names = winners.map(seat => player_name(seat)).join(", ")
+  verb = if winners.size > 1 { "share" } else if winners[0] == you { "win" } else { "wins" }
+  "{names} {verb} {prize} with {signed(points[Int(winners[0])])}."
+}
+
+expect victory([9, 1, 2, 3], "hand 1") == "You win hand 1 with +9."
+expect victory([-4, -1, -2, -3], "the game") == "Mags wins the game with -1."
+expect victory([0, 5, 5, 3], "the game") == "Mags, Otto share the game with +5."
