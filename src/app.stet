@@ -14,7 +14,7 @@ pub type Stage =
   | hand_over
 
 // The game only moves on while the table is showing.
-pub type Page = card_table | tally
+pub type Page = card_table | tally | help
 
 pub type App {
   pub readonly game: Game,
@@ -25,7 +25,7 @@ pub type App {
   pub readonly beat: Int = 0,
   chosen_card: Card? = none,
   chosen_rewrite: Rewrite? = none,
-  opened: Page = :card_table,
+  opened: Page = :help,
   pub readonly tally_seat: Seat = you,
   pub tally_row: Size = 0,
 }

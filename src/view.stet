@@ -5,6 +5,7 @@ import ./app { App, Stage }
 import ./cards { Seat }
 import ./felt
 import ./game { player_name, you }
+import ./help
 import ./look { signed }
 import ./rules { worth }
 import ./sidebar
@@ -18,12 +19,31 @@ table pause_for(stage: Stage) -> Duration? {
   :your_play or :your_rewrite or :hand_over => none
 }
 
+const min_columns = 80
+const min_rows = 24
+
 // This runs again after every key or timer, so it changes the state only inside a handler.
 pub fn show(edit app: App) {
+  ui.with_size((columns, rows) => {
+    if columns >= min_columns and rows >= min_rows {
+      show_game(edit app)
+    } else {
+      ui.text(
+        "The table needs {min_columns} columns and {min_rows} rows, and this terminal has "
+          + "{columns} and {rows}. Enlarge it to carry on, or press q to quit."
+      )
+    }
+  })
+
+  if ui.is_pressed(:char('q')) { ui.quit() }
+}
+
+fn show_game(edit app: App) {
   ui.row(height: :fill, () => {
     match app.page() {
       :card_table => ui.canvas((edit frame) => felt.draw(edit frame, app))
       :tally => tally_view.show(edit app)
+      :help => help.show()
     }
 
     sidebar.show(app)
@@ -34,9 +54,12 @@ pub fn show(edit app: App) {
   match app.page() {
     :card_table => table_keys(edit app)
     :tally => tally_keys(edit app)
+    :help => if ui.is_pressed(:enter) or ui.is_pressed(:escape) { app.open(:card_table) }
   }
 
-  if ui.is_pressed(:char('q')) { ui.quit() }
+  if ui.is_pressed(:char('?')) {
+    app.open(if app.page() == :help { :card_table } else { :help })
+  }
 }
 
 fn table_keys(edit app: App) {
@@ -92,6 +115,7 @@ fn tally_keys(edit app: App) {
 fn hints(app: App) -> List<(Str, Str)> {
   browsing = [("←→ 1-4", "player"), ("↑↓", "scroll")]
   match (app.page(), app.stage()) {
+    (:help, _) => [("Enter", "to the table")]
     (_, :hand_over) => browsing + [("n", if app.game.is_over() { "new game" } else { "next hand" })]
     (:tally, _) => browsing + [("t", "back")]
     (_, :your_play) => [("←→ 1-8", "choose"), ("Enter", "play"), ("t", "tally")]
@@ -110,7 +134,7 @@ fn hints(app: App) -> List<(Str, Str)> {
 
 fn key_hints(app: App) {
   var runs = List<Run>()
-  for (keys, action) in hints(app) + [("q", "quit")] {
+  for (keys, action) in hints(app) + [("?", "help"), ("q", "quit")] {
     runs.push(Run { text: " {keys} ", style: Style { color: :cyan, bold: true } })
     runs.push(Run { text: "{action} ", style: Style { dim: true } })
   }
@@ -119,7 +143,8 @@ fn key_hints(app: App) {
 }
 
 fn status(app: App) -> Text {
-  if app.page() != :card_table and app.stage() != :hand_over { return "The game is paused." }
+  if app.page() == :help { return "Press Enter when you're ready." }
+  if app.page() == :tally and app.stage() != :hand_over { return "The game is paused." }
 
   board = app.game.board()
   match app.stage() {

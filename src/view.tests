@@ -9,7 +9,7 @@ type Player { app: App, session: ui.Session, screen: Text = "" }
 // With seed 1, the player is dealt J♠ Q♠ 8♥ 10♥ Q♥ K♥ 8♦ 9♦.
 fn Player.new(seed: u64 = 1, size: (Int, Int) = (80, 24)) -> Player {
   var player = Player { app: App.new(Game.new(seed), 1), session: ui.Session.new(size) }
-  player.redraw()
+  player.press("\r")  // This closes the help that a game opens with.
   player
 }
 
@@ -224,4 +224,52 @@ test "n deals the next hand, and a new game after the fourth" {
   }
 
   expect player.sees("Hand 1 of 4") and player.app.game.totals() == [0; 4]
+}
+
+test "all of the help fits on the smallest screen, and the game waits for it" {
+  var player = Player()
+  player.press("\r?")
+  player.wait(1m)
+  expect player.sees("Winner Rewrites the Rules") and player.sees("your cards.")
+  player.press(each("?", "\r"))
+  expect player.sees("Mags is thinking")
+}
+
+test "the game waits while the terminal is too small" {
+  var player = Player()
+  player.session.resize(each((79, 24), (80, 23), (30, 10)))
+  player.redraw()
+  player.press("\r")
+  expect player.sees("needs 80 columns and 24 rows")
+  player.session.resize((80, 24))
+  player.redraw()
+  expect player.sees("Your lead.")
+}
+
+const key_choices: List<Text> = [up, down, left, right, "1", "4", "8", "t", "n", "?", "\x1b[F"]
+
+type Action = key(u8) | hurry | enter | finish_hand | wait | resize(u8, u8)
+
+test "no keys or sizes can break the game" (seed: u64, actions: List<Action>) {
+  var player = Player(seed)
+  for action in actions {
+    match action {
+      :key(choice) => player.press(key_choices[choice % key_choices.size])
+      :hurry => player.press("    ")
+      :enter => player.press("\r")
+      :finish_hand => while player.app.stage() != :hand_over {
+        player.app.advance()
+        player.app.play_selected()
+        player.app.make_selected_rewrite()
+      }
+      :wait => player.wait(3s)
+      :resize(columns, rows) => player.session.resize((columns, rows / 4))
+    }
+
+    player.redraw()
+  }
+
+  player.session.resize((80, 24))
+  player.redraw()
+  expect player.sees("Points per card taken")
 }
