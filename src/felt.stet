@@ -14,7 +14,7 @@ const cloth: Color = :numbered(22)
 const on_cloth = Style { color: :numbered(151), background: cloth }
 const gold_on_cloth = Style { color: :numbered(220), background: cloth, bold: true }
 const rail = Style { color: :numbered(94), background: cloth }
-const card_back = Style { color: :numbered(153), background: :numbered(25) }
+const card_back = Style { color: :numbered(25), background: :numbered(153) }
 
 // From largest to smallest.
 const card_sizes = [
@@ -99,7 +99,7 @@ fn draw_opponent(edit frame: Frame, center: Int, top: Int, seat: Seat, board: Bo
     put_centered(edit frame, center, top + 1, temperament.name, Style { ..on_cloth, italic: true })
   }
 
-  put_centered(edit frame, center, top + 2, "▞".repeat(board.cards_held_by(seat)), card_back)
+  put_centered(edit frame, center, top + 2, "▊".repeat(board.cards_held_by(seat)), card_back)
   voids = Suit.all.filter(suit => board.shows_void(seat, suit)).map(suit => suit.symbol)
   if not voids.is_empty() {
     put_centered(edit frame, center, top + 3, "no {voids.join(" ")}", on_cloth)

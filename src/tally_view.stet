@@ -23,10 +23,14 @@ pub fn show(edit app: App) {
     ui.separator()
 
     rule_titles = board.rules.map(rule => shorthand(rule))
-    titles: List<Text> = ["Trick", "Card"] + rule_titles + ["Sum"]
-    columns = titles.map(text => ui.TableColumn { title: text, align: :right })
-    row = ui.table_list("cards of {seat}", columns, lines.size, row, (at, column) => {
-      cell(lines[at], column)
+    columns = [narrow_column("Trick"), narrow_column("Card")]
+      + rule_titles.map(text => ui.TableColumn { title: text, align: :right })
+      + [narrow_column("Sum")]
+    row = ui.table_list("cards of {seat}", columns, lines.size, app.tally_row, (at, column) => {
+      (text, style) = cell(lines[at], column)
+
+      // The selected row is drawn in reverse, which would turn its colors into patches.
+      ui.label(text, style: if at == app.tally_row { Style {} } else { style }, align: :right)
     })
 
     ui.separator()
@@ -47,9 +51,13 @@ fn player_tabs(hand_scores: Scores, selected: Seat) {
   ui.styled_text(tabs, wraps: false)
 }
 
-fn cell(line: TallyLine, column: Int) {
+fn narrow_column(title: Str) -> ui.TableColumn {
+  ui.TableColumn { title, width: :fixed(5), align: :right }
+}
+
+fn cell(line: TallyLine, column: Int) -> (Text, Style) {
   slot = column - first_rule_column
-  (text, style) = match column {
+  match column {
     0 => ("{line.trick_number}", muted)
     1 => (line.card.label(), Style { color: if line.card.suit.is_red { :red } else { :usual } })
     _ if slot == rule_count =>
@@ -57,8 +65,6 @@ fn cell(line: TallyLine, column: Int) {
     _ if line.points[slot] == 0 => ("·", muted)
     else => (signed(line.points[slot]), points_style(line.points[slot]))
   }
-
-  ui.label(text, style: style, align: :right)
 }
 
 fn outcome(game: Game) -> Text {

@@ -273,3 +273,9 @@ test "no keys or sizes can break the game" (seed: u64, actions: List<Action>) {
   player.redraw()
   expect player.sees("Points per card taken")
 }
+
+test "the tally has room for the longest rule" {
+  var player = first_winner()
+  player.press("4{down.repeat(9)}\rt")
+  expect player.sees("Trick Card ♥+3 ♣-1 J+2 10♠-10 Sum")
+}
