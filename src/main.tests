@@ -36,3 +36,16 @@ test "it says so if there's no terminal" {
   Terminal.attached = false
   expect main() == 1 and Log.lines.any(line => line.contains("can't use the terminal"))
 }
+
+test "--seed chooses the cards" {
+  run_as_written()
+  Env.arguments = ["--seed", "1"]
+  Stdin.after(1s, "\r6\r")
+  Stdin.after(5s, "q")
+  expect main() == 0 and Stdout.out.contains("You take the trick")
+}
+
+test "a seed that isn't a whole number in range is refused" {
+  Env.arguments = ["--seed", each("-1", "x", "18446744073709551616")]
+  expect main() == 2
+}
