@@ -13,3 +13,13 @@
 5. Only a trick's winner rewrites, once for each trick, and changes just one rule's suit, rank or value.
 6. Everyone plays fair: in turn, from their own hand, following suit if they can. The highest card of the suit led takes the trick.
 7. The hand keeps moving. An opponent always comes up with a legal move, and doesn't keep me waiting.
+
+## Other rules
+- You lead the first hand, and the first lead moves clockwise with each hand. A trick's winner leads the next trick.
+- Players who tie for the highest score share the hand or the game.
+- Two rules may cover the same cards, and even be identical.
+- A preview counts only the cards that have been captured. The cards in your hand show what they'd be worth, too.
+- The game waits while the help or the tally is open, or the terminal is smaller than 80 by 24.
+- q quits at once, and nothing is saved. It exits with 0, and Ctrl-C with 130.
+- After the fourth hand, n starts a new game with new cards.
+- A seed also fixes the opponents' guesses, so the same moves from you give the same game.
