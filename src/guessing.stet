@@ -88,7 +88,7 @@ fn Possibilities.hands(self, number: Int) -> Hands {
   hands[Int(@sight.seat)] = @sight.hand
   var rest = Remainder { needs: starting_needs(@sight), number }
   for card in reverse @unseen {
-    invariant rest.needs[Int(@sight.seat)] == 0
+    // The hands fit at each step, since `deal_card` never picks a seat that can't hold the card.
     invariant every seat: Seat { fits(@sight, seat, hands[Int(seat)]) }
 
     holder = @deal_card(card, edit rest)

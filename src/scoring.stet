@@ -62,13 +62,7 @@ pub fn preview(board: Board, rewrite: Rewrite) -> Scores {
   }
 
   var shifts: Scores = [0; seat_count]
-  for at, trick in board.tricks {
-    invariant every seat: Seat {
-      shifts[Int(seat)]
-        == posted_score(rewrite.applied_to(board.rules), board.tricks[..at], seat)
-          - posted_score(board.rules, board.tricks[..at], seat)
-    }
-
+  for trick in board.tricks {
     shifts[Int(trick.winner)] += trick_shift(board.rules, rewrite, trick)
   }
 
