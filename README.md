@@ -42,7 +42,7 @@ These hold for every call that returns.
 
 ## What's only tested
 - The screen and the keys, including that they show the proved numbers, and that the menu reaches every legal rewrite.
-- That no card is lost or doubled, that the tally lists just the cards a player took, and that the hands add up to the game's total.
+- That each card is recorded as it's played and none is lost or doubled, that the tally lists just the cards a player took, and that the hands add up to the game's total.
 - The menu of values, and wet ink.
 - That imagined hands are the right size, and that every deal that fits is equally likely.
 - That opponents always find a move, think quickly, and outscore players who go by rules of thumb. That their move is legal is also checked each time they make one.

@@ -47,6 +47,12 @@ pub fn Seat.next(self) -> Seat {
   }
 }
 
+// Returns a value for each seat, by `Int(seat)`.
+pub fn per_seat<T>(value: fn(Seat) -> T) -> [T; seat_count] {
+  [value(:south), value(:west), value(:north), value(:east)]
+}
+
+expect per_seat(seat => Int(seat)) == [0, 1, 2, 3]
 expect deck.size == seat_count * hand_size
 expect Card { suit: :hearts, rank: :ten }.label() == "10♥"
 

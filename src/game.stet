@@ -1,9 +1,8 @@
 // A game of four hands between you and three opponents. The real Deal is private to this module,
 // so the screen can't peek at it any more than the opponents can.
-import arrays
 import random { Rng }
 import ./board { Board }
-import ./cards { Seat }
+import ./cards { Seat, per_seat }
 import ./deal { Deal, Move, Sight }
 import ./opponent { Effort, Temperament }
 import ./scoring { Scores, scores }
@@ -92,14 +91,14 @@ pub fn Game.start_again(edit self) {
 }
 
 fn Game.banked(self) -> Scores {
-  arrays.map(Seat.all, seat => @earlier_hands.sum(hand => hand[Int(seat)]))
+  per_seat(seat => @earlier_hands.sum(hand => hand[Int(seat)]))
 }
 
 // Returns each player's total, counting this hand as if it ended now.
 pub fn Game.totals(self) -> Scores {
   banked = @banked()
   current = scores(@board())
-  arrays.map(Seat.all, seat => banked[Int(seat)] + current[Int(seat)])
+  per_seat(seat => banked[Int(seat)] + current[Int(seat)])
 }
 
 // Returns the players who share the highest of these scores.

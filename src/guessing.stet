@@ -3,10 +3,9 @@
 // Shuffling until the cards happen to fit could take thousands of tries late in a hand, and
 // mending a bad shuffle would favor some deals. So this counts the deals that fit what's been seen,
 // numbers them, and draws a number. Each is equally likely, and no draw is wasted.
-import arrays
 import random { Rng }
 import ./board { Board, has_failed_to_follow }
-import ./cards { Card, Seat, deck, seat_count }
+import ./cards { Card, Seat, deck, per_seat, seat_count }
 import ./deal { Deal, Hands, Sight }
 
 // How many more cards each seat has to be dealt, by `Int(seat)`.
@@ -34,7 +33,7 @@ pub fn Possibilities.new(sight: Sight) -> Possibilities {
 }
 
 fn starting_needs(sight: Sight) -> Needs {
-  arrays.map(Seat.all, seat => if seat == sight.seat { 0 } else { sight.board.cards_held_by(seat) })
+  per_seat(seat => if seat == sight.seat { 0 } else { sight.board.cards_held_by(seat) })
 }
 
 // Returns the needs that are left once `seat` has this card, or none if they can't have it.

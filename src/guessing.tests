@@ -43,7 +43,7 @@ test "an imagined deal could have led to this board" (seed: u32, moves: MoveCoun
   sight = random_deal(seed, moves).sight(seat)
   imagined = Possibilities(sight).imagine(edit rng)
   expect imagined.sight(seat) == sight
-  expect could_replay(arrays.map(Seat.all, other => imagined.sight(other).hand), sight.board)
+  expect could_replay(per_seat(other => imagined.sight(other).hand), sight.board)
 }
 
 // At most six cards are hidden by now, so it's quick to try every way of dealing them.

@@ -1,4 +1,4 @@
-import arrays
+import ./cards { per_seat }
 import ./deal { Deal }
 import ./helpers { MoveCount, mover, moves_per_hand, random_deal }
 import ./scoring { preview, scores }
@@ -16,7 +16,7 @@ test "there's always a legal move" (seed: u32, moves: MoveCount, temperament: Te
 }
 
 test "the temperaments want different endings" {
-  favorite = arrays.map(Temperament.all, temperament => {
+  favorite = Temperament.all.map(temperament => {
     // South's score after each of two equally likely endings, and then West's.
     gambles = [("gamble", [30, -10], 0), ("sure thing", [9, 9], 0), ("sabotage", [2, 2], -12)]
     gambles.max_by(((_, endings, rival)) => {
@@ -36,7 +36,7 @@ test "the last rewrite is the best one, since nothing is left to guess" (
   :rewrite(chosen) = quick_choice(deal, seat, temperament, 1) else panic("it played a card")
   for other in deal.board.rewrites() {
     [got, passed_up] = [chosen, other].map(rewrite => {
-      outcome = arrays.map(Seat.all, player => {
+      outcome = per_seat(player => {
         scores(deal.board)[Int(player)] + preview(deal.board, rewrite)[Int(player)]
       })
 

@@ -1,6 +1,5 @@
 // Scores, the tally that explains them, and the preview of a rewrite. No score is ever stored, so
 // each comes from the rules that are posted when it's asked for.
-import arrays
 import ./board { Board, Trick }
 import ./cards { Card, Seat, seat_count }
 import ./rules { Rewrite, Rules, Value, posted_worth, rule_count, worth }
@@ -49,7 +48,8 @@ pub fn tally(board: Board, seat: Seat) -> List<TallyLine> {
 }
 
 fn tally_line(rules: Rules, trick_number: Int, card: Card) -> TallyLine {
-  points = arrays.map(rules, rule => rule.points(card))
+  var points: [Value; rule_count] = [0; rule_count]
+  for slot, rule in rules { points[slot] = rule.points(card) }
   TallyLine { trick_number, card, points, total: worth(rules, card) }
 }
 

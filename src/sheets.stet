@@ -1,8 +1,7 @@
 // The sheets that preview the player's rewrites and announce everyone's.
-import arrays
 import extra/tui { Run, Style }
 import ./board { Board }
-import ./cards { Seat }
+import ./cards { Seat, per_seat }
 import ./game { player_name, you }
 import ./look { run, shorthand, signed }
 import ./paper { Sheet, faint_on_sheet, inked, on_sheet }
@@ -73,7 +72,7 @@ pub fn announcement(board: Board) -> Sheet {
       [],
       [run("".pad_end(rule_width), on_sheet), name_columns()],
       [run("Scores move by".pad_end(rule_width), on_sheet)]
-        + shift_columns(arrays.map(undoing, shift => -shift), bold),
+        + shift_columns(per_seat(seat => -undoing[Int(seat)]), bold),
     ],
   }
 }
