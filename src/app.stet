@@ -29,6 +29,8 @@ pub type App {
   pub readonly tally_seat: Seat = you,
   pub tally_row: Size = 0,
 }
+  // The interface sees the player's cards, so it mustn't have a say in how hard opponents think.
+  claim every method { @effort == old @effort }
 
 pub fn App.new(take game: Game, effort: Effort) -> App { App { game, effort } }
 
@@ -71,6 +73,12 @@ pub fn App.deal_again(edit self) {
 
 // Ends a pause, or has an opponent move. It does nothing if the game is waiting for the player.
 pub fn App.advance(edit self) {
+  claim if (old self).stage() == :opponent_thinking {
+    identical(@game, (old @game).after_opponent(@effort))
+  } else {
+    identical(@game, old @game)
+  }
+
   match @stage() {
     :showing_trick | :showing_rewrite => {
       @is_lingering = false

@@ -32,11 +32,25 @@ pub type Game {
   // This seeds the opponents' guesses. It's kept apart from the generator that dealt the cards.
   inspiration: u64,
 }
+  // No other method, even one that's added later, can let a card into the opponents' guesses.
+  claim every method except [move_opponent] { @inspiration == old @inspiration }
 
 pub fn Game.new(seed: u64) -> Game {
-  var shuffler = random.stream(seed, 0), guesser = random.stream(seed, 1)
+  claim result.inspiration == first_inspiration(seed)
+
+  var shuffler = random.stream(seed, 0)
   deal = Deal.shuffled(you, edit shuffler)
-  Game { deal, shuffler, inspiration: guesser.next() }
+  Game { deal, shuffler, inspiration: first_inspiration(seed) }
+}
+
+fn first_inspiration(seed: u64) -> u64 {
+  var guesser = random.stream(seed, 1)
+  guesser.next()
+}
+
+fn next_inspiration(inspiration: u64) -> u64 {
+  var guesser = random.new(inspiration)
+  guesser.next()
 }
 
 pub fn Game.board(self) -> read Board { @deal.board }
@@ -57,23 +71,39 @@ fn Game.opponent_choice(self, seat: Seat, effort: Effort) -> Move {
   opponent.choose(@deal.sight(seat), temperament, @banked(), effort, @inspiration)
 }
 
-// However the other players' cards lie, and whatever shuffle put them there, an opponent makes the
-// same choice.
-pub fn opponents_never_peek(a: Game, b: Game, seat: Seat, effort: Effort) -> Bool {
-  require a.opponent_to_move() == seat
-  require a.deal.board == b.deal.board and a.deal.sight(seat).hand == b.deal.sight(seat).hand
-  require a.earlier_hands == b.earlier_hands and a.inspiration == b.inspiration
-  claim result
-
-  a.opponent_choice(seat, effort) == b.opponent_choice(seat, effort)
-}
-
 pub fn Game.move_opponent(edit self, effort: Effort) {
+  // One opponent's cards can't reach another through the seed of their guesses.
+  claim @inspiration == next_inspiration(old @inspiration)
+
   seat = @opponent_to_move() else panic("it's an opponent's turn")
   if not @deal.apply(seat, @opponent_choice(seat, effort)) { panic("an opponent's move is legal") }
+  @inspiration = next_inspiration(@inspiration)
+}
 
-  var guesser = random.new(@inspiration)
-  @inspiration = guesser.next()
+// Returns the game as `move_opponent` would leave it, for claims to use.
+pub fn Game.after_opponent(self, effort: Effort) -> Game {
+  var next = copy self
+  next.move_opponent(effort)
+  next
+}
+
+// Says whether two games agree in all that this player knows, and in the seed of the next guess.
+fn look_alike(a: Game, b: Game, seat: Seat) -> Bool {
+  a.deal.board == b.deal.board
+    and a.deal.sight(seat).hand == b.deal.sight(seat).hand
+    and a.earlier_hands == b.earlier_hands
+    and a.inspiration == b.inspiration
+}
+
+// However the other players' cards lie, and whatever shuffle put them there, an opponent makes the
+// same move, and the two games look as alike to it afterward as they did before.
+pub fn opponents_never_peek(take a: Game, take b: Game, seat: Seat, effort: Effort) -> Bool {
+  require a.opponent_to_move() == seat and look_alike(a, b, seat)
+  claim result
+
+  a.move_opponent(effort)
+  b.move_opponent(effort)
+  look_alike(a, b, seat)
 }
 
 // Banks the finished hand's scores, and deals again under the opening rules.

@@ -1,5 +1,5 @@
 import ./guessing { Possibilities }
-import ./helpers { MoveCount, random_deal }
+import ./helpers { MoveCount, moves_per_hand, random_deal }
 import ./rules { opening_rules }
 
 fn finish_hand(edit game: Game) {
@@ -31,13 +31,29 @@ test "a seed repeats its cards, and another seed doesn't" {
   expect Game.new(1).your_sight() != Game.new(2).your_sight()
 }
 
-test "swapping hidden cards doesn't change what an opponent does" (seed: u32, moves: MoveCount) {
-  var game = Game { ..Game.new(seed), deal: random_deal(seed, moves) }, rng = random.new(seed)
+type HandNumber = Int where 1 <= it <= hand_count
+
+// Returns a game that's partway through any of its hands.
+fn random_game(seed: u32, hand: HandNumber, moves: MoveCount) -> Game {
+  earlier_hands = List.filled_by(hand - 1, at => {
+    scores(random_deal(seed +% u32(at + 1), moves_per_hand).board)
+  })
+
+  Game { ..Game.new(seed), deal: random_deal(seed, moves), earlier_hands }
+}
+
+test "swapping hidden cards changes neither an opponent's move nor its next guess" (
+  seed: u32,
+  hand: HandNumber,
+  moves: MoveCount,
+) {
+  var game = random_game(seed, hand, moves), rng = random.new(seed)
   seat = game.opponent_to_move() else return
-  var swapped = Game { ..game, deal: Possibilities(game.deal.sight(seat)).imagine(edit rng) }
+  deal = Possibilities(game.deal.sight(seat)).imagine(edit rng)
+  var swapped = Game { ..game, deal, shuffler: rng }
   game.move_opponent(10)
   swapped.move_opponent(10)
-  expect game.board() == swapped.board()
+  expect game.board() == swapped.board() and game.inspiration == swapped.inspiration
 }
 
 expect leaders([3, -1, 7, 0]) == [:north]
