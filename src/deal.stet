@@ -90,3 +90,10 @@ pub fn Deal.apply(edit self, seat: Seat, move: Move) -> Bool {
 
   true
 }
+
+// Returns the deal as `apply` would leave it, for claims to use.
+pub fn Deal.after(self, seat: Seat, move: Move) -> Deal {
+  var next = copy self
+  _ = next.apply(seat, move)
+  next
+}

@@ -75,6 +75,18 @@ pub fn Game.move_opponent(edit self, effort: Effort) {
   // One opponent's cards can't reach another through the seed of their guesses.
   claim @inspiration == next_inspiration(old @inspiration)
 
+  // It thinks with the temperament that the table shows, and knows everyone's earlier scores.
+  claim before opponent.choose(sight, temperament, banked, given_effort, _) {
+    temperament_at(sight.seat) == temperament and given_effort == effort and every player: Seat {
+      banked[Int(player)] == banked_score(old @earlier_hands, player)
+    }
+  }
+
+  // The move that it makes is the one that it chose.
+  claim any opponent.choose(sight, _, _, _, _) returned move {
+    sight == (old @deal).sight(sight.seat) and @deal == (old @deal).after(sight.seat, move)
+  }
+
   seat = @opponent_to_move() else panic("it's an opponent's turn")
   if not @deal.apply(seat, @opponent_choice(seat, effort)) { panic("an opponent's move is legal") }
   @inspiration = next_inspiration(@inspiration)
@@ -119,6 +131,8 @@ pub fn Game.start_again(edit self) {
   @earlier_hands.clear()
   @deal = Deal.shuffled(you, edit @shuffler)
 }
+
+spec fn banked_score(hands: [Scores], seat: Seat) -> Int { hands.sum(hand => hand[Int(seat)]) }
 
 fn Game.banked(self) -> Scores {
   per_seat(seat => @earlier_hands.sum(hand => hand[Int(seat)]))

@@ -56,5 +56,41 @@ test "swapping hidden cards changes neither an opponent's move nor its next gues
   expect game.board() == swapped.board() and game.inspiration == swapped.inspiration
 }
 
+// Returns how an opponent rates the end of a hand. It doesn't use the opponents' own code.
+fn rating(temperament: Temperament, seat: Seat, ended: Game) -> Int {
+  own = scores(ended.board())[Int(seat)]
+  rival_totals = Seat.all.filter(rival => rival != seat).map(rival => ended.totals()[Int(rival)])
+  lead = rival_totals.max() else panic("there are rivals")
+  match temperament {
+    :greedy => 6 * max(own, 0) + 3 * min(own, 0) - lead
+    :cautious => 2 * max(own, 0) + 8 * min(own, 0) - lead
+    :spiteful => 2 * own - 4 * lead
+  }
+}
+
+// Nothing is left to guess by then, so the best move is known.
+test "a hand's last rewrite suits the opponent's temperament, and the whole game's standings" {
+  (seat, temperament) = each(
+    (Seat.west, Temperament.greedy),
+    (Seat.north, Temperament.cautious),
+    (Seat.east, Temperament.spiteful),
+  )
+
+  var tried = 0
+  for seed in 0..200 {
+    var game = random_game(u32(seed), 1 + seed % hand_count, moves_per_hand - 1)
+    if game.opponent_to_move() != seat { continue }
+    ratings = game.deal.moves(seat).map(move => {
+      rating(temperament, seat, Game { ..game, deal: game.deal.after(seat, move) })
+    })
+
+    game.move_opponent(1)
+    expect rating(temperament, seat, game) == ratings.max()
+    tried += 1
+  }
+
+  expect tried >= 30
+}
+
 expect leaders([3, -1, 7, 0]) == [:north]
 expect leaders([-2, -2, -9, -3]) == [:south, :west]

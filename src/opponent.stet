@@ -38,6 +38,11 @@ pub fn choose(
 ) -> Move {
   claim sight.moves().has(result)
 
+  // Each ending is judged for this player, by this temperament and these earlier scores.
+  claim before Temperament.satisfaction(judge, seat, _, earlier) {
+    judge == temperament and seat == sight.seat and earlier == banked
+  }
+
   moves = sight.moves()
   if moves is [only] { return only }
 

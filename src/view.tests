@@ -41,6 +41,26 @@ test "the table shows the opponents, and your cards with their worth" {
   )
 }
 
+// Returns the row and the middle column of the first `word` on the screen.
+fn Player.place_of(self, word: Str) -> (Int, Int) {
+  for row, line in @screen.lines() {
+    (before, some(_)) = line.cut_text(word) else continue
+    return (row, before.char_count() + word.char_count() / 2)
+  }
+
+  panic("{word} isn't on the screen")
+}
+
+test "the table and the help give each opponent its temperament" {
+  (name, temperament) = each(("Mags", "greedy"), ("Otto", "cautious"), ("Vex", "spiteful"))
+  var player = Player()
+  (row, column) = player.place_of("{name} 0")
+  (label_row, label_column) = player.place_of(temperament)
+  expect label_row == row + 1 and (label_column - column).abs() <= 1
+  player.press("?")
+  expect player.sees("{name} is {temperament}")
+}
+
 test "a digit or the arrows choose a card, and Enter plays it" {
   (keys, label) = each(("", "J♠"), ("5", "Q♥"), (right, "Q♠"), (left, "9♦"), ("3{right}", "10♥"))
   var player = Player()
