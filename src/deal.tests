@@ -1,3 +1,4 @@
+import random
 import ./helpers { MoveCount, card, moves_per_hand, play, random_deal, sample_deal }
 import ./rules { Rule, opening_rules }
 
@@ -56,6 +57,19 @@ test "each player is dealt eight cards, in order" (seed: u32) {
   for hand in random_deal(seed, 0).hands {
     expect hand.size == 8 and hand == deck.filter(held => hand.has(held))
   }
+}
+
+test "each card is dealt to each player about as often" {
+  var rng = random.new(1), counts = Map<(Seat, Card), Int>()
+  for _ in 0..2000 {
+    deal = Deal.shuffled(:south, edit rng)
+    for seat in Seat.all {
+      for held in deal.sight(seat).hand { counts.increment((seat, held)) }
+    }
+  }
+
+  // Each count should be 500, with a standard deviation of 19.
+  expect counts.size == 4 * 32 and counts.all((_, count) => 420 <= count <= 580)
 }
 
 test "no card is ever lost or doubled" (seed: u32, move_count: MoveCount) {

@@ -122,12 +122,15 @@ pub fn opponents_never_peek(take a: Game, take b: Game, seat: Seat, effort: Effo
 pub fn Game.deal_next_hand(edit self) {
   require @board().turn() == :over and @hand_number() < hand_count
   claim @earlier_hands == old @earlier_hands + [scores((old @deal).board)]
+  claim @deal.board == Board.new(Seat.all[@earlier_hands.size])
 
   @earlier_hands.push(scores(@board()))
   @deal = Deal.shuffled(Seat.all[@earlier_hands.size], edit @shuffler)
 }
 
 pub fn Game.start_again(edit self) {
+  claim @earlier_hands.is_empty() and @deal.board == Board.new(you)
+
   @earlier_hands.clear()
   @deal = Deal.shuffled(you, edit @shuffler)
 }

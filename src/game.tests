@@ -1,3 +1,4 @@
+import ./cards { Card }
 import ./guessing { Possibilities }
 import ./helpers { MoveCount, moves_per_hand, random_deal }
 import ./rules { opening_rules }
@@ -29,6 +30,21 @@ test "a game is four hands, each with a new leader and the opening rules, and th
 test "a seed repeats its cards, and another seed doesn't" {
   expect Game.new(1).your_sight() == Game.new(1).your_sight()
   expect Game.new(1).your_sight() != Game.new(2).your_sight()
+}
+
+test "no player is dealt the same cards twice, in this game or the next two" {
+  var game = Game.new(each(0, 1, 2, u64.max_value())), dealt = List<List<Card>>()
+  for _ in 0..3 * hand_count {
+    for seat in Seat.all {
+      hand = game.deal.sight(seat).hand
+      expect not dealt.has(hand)
+      dealt.push(hand)
+    }
+
+    // Only the board matters to dealing again, so any finished hand will do.
+    game.deal = random_deal(0, moves_per_hand)
+    if game.is_over() { game.start_again() } else { game.deal_next_hand() }
+  }
 }
 
 type HandNumber = Int where 1 <= it <= hand_count
