@@ -5,7 +5,7 @@ import ./board { Board }
 import ./cards { Seat, per_seat }
 import ./deal { Deal, Move, Sight }
 import ./opponent { Effort, Temperament }
-import ./scoring { Scores, scores }
+import ./scoring { Scores, posted_score, scores }
 
 // Each player leads the first trick of one hand.
 pub const hand_count = 4
@@ -34,6 +34,9 @@ pub type Game {
 }
   // No other method, even one that's added later, can let a card into the opponents' guesses.
   claim every method except [move_opponent] { @inspiration == old @inspiration }
+
+  // A hand's scores stay as they were banked until a new game starts.
+  claim every method except [deal_next_hand, start_again] { @earlier_hands == old @earlier_hands }
 
 pub fn Game.new(seed: u64) -> Game {
   claim result.inspiration == first_inspiration(seed)
@@ -143,6 +146,12 @@ fn Game.banked(self) -> Scores {
 
 // Returns each player's total, counting this hand as if it ended now.
 pub fn Game.totals(self) -> Scores {
+  claim every seat: Seat {
+    result[Int(seat)]
+      == banked_score(@earlier_hands, seat)
+        + posted_score(@deal.board.rules, @deal.board.tricks, seat)
+  }
+
   banked = @banked()
   current = scores(@board())
   per_seat(seat => banked[Int(seat)] + current[Int(seat)])
@@ -150,5 +159,9 @@ pub fn Game.totals(self) -> Scores {
 
 // Returns the players who share the highest of these scores.
 pub fn leaders(totals: Scores) -> List<Seat> {
+  claim every seat: Seat {
+    result.has(seat) == every other: Seat { totals[Int(other)] <= totals[Int(seat)] }
+  }
+
   Seat.all.filter(seat => totals[Int(seat)] == totals.max())
 }

@@ -68,6 +68,9 @@ fn cell(line: TallyLine, column: Int) -> (Text, Style) {
 }
 
 fn outcome(game: Game) -> Text {
+  // The game goes to the highest total, whoever did best in its last hand.
+  claim if game.is_over() { result == victory(game.totals(), "the game") }
+
   if game.is_over() {
     victory(game.totals(), "the game")
   } else {

@@ -1,7 +1,7 @@
-import ./board { Play }
+import ./board { Board, Play }
 import ./cards { Card }
 import ./game { Game }
-import ./rules { Rewrite }
+import ./rules { Rewrite, Rules }
 
 // Runs the view with no terminal.
 type Player { app: App, session: ui.Session, screen: Text = "" }
@@ -193,6 +193,17 @@ fn Player.finish_hand(edit self) {
   while @app.stage() != :hand_over { @press(" \r") }
 }
 
+// Finishes the hand more quickly, by not drawing each move.
+fn Player.skip_to_tally(edit self) {
+  while @app.stage() != :hand_over {
+    @app.advance()
+    @app.play_selected()
+    @app.make_selected_rewrite()
+  }
+
+  @redraw()
+}
+
 test "the tally can be opened at any time, and the game waits" {
   var player = Player()
   player.press("6\r   t")
@@ -246,6 +257,57 @@ test "n deals the next hand, and a new game after the fourth" {
   expect player.sees("Hand 1 of 4") and player.app.game.totals() == [0; 4]
 }
 
+// Words the result as the tally should, from each player's points.
+fn verdict(points: [Int], prize: Str) -> Text {
+  best = points.max() else panic("there are players")
+  names = Seat.all.filter(seat => points[Int(seat)] == best).map(seat => player_name(seat))
+  verb = if names.size > 1 { "share" } else if names[0] == "You" { "win" } else { "wins" }
+  "│ {names.join(", ")} {verb} {prize} with {signed(best)}."
+}
+
+// Returns what each player's captured cards are worth, without the code that keeps score.
+fn counted_scores(board: Board) -> List<Int> {
+  var points = List.filled(4, 0)
+  for trick in board.tricks {
+    for play in trick.plays {
+      points[Int(trick.winner)] += counted_worth(board.rules, play.card)
+    }
+  }
+
+  points
+}
+
+fn counted_worth(rules: Rules, card: Card) -> Int {
+  rules.sum(rule => {
+    is_covered = (rule.suit else card.suit) == card.suit and (rule.rank else card.rank) == card.rank
+    if is_covered { Int(rule.value) } else { 0 }
+  })
+}
+
+test "each hand goes to its highest score, and the game to the highest total" {
+  var upsets = 0
+  for seed in 1..=4 {
+    var player = Player(seed: u64(seed)), totals = [0; 4]
+    for hand in 1..=4 {
+      if hand > 1 { player.press("n") }
+      player.skip_to_tally()
+      points = counted_scores(player.app.game.board())
+      for at, seat in Seat.all {
+        totals[at] += points[at]
+        expect player.sees("│ {player_name(seat)} {signed(points[at])} {signed(totals[at])} │")
+      }
+
+      expect player.sees(
+        if hand < 4 { verdict(points, "hand {hand}") } else { verdict(totals, "the game") }
+      )
+      if hand == 4 and points.find_max_by(n => n) != totals.find_max_by(n => n) { upsets += 1 }
+    }
+  }
+
+  // Some of these games have to go to a player who didn't win the last hand.
+  expect upsets > 0
+}
+
 test "all of the help fits on the smallest screen, and the game waits for it" {
   var player = Player()
   player.press("\r?")
@@ -277,11 +339,7 @@ test "no keys or sizes can break the game" (seed: u64, actions: List<Action>) {
       :key(choice) => player.press(key_choices[choice % key_choices.size])
       :hurry => player.press("    ")
       :enter => player.press("\r")
-      :finish_hand => while player.app.stage() != :hand_over {
-        player.app.advance()
-        player.app.play_selected()
-        player.app.make_selected_rewrite()
-      }
+      :finish_hand => player.skip_to_tally()
       :wait => player.wait(3s)
       :resize(columns, rows) => player.session.resize((columns, rows / 4))
     }
