@@ -36,13 +36,18 @@ pub fn Rule.points(self, card: Card) -> Value {
   if @covers(card) { @value } else { 0 }
 }
 
-// What a card is worth, as a player would work it out from the posted rules.
-pub spec fn posted_worth(rules: Rules, card: Card) -> Int {
-  rules.sum(rule => match (rule.suit, rule.rank) {
+// What one rule gives a card, as a player would read it.
+pub spec fn posted_points(rule: Rule, card: Card) -> Int {
+  match (rule.suit, rule.rank) {
     (some(suit), _) if suit != card.suit => 0
     (_, some(rank)) if rank != card.rank => 0
     else => rule.value
-  })
+  }
+}
+
+// What a card is worth, as a player would work it out from the posted rules.
+pub spec fn posted_worth(rules: Rules, card: Card) -> Int {
+  rules.sum(rule => posted_points(rule, card))
 }
 
 pub fn worth(rules: Rules, card: Card) -> Int {

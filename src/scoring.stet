@@ -2,7 +2,7 @@
 // each comes from the rules that are posted when it's asked for.
 import ./board { Board, Trick }
 import ./cards { Card, Seat, seat_count }
-import ./rules { Rewrite, Rules, Value, posted_worth, rule_count, worth }
+import ./rules { Rewrite, Rules, Value, posted_points, posted_worth, rule_count, worth }
 
 // A number for each player, by `Int(seat)`.
 pub type Scores = [Int; seat_count]
@@ -31,11 +31,32 @@ pub fn scores(board: Board) -> Scores {
 // One captured card, with the points that each rule gives it.
 pub data TallyLine { trick_number: Int, card: Card, points: [Value; rule_count], total: Int }
 
+spec fn captured_cards(tricks: [Trick], seat: Seat) -> [Card] {
+  tricks.flat_map(trick => if trick.winner == seat {
+    trick.plays.map(play => play.card)
+  } else {
+    []
+  })
+}
+
 // Returns a line for each card that this player has captured, in the order they were played.
 pub fn tally(board: Board, seat: Seat) -> List<TallyLine> {
   claim result.sum(line => line.total) == posted_score(board.rules, board.tricks, seat)
   claim every line in result {
     line.total == posted_worth(board.rules, line.card) and line.total == line.points.sum()
+  }
+
+  // Each rule's points are in that rule's own column.
+  claim every line in result {
+    every slot, rule in board.rules { line.points[slot] == posted_points(rule, line.card) }
+  }
+
+  // It lists the cards that the player took and no others, each beside the number of its trick.
+  claim result.map(line => line.card) == captured_cards(board.tricks, seat)
+  claim every line in result {
+    board.tricks.get(line.trick_number - 1) is some(trick)
+      and trick.winner == seat
+      and trick.plays.any(play => play.card == line.card)
   }
 
   var lines = List<TallyLine>()
@@ -48,6 +69,10 @@ pub fn tally(board: Board, seat: Seat) -> List<TallyLine> {
 }
 
 fn tally_line(rules: Rules, trick_number: Int, card: Card) -> TallyLine {
+  claim result.trick_number == trick_number and result.card == card
+  claim result.total == posted_worth(rules, card) and result.total == result.points.sum()
+  claim every slot, rule in rules { result.points[slot] == posted_points(rule, card) }
+
   var points: [Value; rule_count] = [0; rule_count]
   for slot, rule in rules { points[slot] = rule.points(card) }
   TallyLine { trick_number, card, points, total: worth(rules, card) }
