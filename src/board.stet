@@ -1,7 +1,9 @@
 // The public record of one hand: the posted rules, and every card and rewrite so far. Nothing in
 // it is secret, so any player may be given all of it.
 import ./cards { Card, Seat, Suit, hand_size, seat_count }
-import ./rules { Rewrite, Rule, Rules, Slot, differs_in_one_part, opening_rules, rule_count }
+import ./rules {
+  Rewrite, Rule, Rules, Slot, differs_in_one_part, may_become, opening_rules, rule_count,
+}
 
 pub data Play { seat: Seat, card: Card }
 pub data Trick { plays: [Play; seat_count], winner: Seat }
@@ -27,6 +29,12 @@ pub type Board {
   claim every i, amendment in @amendments {
     i < @tricks.size and amendment.seat == @tricks[i].winner
   }
+
+  // No rule is rewritten twice running.
+  claim every i in 1..@amendments.size { @amendments[i].slot != @amendments[i - 1].slot }
+
+  // The posted rules change only by a rewrite.
+  claim every method except [rewrite] { @rules == old @rules and @amendments == old @amendments }
 
 // Says whether `seat` played the highest card of the suit that was led.
 pub spec fn is_won_by(plays: [Play], seat: Seat) -> Bool {
@@ -79,16 +87,41 @@ pub fn Board.add_play(edit self, play: Play) {
 // The rule that was rewritten last is still wet, and the next winner has to leave it alone.
 pub fn Board.wet_slot(self) -> Slot? { @amendments.last()?.slot }
 
+pub spec fn is_on_menu(board: Board, rewrite: Rewrite) -> Bool {
+  is_wet = board.amendments.last() is some(latest) and latest.slot == rewrite.slot
+  not is_wet and may_become(board.rules[rewrite.slot], rewrite.rule)
+}
+
 pub fn Board.allows(self, rewrite: Rewrite) -> Bool {
+  claim result == is_on_menu(self, rewrite)
+
   @wet_slot() != rewrite.slot and @rules[rewrite.slot].alternatives().has(rewrite.rule)
 }
 
 // Returns the rewrites that the next winner may choose from.
 pub fn Board.rewrites(self) -> List<Rewrite> {
+  claim every rewrite: Rewrite { result.has(rewrite) == is_on_menu(self, rewrite) }
+
   var found = List<Rewrite>()
   for slot in 0..rule_count {
+    invariant every rewrite: Rewrite {
+      found.has(rewrite) == (rewrite.slot < slot and is_on_menu(self, rewrite))
+    }
+
     if @wet_slot() == slot { continue }
-    for rule in @rules[slot].alternatives() { found.push(Rewrite { slot, rule }) }
+    alternatives = @rules[slot].alternatives()
+    for at, rule in alternatives {
+      invariant every rewrite: Rewrite {
+        found.has(rewrite)
+          == if rewrite.slot == slot {
+            alternatives[..at].has(rewrite.rule)
+          } else {
+            rewrite.slot < slot and is_on_menu(self, rewrite)
+          }
+      }
+
+      found.push(Rewrite { slot, rule })
+    }
   }
 
   found
@@ -101,6 +134,10 @@ pub fn Board.rewrite(edit self, seat: Seat, rewrite: Rewrite) {
   claim every slot in 0..rule_count {
     if slot != rewrite.slot { @rules[slot] == (old @rules)[slot] }
   }
+
+  spec before = (old @rules)[rewrite.slot]
+  claim @amendments
+    == old @amendments + [Amendment { seat, slot: rewrite.slot, before, after: rewrite.rule }]
 
   Rewrite { slot, rule } = rewrite
   @amendments.push(Amendment { seat, slot, before: @rules[slot], after: rule })

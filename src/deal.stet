@@ -76,6 +76,12 @@ pub fn Deal.apply(edit self, seat: Seat, move: Move) -> Bool {
     result == ((old @board).turn() == :rewrite(seat) and (old @board).allows(rewrite))
   }
 
+  claim if result and move is :rewrite(rewrite) {
+    @board.rules == rewrite.applied_to((old @board).rules)
+      and @board.tricks == (old @board).tricks
+      and @hands == old @hands
+  }
+
   match (move, @board.turn()) {
     (:play(card), :play(player)) if player == seat => {
       edit hand = @hands[Int(seat)]

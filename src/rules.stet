@@ -64,21 +64,43 @@ pub spec fn differs_in_one_part(a: Rule, b: Rule) -> Bool {
   [a.suit != b.suit, a.rank != b.rank, a.value != b.value].count(differs => differs) == 1
 }
 
+// The menu of rewrites, as README.md gives it.
+pub spec fn may_become(rule: Rule, next: Rule) -> Bool {
+  is_same_kind =
+    (rule.suit is none) == (next.suit is none) and (rule.rank is none) == (next.rank is none)
+  is_value_on_menu = match (rule.suit, rule.rank) {
+    (_, none) => 1 <= next.value.abs() <= 3
+    (none, some(_)) => next.value.abs() is 2 | 4
+    (some(_), some(_)) => next.value.abs() is 5 | 10
+  }
+
+  differs_in_one_part(rule, next)
+    and is_same_kind
+    and (next.value == rule.value or is_value_on_menu)
+}
+
 // Returns each rule that this one may become. A rule never gains or loses a suit or a rank, or
 // else one rewrite could make the queen's ten points apply to every spade.
 pub fn Rule.alternatives(self) -> List<Rule> {
   claim every rule in result { differs_in_one_part(self, rule) }
+  claim every rule: Rule { result.has(rule) == may_become(self, rule) }
 
   var found = List<Rule>()
   for value in @value_menu() {
+    invariant every rule in found { may_become(self, rule) }
+
     if value != @value { found.push(Rule { ..self, value }) }
   }
 
   for suit in Suit.all {
+    invariant every rule in found { may_become(self, rule) }
+
     if @suit is some(current) and suit != current { found.push(Rule { ..self, suit }) }
   }
 
   for rank in Rank.all {
+    invariant every rule in found { may_become(self, rule) }
+
     if @rank is some(current) and rank != current { found.push(Rule { ..self, rank }) }
   }
 
