@@ -23,6 +23,11 @@ pub type Board {
   claim @current.size < seat_count
   claim every trick in @tricks { is_won_by(trick.plays, trick.winner) }
 
+  // Play goes clockwise from the leader, who is the last trick's winner, and stops after 8 tricks.
+  claim every i, trick in @tricks { goes_around(trick.plays, leader(@first_leader, @tricks, i)) }
+  claim goes_around(@current, leader(@first_leader, @tricks, @tricks.size))
+  claim @tricks.size < hand_size or (@tricks.size == hand_size and @current.is_empty())
+
   // Each trick is followed by one rewrite, by its winner, before another card is played.
   claim @amendments.size == @tricks.size
     or (@amendments.size == @tricks.size - 1 and @current.is_empty())
@@ -35,6 +40,20 @@ pub type Board {
 
   // The posted rules change only by a rewrite.
   claim every method except [rewrite] { @rules == old @rules and @amendments == old @amendments }
+
+// Returns who leads the trick at this position.
+spec fn leader(first_leader: Seat, tricks: [Trick], at: Int) -> Seat {
+  if tricks.get(at - 1) is some(previous) { previous.winner } else { first_leader }
+}
+
+spec fn goes_around(plays: [Play], first: Seat) -> Bool {
+  every at, play in plays { Int(play.seat) == (Int(first) + at) % seat_count }
+}
+
+// Every play so far, in order.
+pub spec fn all_plays(board: Board) -> [Play] {
+  board.tricks.flat_map(trick => trick.plays[..]) + board.current
+}
 
 // Says whether `seat` played the highest card of the suit that was led.
 pub spec fn is_won_by(plays: [Play], seat: Seat) -> Bool {
@@ -59,9 +78,18 @@ pub fn winning_play(plays: [Play]) -> Play {
   best
 }
 
-pub fn Board.new(first_leader: Seat) -> Board { Board { first_leader } }
+pub fn Board.new(first_leader: Seat) -> Board {
+  claim result.turn() == :play(first_leader) and result.rules == opening_rules
+  claim result.tricks.is_empty() and result.current.is_empty()
+
+  Board { first_leader }
+}
 
 pub fn Board.turn(self) -> Turn {
+  // It's always somebody's turn until the last trick's winner has rewritten a rule.
+  claim (result == :over) == (@amendments.size == hand_size)
+  claim (result is :rewrite(_)) == (@amendments.size < @tricks.size)
+
   if @current.last() is some(play) { return :play(play.seat.next()) }
   last = @tricks.last() else return :play(@first_leader)
   if @amendments.size < @tricks.size { return :rewrite(last.winner) }
@@ -73,7 +101,10 @@ pub fn Board.led_suit(self) -> Suit? { @current.first()?.card.suit }
 // Records a card from the player whose turn it is. Only a Deal can tell whether they may play it.
 pub fn Board.add_play(edit self, play: Play) {
   require @turn() == :play(play.seat)
-  claim @rules == old @rules
+  claim all_plays(self) == all_plays(old self) + [play]
+
+  // A trick stays with the player who took it.
+  claim (old @tricks).is_prefix_of(@tricks)
 
   if @current is [first, second, third] {
     plays = [first, second, third, play]
@@ -129,7 +160,7 @@ pub fn Board.rewrites(self) -> List<Rewrite> {
 
 pub fn Board.rewrite(edit self, seat: Seat, rewrite: Rewrite) {
   require @turn() == :rewrite(seat) and @allows(rewrite)
-  claim @rules[rewrite.slot] == rewrite.rule and @tricks == old @tricks
+  claim @rules[rewrite.slot] == rewrite.rule and @tricks == old @tricks and @current.is_empty()
   claim differs_in_one_part((old @rules)[rewrite.slot], @rules[rewrite.slot])
   claim every slot in 0..rule_count {
     if slot != rewrite.slot { @rules[slot] == (old @rules)[slot] }
@@ -184,5 +215,8 @@ pub fn Board.was_played(self, card: Card) -> Bool {
 }
 
 pub fn Board.cards_held_by(self, seat: Seat) -> Int {
+  claim 0 <= result <= hand_size
+  claim if @turn() == :play(seat) { result > 0 }
+
   hand_size - @tricks.size - @current.count(play => play.seat == seat)
 }

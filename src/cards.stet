@@ -57,3 +57,5 @@ expect deck.size == seat_count * hand_size
 expect Card { suit: :hearts, rank: :ten }.label() == "10♥"
 
 test "the deck has each card once" (card: Card) { expect deck.count(other => other == card) == 1 }
+
+expect Rank.all.map(rank => rank.symbol).join(" ") == "7 8 9 10 J Q K A"

@@ -1,7 +1,7 @@
 // One hand in progress, with the cards that each player holds. The hands are private to this
 // module, which gives a player only a Sight.
 import random { Rng }
-import ./board { Board, Play }
+import ./board { Board, Play, all_plays }
 import ./cards { Card, Seat, deck, hand_size, seat_count }
 import ./rules { Rewrite }
 
@@ -72,6 +72,10 @@ pub fn Deal.apply(edit self, seat: Seat, move: Move) -> Bool {
   }
 
   claim if move is :play(_) { @board.rules == (old @board).rules }
+  claim if result and move is :play(card) {
+    all_plays(@board) == all_plays(old @board) + [Play { seat, card }]
+  }
+
   claim if move is :rewrite(rewrite) {
     result == ((old @board).turn() == :rewrite(seat) and (old @board).allows(rewrite))
   }
