@@ -1,7 +1,7 @@
 // One hand in progress, with the cards that each player holds. The hands are private to this
 // module, which gives a player only a Sight.
 import random { Rng }
-import ./board { Board, Play, all_plays }
+import ./board { Board, Play, all_plays, is_on_menu }
 import ./cards { Card, Seat, deck, hand_size, seat_count }
 import ./rules { Rewrite }
 
@@ -29,7 +29,7 @@ pub fn Deal.shuffled(first_leader: Seat, edit rng: Rng) -> Deal {
 }
 
 pub fn Deal.sight(self, seat: Seat) -> Sight {
-  claim result.hand == @hands[Int(seat)] and result.board == @board
+  claim result.seat == seat and result.hand == @hands[Int(seat)] and result.board == @board
 
   Sight { seat, hand: @hands[Int(seat)], board: @board }
 }
@@ -41,8 +41,23 @@ pub fn is_playable(card: Card, hand: [Card], board: Board) -> Bool {
   card.suit == led or not hand.any(other => other.suit == led)
 }
 
+// A card has to be played in turn, from the hand, and follow suit if it can. Only a trick's winner
+// may rewrite.
+pub spec fn is_legal(move: Move, seat: Seat, hand: [Card], board: Board) -> Bool {
+  match move {
+    :play(card) => board.turn() == :play(seat)
+      and hand.has(card)
+      and if board.current.first() is some(lead) and card.suit != lead.card.suit {
+        every other in hand { other.suit != lead.card.suit }
+      }
+    :rewrite(rewrite) => board.turn() == :rewrite(seat) and is_on_menu(board, rewrite)
+  }
+}
+
 // Returns the moves that this player may make now, which is none unless it's their turn.
 fn legal_moves(seat: Seat, hand: [Card], board: Board) -> List<Move> {
+  claim every move: Move { result.has(move) == is_legal(move, seat, hand, board) }
+
   match board.turn() {
     :play(player) if player == seat =>
       hand.filter(card => is_playable(card, hand, board)).map(card => Move.play(card))
@@ -51,33 +66,22 @@ fn legal_moves(seat: Seat, hand: [Card], board: Board) -> List<Move> {
   }
 }
 
-pub fn Sight.moves(self) -> List<Move> { legal_moves(@seat, @hand, @board) }
+pub fn Sight.moves(self) -> List<Move> {
+  claim every move: Move { result.has(move) == is_legal(move, @seat, @hand, @board) }
+
+  legal_moves(@seat, @hand, @board)
+}
 
 // This saves copying the board into a Sight at each step of a playout.
 pub fn Deal.moves(self, seat: Seat) -> List<Move> { legal_moves(seat, @hands[Int(seat)], @board) }
 
 // Makes the move if it's legal, and returns whether it was.
 pub fn Deal.apply(edit self, seat: Seat, move: Move) -> Bool {
-  spec held = (old @hands)[Int(seat)]
+  claim result == is_legal(move, seat, (old @hands)[Int(seat)], old @board)
   claim if not result { identical(self, old self) }
-
-  // A card is accepted just when it's played in turn, from the hand, and follows suit if possible.
-  claim if move is :play(card) {
-    result
-      == ((old @board).turn() == :play(seat)
-        and held.has(card)
-        and if (old @board).current.first() is some(lead) and card.suit != lead.card.suit {
-          every other in held { other.suit != lead.card.suit }
-        })
-  }
-
   claim if move is :play(_) { @board.rules == (old @board).rules }
   claim if result and move is :play(card) {
     all_plays(@board) == all_plays(old @board) + [Play { seat, card }]
-  }
-
-  claim if move is :rewrite(rewrite) {
-    result == ((old @board).turn() == :rewrite(seat) and (old @board).allows(rewrite))
   }
 
   claim if result and move is :rewrite(rewrite) {

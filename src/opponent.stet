@@ -2,7 +2,7 @@
 // it has nothing to peek at.
 import random
 import ./cards { Seat }
-import ./deal { Move, Sight }
+import ./deal { Move, Sight, is_legal }
 import ./guessing { Possibilities }
 import ./playout
 import ./scoring { Scores }
@@ -37,6 +37,7 @@ pub fn choose(
   seed: u64,
 ) -> Move {
   claim sight.moves().has(result)
+  claim is_legal(result, sight.seat, sight.hand, sight.board)
 
   // Each ending is judged for this player, by this temperament and these earlier scores.
   claim before Temperament.satisfaction(judge, seat, _, earlier) {
