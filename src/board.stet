@@ -51,9 +51,16 @@ spec fn goes_around(plays: [Play], first: Seat) -> Bool {
 }
 
 // Every play so far, in order.
-pub spec fn all_plays(board: Board) -> [Play] {
-  board.tricks.flat_map(trick => trick.plays[..]) + board.current
+pub spec fn all_plays(board: Board) -> [Play] { finished_plays(board.tricks) + board.current }
+
+spec fn finished_plays(tricks: [Trick]) -> [Play] {
+  claim result.size == seat_count * tricks.size
+
+  last = tricks.last() else return []
+  finished_plays(tricks[..tricks.size - 1]) + last.plays[..]
 }
+
+pub spec fn played_cards(board: Board) -> [Card] { all_plays(board).map(play => play.card) }
 
 // Says whether `seat` played the highest card of the suit that was led.
 pub spec fn is_won_by(plays: [Play], seat: Seat) -> Bool {
@@ -81,6 +88,7 @@ pub fn winning_play(plays: [Play]) -> Play {
 pub fn Board.new(first_leader: Seat) -> Board {
   claim result.turn() == :play(first_leader) and result.rules == opening_rules
   claim result.tricks.is_empty() and result.current.is_empty()
+  claim every seat: Seat { result.cards_held_by(seat) == hand_size }
 
   Board { first_leader }
 }
@@ -102,6 +110,19 @@ pub fn Board.led_suit(self) -> Suit? { @current.first()?.card.suit }
 pub fn Board.add_play(edit self, play: Play) {
   require @turn() == :play(play.seat)
   claim all_plays(self) == all_plays(old self) + [play]
+  claim played_cards(self) == played_cards(old self) + [play.card]
+
+  claim every seat: Seat {
+    @cards_held_by(seat) == (old self).cards_held_by(seat) - Int(seat == play.seat)
+  }
+
+  claim every seat: Seat {
+    every suit: Suit {
+      has_failed_to_follow(self, seat, suit)
+        == (has_failed_to_follow(old self, seat, suit)
+          or (seat == play.seat and (old self).led_suit() == suit and play.card.suit != suit))
+    }
+  }
 
   // A trick stays with the player who took it.
   claim (old @tricks).is_prefix_of(@tricks)
@@ -211,6 +232,8 @@ pub fn Board.was_played(self, card: Card) -> Bool {
       any play in trick.plays { play.card == card }
     })
 
+  claim result == played_cards(self).has(card)
+
   @taker_of(card) is not none or @current.any(play => play.card == card)
 }
 
@@ -219,4 +242,13 @@ pub fn Board.cards_held_by(self, seat: Seat) -> Int {
   claim if @turn() == :play(seat) { result > 0 }
 
   hand_size - @tricks.size - @current.count(play => play.seat == seat)
+}
+
+pub proof fn unplayed_cards_are_held(board: Board) {
+  claim played_cards(board).size
+      + board.cards_held_by(:south)
+      + board.cards_held_by(:west)
+      + board.cards_held_by(:north)
+      + board.cards_held_by(:east)
+    == seat_count * hand_size
 }

@@ -35,6 +35,11 @@ pub fn Card.beats(self, other: Card) -> Bool {
 // Every card, by suit and then by rank.
 pub const deck: List<Card> = Suit.all.flat_map(suit => Rank.all.map(rank => Card { suit, rank }))
 
+pub proof fn deck_has_each_card_once() {
+  claim deck.size == seat_count * hand_size
+  claim every card: Card { deck.count_of(card) == 1 }
+}
+
 // In the order of play, which is clockwise.
 pub type Seat = south | west | north | east
 

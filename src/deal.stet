@@ -1,30 +1,69 @@
 // One hand in progress, with the cards that each player holds. The hands are private to this
 // module, which gives a player only a Sight.
 import random { Rng }
-import ./board { Board, Play, all_plays, is_on_menu }
-import ./cards { Card, Seat, deck, hand_size, seat_count }
+import ./board { Board, Play, all_plays, has_failed_to_follow, is_on_menu, played_cards }
+import ./cards { Card, Seat, deck, deck_has_each_card_once, hand_size, seat_count }
 import ./rules { Rewrite }
 
 // What each seat holds, by `Int(seat)`.
 pub type Hands = [List<Card>; seat_count]
 
 pub type Deal { hands: Hands, pub readonly board: Board }
+  claim is_whole_deal(@hands, @board)
 
 // All that one player knows.
-pub data Sight { seat: Seat, hand: List<Card>, board: Board }
+pub type Sight { pub readonly seat: Seat, pub readonly hand: List<Card>, pub readonly board: Board }
+  claim could_hold(@seat, @hand, @board)
+  claim every card: Card {
+    @hand.count_of(card) + played_cards(@board).count_of(card) <= 1
+  }
+
+// Says whether each card is in just one place, and each hand squares with what's been played.
+pub spec fn is_whole_deal(hands: Hands, board: Board) -> Bool {
+  every card: Card {
+    times_held(hands, card) + played_cards(board).count_of(card) == 1
+  } and every seat: Seat { could_hold(seat, hands[Int(seat)], board) }
+}
+
+pub spec fn times_held(hands: Hands, card: Card) -> Int {
+  hands[0].count_of(card)
+    + hands[1].count_of(card)
+    + hands[2].count_of(card)
+    + hands[3].count_of(card)
+}
+
+// Says whether the hand is the right size, and has no suit that its player has failed to follow.
+pub spec fn could_hold(seat: Seat, hand: [Card], board: Board) -> Bool {
+  hand.size == board.cards_held_by(seat)
+    and every card in hand { not has_failed_to_follow(board, seat, card.suit) }
+}
 
 pub type Move = play(Card) | rewrite(Rewrite)
 
 // Sets up a hand, real or imagined, at the point that `board` has reached.
-pub fn Deal.new(take hands: Hands, take board: Board) -> Deal { Deal { hands, board } }
+pub fn Deal.new(take hands: Hands, take board: Board) -> Deal {
+  proved require is_whole_deal(hands, board)
+
+  Deal { hands, board }
+}
 
 pub fn Deal.shuffled(first_leader: Seat, edit rng: Rng) -> Deal {
   var owners = Seat.all.flat_map(seat => List.filled(hand_size, seat))
+  prove every seat: Seat { owners.count_of(seat) == hand_size }
+  prove owners.size == 32
   rng.shuffle(edit owners)
+  prove every seat: Seat { owners.count_of(seat) == hand_size }
 
   // Going through the deck in order leaves each hand sorted.
   var hands: Hands = [[], [], [], []]
-  for at, card in deck { hands[Int(owners[at])].push(card) }
+  for at, card in deck {
+    invariant every seat: Seat { hands[Int(seat)].size == owners[..at].count_of(seat) }
+    invariant every other: Card { times_held(hands, other) == deck[..at].count_of(other) }
+
+    hands[Int(owners[at])].push(card)
+  }
+
+  proof deck_has_each_card_once()
   Deal.new(hands, Board.new(first_leader))
 }
 
@@ -94,8 +133,26 @@ pub fn Deal.apply(edit self, seat: Seat, move: Move) -> Bool {
     (:play(card), :play(player)) if player == seat => {
       edit hand = @hands[Int(seat)]
       if not is_playable(card, hand, @board) { return false }
+      spec held = hand
+      prove held.count_of(card) == 1
       hand.retain(other => other != card)
+      prove hand.size == held.size - 1 by { removing_every_copy(held, card) }
+      prove every other: Card {
+        hand.count_of(other) == held.count_of(other) - Int(other == card)
+      }
+
       @board.add_play(Play { seat, card })
+      prove every other: Card {
+        times_held(@hands, other) == times_held(old @hands, other) - Int(other == card)
+      }
+
+      prove every other: Card {
+        played_cards(@board).count_of(other)
+          == played_cards(old @board).count_of(other) + Int(other == card)
+      }
+
+      prove could_hold(seat, @hands[Int(seat)], @board)
+      prove every other: Seat { could_hold(other, @hands[Int(other)], @board) }
     }
     (:rewrite(rewrite), :rewrite(winner)) if winner == seat and @board.allows(rewrite) =>
       @board.rewrite(seat, rewrite)
@@ -103,6 +160,10 @@ pub fn Deal.apply(edit self, seat: Seat, move: Move) -> Bool {
   }
 
   true
+}
+
+proof fn removing_every_copy(hand: [Card], card: Card) {
+  claim hand.filter(other => other != card).size == hand.size - hand.count_of(card)
 }
 
 // Returns the deal as `apply` would leave it, for claims to use.

@@ -4,9 +4,9 @@
 // mending a bad shuffle would favor some deals. So this counts the deals that fit what's been seen,
 // numbers them, and draws a number. Each is equally likely, and no draw is wasted.
 import random { Rng }
-import ./board { Board, has_failed_to_follow }
-import ./cards { Card, Seat, deck, per_seat, seat_count }
-import ./deal { Deal, Hands, Sight }
+import ./board { Board, has_failed_to_follow, played_cards, unplayed_cards_are_held }
+import ./cards { Card, Seat, deck, deck_has_each_card_once, hand_size, per_seat, seat_count }
+import ./deal { Deal, Hands, Sight, is_whole_deal, times_held }
 
 // How many more cards each seat has to be dealt, by `Int(seat)`.
 type Needs = [Int; seat_count]
@@ -23,16 +23,42 @@ pub type Possibilities {
     not @sight.hand.has(card) and not @sight.board.was_played(card)
   }
 
+  // The unseen cards are all the rest, and are just enough to fill the other hands.
+  claim every card: Card {
+    @unseen.count_of(card) + @sight.hand.count_of(card) + played_cards(@sight.board).count_of(card)
+      == 1
+  }
+  claim @unseen.size + @sight.hand.size + played_cards(@sight.board).size == seat_count * hand_size
+
 pub fn Possibilities.new(sight: Sight) -> Possibilities {
   claim result.sight == sight
 
   unseen = deck.filter(card => not sight.hand.has(card) and not sight.board.was_played(card))
+  proof deck_has_each_card_once()
+  prove every card: Card {
+    unseen.count_of(card) + sight.hand.count_of(card) + played_cards(sight.board).count_of(card)
+      == 1
+  }
+
+  prove every card: Card {
+    (unseen + sight.hand + played_cards(sight.board)).count_of(card) == deck.count_of(card)
+  }
+
+  prove is_permutation(unseen + sight.hand + played_cards(sight.board), deck)
+  prove unseen.size + sight.hand.size + played_cards(sight.board).size == 32
   var counts = Map<Needs, Int>()
   _ = count_deals(sight.board, unseen, starting_needs(sight), edit counts)
   Possibilities { sight, unseen, counts }
 }
 
 fn starting_needs(sight: Sight) -> Needs {
+  claim every seat: Seat {
+    result[Int(seat)] == if seat == sight.seat { 0 } else { sight.board.cards_held_by(seat) }
+  }
+
+  claim result.sum() + sight.hand.size + played_cards(sight.board).size == seat_count * hand_size
+
+  proof unplayed_cards_are_held(sight.board)
   per_seat(seat => if seat == sight.seat { 0 } else { sight.board.cards_held_by(seat) })
 }
 
@@ -82,13 +108,22 @@ pub spec fn fits(sight: Sight, seat: Seat, hand: [Card]) -> Bool {
 fn Possibilities.hands(self, number: Int) -> Hands {
   require 0 <= number < @count()
   claim every seat: Seat { fits(@sight, seat, result[Int(seat)]) }
+  claim is_whole_deal(result, @sight.board)
 
   var hands: Hands = [[], [], [], []]
   hands[Int(@sight.seat)] = @sight.hand
   var rest = Remainder { needs: starting_needs(@sight), number }
-  for card in reverse @unseen {
+  for at, card in reverse @unseen {
     // The hands fit at each step, since `deal_card` never picks a seat that can't hold the card.
     invariant every seat: Seat { fits(@sight, seat, hands[Int(seat)]) }
+    invariant rest.needs.sum() == at and every seat: Seat {
+      rest.needs[Int(seat)] >= 0
+        and hands[Int(seat)].size + rest.needs[Int(seat)] == @sight.board.cards_held_by(seat)
+    }
+
+    invariant every other: Card {
+      times_held(hands, other) == @sight.hand.count_of(other) + @unseen[at..].count_of(other)
+    }
 
     holder = @deal_card(card, edit rest)
     hands[Int(holder)].push(card)
@@ -106,6 +141,9 @@ fn Possibilities.deal_card(self, card: Card, edit rest: Remainder) -> Seat {
   require rest.needs[Int(@sight.seat)] == 0
   claim result != @sight.seat and rest.needs[Int(@sight.seat)] == 0
   claim not has_failed_to_follow(@sight.board, result, card.suit)
+  claim (old rest.needs)[Int(result)] != 0 and every seat: Seat {
+    rest.needs[Int(seat)] == (old rest.needs)[Int(seat)] - Int(seat == result)
+  }
 
   for seat in Seat.all {
     needs = after_giving(card, seat, rest.needs, @sight.board) else continue
@@ -121,6 +159,7 @@ fn Possibilities.deal_card(self, card: Card, edit rest: Remainder) -> Seat {
   panic("a deal's number is below the count of deals")
 }
 
+// Like any Deal, the result has each card in just one place, and hands of the right size.
 pub fn Possibilities.imagine(self, edit rng: Rng) -> Deal {
   claim result.board == @sight.board
   claim every seat: Seat { fits(@sight, seat, result.sight(seat).hand) }
