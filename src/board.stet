@@ -252,3 +252,13 @@ pub proof fn unplayed_cards_are_held(board: Board) {
       + board.cards_held_by(:east)
     == seat_count * hand_size
 }
+
+pub proof fn some_rewrite_is_on_menu(board: Board) {
+  claim any rewrite: Rewrite { is_on_menu(board, rewrite) }
+
+  slot = if board.wet_slot() == 0 { 1 } else { 0 }
+  rule = board.rules[slot]
+  size = if rule.suit is not none and rule.rank is not none { 5 } else { 2 }
+  value = if rule.value == size { -size } else { size }
+  prove is_on_menu(board, Rewrite { slot, rule: Rule { ..rule, value } })
+}

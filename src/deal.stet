@@ -1,7 +1,9 @@
 // One hand in progress, with the cards that each player holds. The hands are private to this
 // module, which gives a player only a Sight.
 import random { Rng }
-import ./board { Board, Play, all_plays, has_failed_to_follow, is_on_menu, played_cards }
+import ./board {
+  Board, Play, all_plays, has_failed_to_follow, is_on_menu, played_cards, some_rewrite_is_on_menu,
+}
 import ./cards { Card, Seat, deck, deck_has_each_card_once, hand_size, seat_count }
 import ./rules { Rewrite }
 
@@ -108,6 +110,11 @@ fn legal_moves(seat: Seat, hand: [Card], board: Board) -> List<Move> {
 pub fn Sight.moves(self) -> List<Move> {
   claim every move: Move { result.has(move) == is_legal(move, @seat, @hand, @board) }
 
+  // A player is never left without a move.
+  claim if @board.turn() is :play(seat) | :rewrite(seat) and seat == @seat { not result.is_empty() }
+
+  proof some_card_is_legal(self)
+  proof some_rewrite_is_on_menu(@board)
   legal_moves(@seat, @hand, @board)
 }
 
@@ -160,6 +167,12 @@ pub fn Deal.apply(edit self, seat: Seat, move: Move) -> Bool {
   }
 
   true
+}
+
+proof fn some_card_is_legal(sight: Sight) {
+  claim if sight.board.turn() == :play(sight.seat) {
+    any card in sight.hand { is_legal(:play(card), sight.seat, sight.hand, sight.board) }
+  }
 }
 
 proof fn removing_every_copy(hand: [Card], card: Card) {

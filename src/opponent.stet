@@ -39,6 +39,14 @@ pub fn choose(
   claim sight.moves().has(result)
   claim is_legal(result, sight.seat, sight.hand, sight.board)
 
+  claim terminates
+
+  // Given a choice, it plays out all the endings that it's asked to, each deal for every move.
+  claim if sight.moves().size > 1 {
+    playout.final_scores.calls.size >= effort
+      and playout.final_scores.calls.size == Possibilities.imagine.calls.size * sight.moves().size
+  }
+
   // Each ending is judged for this player, by this temperament and these earlier scores.
   claim before Temperament.satisfaction(judge, seat, _, earlier) {
     judge == temperament and seat == sight.seat and earlier == banked
@@ -49,12 +57,17 @@ pub fn choose(
 
   possible = Possibilities(sight)
   var totals = List.filled(moves.size, 0), rng = random.new(seed)
-  for _ in 0..effort.ceil_div(moves.size) {
+  for round in 0..effort.ceil_div(moves.size) {
+    invariant Possibilities.imagine.calls.size == round
+    invariant playout.final_scores.calls.size == round * moves.size
+
     imagined = possible.imagine(edit rng)
 
     // Every move meets the same cards and the same luck, so that a few deals can tell them apart.
     luck = rng.next()
     for at, move in moves {
+      invariant playout.final_scores.calls.size == round * moves.size + at
+
       var trial = copy imagined, trial_rng = random.new(luck)
       if not trial.apply(sight.seat, move) { panic("an imagined deal allows the same moves") }
       outcome = playout.final_scores(trial, edit trial_rng)
