@@ -1,3 +1,4 @@
+import ./cards { Suit }
 import ./helpers { MoveCount, card, play, random_deal, sample_deal }
 
 test "before a card is played, any split of the other 24 is possible" {
@@ -69,4 +70,60 @@ test "every deal that fits has just one number" (seed: u32, moves: LateMoveCount
   }
 
   expect fitting == numbered.size
+}
+
+fn binomial(n: Int, k: Int) -> Int {
+  var ways = 1
+  for step in 0..k { ways = ways * (n - step) / (step + 1) }
+  ways
+}
+
+// Counts the deals that fit in another way, by sharing out a suit at a time among three hands that
+// have this much room.
+fn ways_to_share(sight: Sight, suits: [Suit], room: [Int; 3]) -> Int {
+  suit = suits.first() else return Int(room == [0; 3])
+  others = Seat.all.filter(seat => seat != sight.seat)
+  hidden = deck.count(wanted => {
+    wanted.suit == suit and not sight.hand.has(wanted) and not sight.board.was_played(wanted)
+  })
+
+  limits =
+    List.filled_by(3, at => if sight.board.shows_void(others[at], suit) { 0 } else { room[at] })
+  var ways = 0
+  for first in 0..=min(hidden, limits[0]) {
+    for second in 0..=min(hidden - first, limits[1]) {
+      third = hidden - first - second
+      if third > limits[2] { continue }
+      rest = [room[0] - first, room[1] - second, room[2] - third]
+      splits = binomial(hidden, first) * binomial(hidden - first, second)
+      ways += splits * ways_to_share(sight, suits[1..], rest)
+    }
+  }
+
+  ways
+}
+
+test "no deal that fits is left out, at any point in a hand" (
+  seed: u32,
+  moves: MoveCount,
+  seat: Seat,
+) {
+  deal = random_deal(seed, moves)
+  [a, b, c] = Seat.all.filter(other => other != seat).map(other => deal.sight(other).hand.size)
+    else panic("there are three others")
+  sight = deal.sight(seat)
+  expect Possibilities(sight).count() == ways_to_share(sight, Suit.all, [a, b, c])
+}
+
+test "late in a hand, every deal that fits is drawn about as often" {
+  var rng = random.new(1), counts = Map<List<List<Card>>, Int>()
+  possible = Possibilities(random_deal(each(1, 2, 3), 30).sight(:south))
+  for _ in 0..100 * possible.count() {
+    imagined = possible.imagine(edit rng)
+    counts.increment(Seat.all.map(seat => imagined.sight(seat).hand))
+  }
+
+  // Each count should be 100, with a standard deviation of at most 10.
+  expect counts.size > 1 and counts.size == possible.count()
+  expect counts.all((_, count) => 60 <= count <= 140)
 }
