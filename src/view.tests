@@ -1,7 +1,8 @@
+import random
 import ./board { Board, Play }
-import ./cards { Card }
+import ./cards { Card, Rank, Suit, deck }
 import ./game { Game }
-import ./rules { Rewrite, Rules }
+import ./rules { Rewrite, Rule, Rules }
 
 // Runs the view with no terminal.
 type Player { app: App, session: ui.Session, screen: Text = "" }
@@ -219,6 +220,11 @@ test "the tally can be opened at any time, and the game waits" {
 
 test "the final tally shows every card, at what the posted rules make it worth" {
   var player = Player(seed: each(1, 2, 3, 4)), seen = 0
+  for _ in 0..each(0, 3) {
+    player.skip_to_tally()
+    player.press("n")
+  }
+
   player.finish_hand()
   expect player.sees("Final tally")
   board = copy player.app.game.board()
@@ -266,12 +272,10 @@ fn verdict(points: [Int], prize: Str) -> Text {
 }
 
 // Returns what each player's captured cards are worth, without the code that keeps score.
-fn counted_scores(board: Board) -> List<Int> {
+fn counted_scores(board: Board, rules: Rules) -> List<Int> {
   var points = List.filled(4, 0)
   for trick in board.tricks {
-    for play in trick.plays {
-      points[Int(trick.winner)] += counted_worth(board.rules, play.card)
-    }
+    for play in trick.plays { points[Int(trick.winner)] += counted_worth(rules, play.card) }
   }
 
   points
@@ -291,7 +295,8 @@ test "each hand goes to its highest score, and the game to the highest total" {
     for hand in 1..=4 {
       if hand > 1 { player.press("n") }
       player.skip_to_tally()
-      points = counted_scores(player.app.game.board())
+      board = player.app.game.board()
+      points = counted_scores(board, board.rules)
       for at, seat in Seat.all {
         totals[at] += points[at]
         expect player.sees("│ {player_name(seat)} {signed(points[at])} {signed(totals[at])} │")
@@ -306,6 +311,144 @@ test "each hand goes to its highest score, and the game to the highest total" {
 
   // Some of these games have to go to a player who didn't win the last hand.
   expect upsets > 0
+}
+
+fn worded(rule: Rule) -> Text { "{rule.subject()} {signed(rule.value)}" }
+
+fn with_rule(rules: Rules, slot: Int, rule: Rule) -> Rules {
+  var changed = rules
+  changed[slot] = rule
+  changed
+}
+
+// Words how each score moves between two sets of rules, as a sheet should.
+fn worded_shifts(board: Board, from: Rules, to: Rules) -> Text {
+  (before, after) = (counted_scores(board, from), counted_scores(board, to))
+  List
+    .filled_by(4, at => {
+      if after[at] == before[at] { "·" } else { signed(after[at] - before[at]) }
+    })
+    .join(" ")
+}
+
+// Returns the rules as they'd be if the player pressed Enter on the menu.
+fn Player.previewed_rules(self) -> Rules {
+  rules = @app.game.board().rules
+  rewrite = @app.selected_rewrite() else return rules
+  with_rule(rules, rewrite.slot, rewrite.rule)
+}
+
+fn Player.check_sidebar(self) {
+  board = @app.game.board()
+  for slot, rule in board.rules {
+    is_wet = board.amendments.last()?.slot == slot and board.amendments.size < 8
+    expect @sees("│ {slot + 1} {worded(rule)} {if is_wet { "wet ink │" } else { "│" }}")
+  }
+
+  (now, next) = (counted_scores(board, board.rules), counted_scores(board, @previewed_rules()))
+  for at, seat in Seat.all {
+    change = if next[at] == now[at] { "" } else { " → {signed(next[at])}" }
+    total = now[at] + @app.game.earlier_hands.sum(hand => hand[at])
+    expect @sees("│ {player_name(seat)} {signed(now[at])}{change} {signed(total)} │")
+  }
+
+  for suit in Suit.all {
+    takers = Rank.all.map(rank => {
+      won = board.tricks.first_where(trick => {
+        trick.plays.any(play => play.card == Card { suit, rank })
+      })
+
+      if won is some(trick) { player_name(trick.winner).first_bytes(1) } else { "·" }
+    })
+
+    expect @sees("│ {suit.symbol} {takers.join(" ")} │")
+  }
+}
+
+// Returns each card that's face up on a table of the smallest size, with the points printed on it.
+fn Player.face_up_cards(self) -> Map<Card, Int> {
+  var found = Map<Card, Int>()
+  lines = @screen.lines()
+  for row, line in lines {
+    for card in deck {
+      (before, some(_)) = line.cut_text("│{card.label().pad_end(3)}│") else continue
+      corner = lines[row + 1].char_list()[before.char_count() + 1..][..3]
+      printed = corner.map(letter => "{letter}").join("")
+      found[card] = if printed.is_blank() {
+        0
+      } else {
+        printed.trim().to_int() else panic("{printed}")
+      }
+    }
+  }
+
+  found
+}
+
+// Only the player's hand and the trick are face up, unless a sheet is covering the trick.
+fn Player.check_cards(self) {
+  board = @app.game.board()
+  trick = match (@app.stage(), board.turn(), board.tricks.last()) {
+    (:your_rewrite, _, _) => []
+    (_, :rewrite(_), some(finished)) => copy finished.plays[..]
+    else => board.current
+  }
+
+  visible = @app.game.your_sight().hand + trick.map(play => play.card)
+  expect @face_up_cards()
+    == Map.of(visible, card => (card, counted_worth(@previewed_rules(), card)))
+}
+
+fn Player.check_sheet(self) {
+  board = @app.game.board()
+  if @app.selected_rewrite() is some(selected) {
+    for rule in board.rules[selected.slot].alternatives() {
+      marker = if rule == selected.rule { "▸ " } else { "" }
+      shifts = worded_shifts(board, board.rules, with_rule(board.rules, selected.slot, rule))
+      expect @sees("│ {marker}{worded(rule)} {shifts} │")
+    }
+  } else if @app.stage() == :showing_rewrite and board.amendments.last() is some(latest) {
+    earlier = with_rule(board.rules, latest.slot, latest.before)
+    expect @sees("│ {worded(latest.before)} → {worded(board.rules[latest.slot])} │")
+    expect @sees("Scores move by {worded_shifts(board, earlier, board.rules)} │")
+  } else {
+    return
+  }
+
+  expect @sees("You Mags Otto Vex │")
+}
+
+// Enter makes the move that's selected, and nothing else happens to the rules.
+fn Player.check_enter(edit self) {
+  (card, rules) = (@app.selected_card(), @previewed_rules())
+  hand = @app.game.your_sight().hand
+  @press("\r")
+  expect @app.game.board().rules == rules
+  expect @app.game.your_sight().hand == hand.filter(held => held != card)
+}
+
+test "every screen of a game tells the truth, and opponents need no key to move" {
+  set_time_limit(120s)
+  seed: u64 = each(1, 2)
+  var player = Player(seed), rng = random.new(seed)
+  for _ in 0..4 {
+    // A hand has 40 moves and 16 pauses.
+    for _ in 0..56 {
+      is_your_turn = player.app.stage() is :your_play | :your_rewrite
+      if is_your_turn {
+        player.press(right.repeat(rng.below(8)) + down.repeat(rng.below(13)))
+      }
+
+      player.check_sidebar()
+      player.check_cards()
+      player.check_sheet()
+      if is_your_turn { player.check_enter() } else { player.wait(3s) }
+    }
+
+    expect player.sees("Final tally")
+    player.check_sidebar()
+    player.press("n")
+  }
 }
 
 test "all of the help fits on the smallest screen, and the game waits for it" {
@@ -326,6 +469,19 @@ test "the game waits while the terminal is too small" {
   player.session.resize((80, 24))
   player.redraw()
   expect player.sees("Your lead.")
+}
+
+test "opponents wait too while the terminal is too small" {
+  var player = Player()
+  player.press("\r")
+  player.session.resize((79, 24))
+  player.redraw()
+  player.wait(1m)
+  expect player.app.game.board().current.size == 1
+  player.session.resize((80, 24))
+  player.redraw()
+  player.wait(600ms)
+  expect player.app.game.board().current.size == 2
 }
 
 const key_choices: List<Text> = [up, down, left, right, "1", "4", "8", "t", "n", "?", "\x1b[F"]
