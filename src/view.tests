@@ -250,6 +250,18 @@ test "the final tally shows every card, at what the posted rules make it worth" 
   expect seen == 32
 }
 
+test "the tally's tabs show each score, and a digit turns to that player" {
+  var player = Player(seed: 2)
+  player.skip_to_tally()
+  board = copy player.app.game.board()
+  points = counted_scores(board, board.rules)
+  tabs = Seat.all.map(seat => "{player_name(seat)} {signed(points[Int(seat)])}").join(" ")
+  for at, seat in reverse Seat.all {
+    player.press("{at + 1}")
+    expect player.sees("│ {tabs} │") and player.sees("{player_name(seat)}: ")
+  }
+}
+
 test "n deals the next hand, and a new game after the fourth" {
   var player = Player()
   for hand in 1..=4 {
@@ -399,6 +411,40 @@ fn Player.check_cards(self) {
     == Map.of(visible, card => (card, counted_worth(@previewed_rules(), card)))
 }
 
+// Each seat shows its score, how many cards it has left, and the suits that it's failed to follow.
+fn Player.check_seats(self) {
+  if @app.stage() is :your_rewrite | :showing_rewrite { return }
+  board = @app.game.board()
+  points = counted_scores(board, board.rules)
+  tricks = board.tricks.map(trick => copy trick.plays[..]) + [board.current]
+  for seat in Seat.all {
+    plate = "{player_name(seat)} {signed(points[Int(seat)])}"
+    (row, column) = @place_of(plate)
+    if seat == you { continue }
+    played = tricks.count(plays => plays.any(play => play.seat == seat))
+    expect @text_around(row + 2, column) == "▊".repeat(8 - played)
+
+    missed = Suit.all.filter(suit => tricks.any(plays => {
+      plays.first()?.card.suit == suit
+        and plays.any(play => play.seat == seat and play.card.suit != suit)
+    }))
+
+    symbols = missed.map(suit => suit.symbol).join(" ")
+    expect @text_around(row + 3, column) == if missed.is_empty() { "" } else { "no {symbols}" }
+  }
+
+  if @app.stage() == :showing_trick and board.tricks.last() is some(trick) {
+    taker = if trick.winner == you { "You take" } else { "{player_name(trick.winner)} takes" }
+    prize = trick.plays.sum(play => counted_worth(board.rules, play.card))
+    expect @sees("{taker} the trick. It's worth {signed(prize)}, for now.")
+  }
+}
+
+fn Player.text_around(self, row: Int, column: Int) -> Text {
+  cells = @screen.lines()[row].char_list()[column - 5..column + 5]
+  cells.map(cell => "{cell}").join("").trim()
+}
+
 fn Player.check_sheet(self) {
   board = @app.game.board()
   if @app.selected_rewrite() is some(selected) {
@@ -441,6 +487,7 @@ test "every screen of a game tells the truth, and opponents need no key to move"
 
       player.check_sidebar()
       player.check_cards()
+      player.check_seats()
       player.check_sheet()
       if is_your_turn { player.check_enter() } else { player.wait(3s) }
     }
