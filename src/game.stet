@@ -3,7 +3,7 @@
 import random { Rng }
 import ./board { Board }
 import ./cards { Seat, per_seat }
-import ./deal { Deal, Move, Sight }
+import ./deal { Deal, Move, Sight, is_legal }
 import ./opponent { Effort, Temperament }
 import ./scoring { Scores, posted_score, scores }
 
@@ -62,7 +62,12 @@ pub fn Game.hand_number(self) -> Int { @earlier_hands.size + 1 }
 pub fn Game.is_over(self) -> Bool { @hand_number() == hand_count and @board().turn() == :over }
 
 // Returns false if the move isn't legal.
-pub fn Game.make_your_move(edit self, move: Move) -> Bool { @deal.apply(you, move) }
+pub fn Game.make_your_move(edit self, move: Move) -> Bool {
+  claim result == is_legal(move, you, (old @deal).sight(you).hand, (old @deal).board)
+  claim @deal == (old @deal).after(you, move)
+
+  @deal.apply(you, move)
+}
 
 // Returns the opponent whose turn it is.
 pub fn Game.opponent_to_move(self) -> Seat? {

@@ -23,6 +23,20 @@ test "a card that two players could hold goes to each about as often" {
   expect 450 <= south_count <= 550
 }
 
+test "before a card is played, each hidden card goes to each other player about as often" {
+  var rng = random.new(1), counts = Map<(Seat, Card), Int>()
+  possible = Possibilities(sample_deal().sight(:south))
+  for _ in 0..1500 {
+    imagined = possible.imagine(edit rng)
+    for seat in [Seat.west, :north, :east] {
+      for held in imagined.sight(seat).hand { counts.increment((seat, held)) }
+    }
+  }
+
+  // Each count should be 500, with a standard deviation of 18.
+  expect counts.size == 3 * 24 and counts.all((_, count) => 420 <= count <= 580)
+}
+
 // Says whether the cards on the board could have been played from these hands. It gives them back
 // and plays them again, so it doesn't rely on the code that finds voids.
 fn could_replay(hands: Hands, board: Board) -> Bool {

@@ -45,6 +45,20 @@ test "--seed chooses the cards" {
   expect main() == 0 and Stdout.out.contains("You take the trick")
 }
 
+test "without a seed, each run deals other cards" {
+  run_as_written()
+  var shown = List<List<u8>>()
+  for _ in 0..2 {
+    start = Stdout.out.size
+    Stdin.after(1s, "\r")
+    Stdin.after(2s, "q")
+    expect main() == 0
+    shown.push(Stdout.out[start..])
+  }
+
+  expect shown.all(output => output.contains("Your lead")) and shown[0] != shown[1]
+}
+
 test "a seed that isn't a whole number in range is refused" {
   Env.arguments = ["--seed", each("-1", "x", "18446744073709551616")]
   expect main() == 2
