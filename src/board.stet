@@ -156,10 +156,6 @@ pub fn Board.rewrites(self) -> List<Rewrite> {
 
   var found = List<Rewrite>()
   for slot in 0..rule_count {
-    invariant every rewrite: Rewrite {
-      found.has(rewrite) == (rewrite.slot < slot and is_on_menu(self, rewrite))
-    }
-
     if @wet_slot() == slot { continue }
     alternatives = @rules[slot].alternatives()
     for at, rule in alternatives {

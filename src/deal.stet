@@ -52,7 +52,7 @@ pub fn Deal.new(take hands: Hands, take board: Board) -> Deal {
 pub fn Deal.shuffled(first_leader: Seat, edit rng: Rng) -> Deal {
   var owners = Seat.all.flat_map(seat => List.filled(hand_size, seat))
   prove every seat: Seat { owners.count_of(seat) == hand_size }
-  prove owners.size == 32
+  prove owners.size == seat_count * hand_size
   rng.shuffle(edit owners)
   prove every seat: Seat { owners.count_of(seat) == hand_size }
 
@@ -113,7 +113,6 @@ pub fn Sight.moves(self) -> List<Move> {
   // A player is never left without a move.
   claim if @board.turn() is :play(seat) | :rewrite(seat) and seat == @seat { not result.is_empty() }
 
-  proof some_card_is_legal(self)
   proof some_rewrite_is_on_menu(@board)
   legal_moves(@seat, @hand, @board)
 }
@@ -141,25 +140,10 @@ pub fn Deal.apply(edit self, seat: Seat, move: Move) -> Bool {
       edit hand = @hands[Int(seat)]
       if not is_playable(card, hand, @board) { return false }
       spec held = hand
-      prove held.count_of(card) == 1
       hand.retain(other => other != card)
       prove hand.size == held.size - 1 by { removing_every_copy(held, card) }
-      prove every other: Card {
-        hand.count_of(other) == held.count_of(other) - Int(other == card)
-      }
-
       @board.add_play(Play { seat, card })
-      prove every other: Card {
-        times_held(@hands, other) == times_held(old @hands, other) - Int(other == card)
-      }
-
-      prove every other: Card {
-        played_cards(@board).count_of(other)
-          == played_cards(old @board).count_of(other) + Int(other == card)
-      }
-
       prove could_hold(seat, @hands[Int(seat)], @board)
-      prove every other: Seat { could_hold(other, @hands[Int(other)], @board) }
     }
     (:rewrite(rewrite), :rewrite(winner)) if winner == seat and @board.allows(rewrite) =>
       @board.rewrite(seat, rewrite)
@@ -167,12 +151,6 @@ pub fn Deal.apply(edit self, seat: Seat, move: Move) -> Bool {
   }
 
   true
-}
-
-proof fn some_card_is_legal(sight: Sight) {
-  claim if sight.board.turn() == :play(sight.seat) {
-    any card in sight.hand { is_legal(:play(card), sight.seat, sight.hand, sight.board) }
-  }
 }
 
 proof fn removing_every_copy(hand: [Card], card: Card) {

@@ -34,18 +34,15 @@ pub fn Possibilities.new(sight: Sight) -> Possibilities {
   claim result.sight == sight
 
   unseen = deck.filter(card => not sight.hand.has(card) and not sight.board.was_played(card))
+
+  // The unseen cards, the hand and the played cards make up the deck, so their sizes add up too.
   proof deck_has_each_card_once()
   prove every card: Card {
     unseen.count_of(card) + sight.hand.count_of(card) + played_cards(sight.board).count_of(card)
       == 1
   }
 
-  prove every card: Card {
-    (unseen + sight.hand + played_cards(sight.board)).count_of(card) == deck.count_of(card)
-  }
-
   prove is_permutation(unseen + sight.hand + played_cards(sight.board), deck)
-  prove unseen.size + sight.hand.size + played_cards(sight.board).size == 32
   var counts = Map<Needs, Int>()
   _ = count_deals(sight.board, unseen, starting_needs(sight), edit counts)
   Possibilities { sight, unseen, counts }

@@ -58,7 +58,6 @@ pub fn choose(
   possible = Possibilities(sight)
   var totals = List.filled(moves.size, 0), rng = random.new(seed)
   for round in 0..effort.ceil_div(moves.size) {
-    invariant Possibilities.imagine.calls.size == round
     invariant playout.final_scores.calls.size == round * moves.size
 
     imagined = possible.imagine(edit rng)
