@@ -32,7 +32,11 @@ pub type App {
   // The interface sees the player's cards, so it mustn't have a say in how hard opponents think.
   claim every method { @effort == old @effort }
 
-pub fn App.new(take game: Game, effort: Effort) -> App { App { game, effort } }
+pub fn App.new(take game: Game, effort: Effort) -> App {
+  claim result.effort == effort
+
+  App { game, effort }
+}
 
 pub fn App.stage(self) -> Stage {
   match @game.board().turn() {

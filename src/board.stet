@@ -62,6 +62,14 @@ spec fn finished_plays(tricks: [Trick]) -> [Play] {
 
 pub spec fn played_cards(board: Board) -> [Card] { all_plays(board).map(play => play.card) }
 
+// Each trick has a card from each player, and then a rewrite.
+pub spec fn moves_left(board: Board) -> Int {
+  claim result >= 0
+
+  made = seat_count * board.tricks.size + board.current.size + board.amendments.size
+  (seat_count + 1) * hand_size - made
+}
+
 // Says whether `seat` played the highest card of the suit that was led.
 pub spec fn is_won_by(plays: [Play], seat: Seat) -> Bool {
   any best in plays {
@@ -234,10 +242,22 @@ pub fn Board.was_played(self, card: Card) -> Bool {
 }
 
 pub fn Board.cards_held_by(self, seat: Seat) -> Int {
+  claim result == hand_size - all_plays(self).count(play => play.seat == seat)
   claim 0 <= result <= hand_size
   claim if @turn() == :play(seat) { result > 0 }
 
+  proof one_play_in_each_trick(@tricks, seat)
   hand_size - @tricks.size - @current.count(play => play.seat == seat)
+}
+
+proof fn one_play_in_each_trick(tricks: [Trick], seat: Seat) {
+  require every trick in tricks { goes_around(trick.plays, trick.plays[0].seat) }
+  claim finished_plays(tricks).count(play => play.seat == seat) == tricks.size
+
+  if tricks.last() is some(last) {
+    one_play_in_each_trick(tricks[..tricks.size - 1], seat)
+    prove last.plays[..].count(play => play.seat == seat) == 1
+  }
 }
 
 pub proof fn unplayed_cards_are_held(board: Board) {

@@ -2,7 +2,8 @@
 // module, which gives a player only a Sight.
 import random { Rng }
 import ./board {
-  Board, Play, all_plays, has_failed_to_follow, is_on_menu, played_cards, some_rewrite_is_on_menu,
+  Board, Play, all_plays, has_failed_to_follow, is_on_menu, moves_left, played_cards,
+  some_rewrite_is_on_menu,
 }
 import ./cards { Card, Seat, deck, deck_has_each_card_once, hand_size, seat_count }
 import ./rules { Rewrite }
@@ -124,6 +125,7 @@ pub fn Deal.moves(self, seat: Seat) -> List<Move> { legal_moves(seat, @hands[Int
 pub fn Deal.apply(edit self, seat: Seat, move: Move) -> Bool {
   claim result == is_legal(move, seat, (old @hands)[Int(seat)], old @board)
   claim if not result { identical(self, old self) }
+  claim if result { moves_left(@board) == moves_left(old @board) - 1 }
   claim if move is :play(_) { @board.rules == (old @board).rules }
   claim if result and move is :play(card) {
     all_plays(@board) == all_plays(old @board) + [Play { seat, card }]

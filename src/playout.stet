@@ -1,7 +1,7 @@
 // Plays an imagined hand to its end by rules of thumb, to see where a move might lead.
 import random { Rng }
-import ./board { Board, all_plays, winning_play }
-import ./cards { Card, Seat, hand_size, seat_count }
+import ./board { Board, moves_left, winning_play }
+import ./cards { Card, Seat }
 import ./deal { Deal, Move }
 import ./rules { worth }
 import ./scoring { Scores, preview, scores }
@@ -13,10 +13,10 @@ const whim_odds = 5
 const ducking_cost = 6
 
 pub fn final_scores(take imagined: Deal, edit rng: Rng) -> Scores {
+  claim terminates
+
   while imagined.board.turn() is :play(seat) | :rewrite(seat) {
-    decreases (seat_count + 1) * hand_size
-      - all_plays(imagined.board).size
-      - imagined.board.amendments.size
+    decreases moves_left(imagined.board)
 
     move = rule_of_thumb(imagined.moves(seat), seat, imagined.board, edit rng)
     if not imagined.apply(seat, move) { panic("a move that's on offer is legal") }
