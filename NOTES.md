@@ -13,6 +13,9 @@
 5. Only a trick's winner rewrites, once for each trick, and changes just one rule's suit, rank or value.
 6. Everyone plays fair: in turn, from their own hand, following suit if they can. The highest card of the suit led takes the trick.
 7. The hand keeps moving. An opponent always comes up with a legal move, and doesn't keep me waiting.
+8. The game goes to the highest total of its four hands.
+9. Every hand is a fresh deal of the whole deck, and no card is ever lost or doubled.
+10. Each opponent plays with the temperament that the table shows. The rival that it watches is the one who leads the game, counting earlier hands.
 
 ## Other rules
 - You lead the first hand, and the first lead moves clockwise with each hand. A trick's winner leads the next trick.

@@ -33,19 +33,47 @@ Mags is greedy, Otto is cautious and Vex is spiteful. For each card or rewrite, 
 
 ## What's proved
 These hold for every call that returns.
-- An opponent makes the same choice however the cards that it can't see are placed.
-- In an imagined deal, nobody else holds a suit that they've failed to follow, a card that's been played, or one of the thinker's own cards.
-- A score is what the posted rules make that player's captured cards worth. Each line of the tally is its card's worth under those rules, and the lines add up to the score.
+
+**Opponents never peek.**
+- An opponent makes the same move, in any hand, however the cards that it can't see are placed.
+- No move lets a card into anyone's later guesses. Their seed takes a fixed step at each opponent's move, and your moves and new deals leave it alone.
+- An opponent thinks with its seat's temperament and everyone's earlier scores, and makes the move that it chose.
+
+**Every deal is whole, real or imagined.**
+- Each card is in just one place, each hand is the right size, and nobody holds a suit that they've failed to follow.
+- An imagined deal has the thinker's own cards, and the same plays and rules as the real one.
+
+**Scores match the posted rules.**
+- A score is what the posted rules make that player's captured cards worth.
+- The tally lists just the cards that a player took, each with its trick. Each rule's points are in that rule's column, and they add up to the card's worth. The lines add up to the score.
+- A total is this hand's score plus the earlier hands', as they were when each ended. The game's result comes from the totals, and the leaders are just those with the highest. Naming them on the screen is only tested.
 - A rewrite moves each score by just what its preview worked out.
-- A card is accepted exactly when it's played in turn, from the player's hand, and follows suit if it can. The highest card of the suit led takes the trick.
-- Each trick is followed by one rewrite, by its winner, before another card is played. It changes one rule's suit, rank or value, and nothing else in the rules.
+
+**Everyone plays fair.**
+- A card is accepted exactly when it's played in turn, from the player's hand, and follows suit if it can. It's then recorded. Play goes clockwise, the highest card of the suit led takes the trick, and its winner leads the next.
+- Each trick is followed by one rewrite, by its winner, before another card is played. It changes one rule's suit, rank or value, and nothing else changes the rules during a hand.
+- The rewrites on offer, and those that are accepted, are just those in the table above, less the rule that's wet.
+
+**The hand keeps moving.**
+- Until a hand is over, it's somebody's turn, and they have a legal move.
+- An opponent's search ends, and the move that it returns is legal. Given a choice, it plays out at least as many endings as it's asked to, which is 2,000 in a real game.
+
+**Where the proofs stop.**
+- They stop short of the drawing and the keys, and of how an imagined hand is played out and rated.
+- The shuffle and the first guess come from one seed. The proof that opponents never peek compares games with the same seed for guesses, so it wouldn't notice code that worked the deal out from that number.
+- The rules about what may change a game or its board cover their own methods, and not code that replaces one whole.
+- They take the claims of the `random` library as given.
 
 ## What's only tested
-- The screen and the keys, including that they show the proved numbers, and that the menu reaches every legal rewrite.
-- That each card is recorded as it's played and none is lost or doubled, that the tally lists just the cards a player took, and that the hands add up to the game's total.
-- The menu of values, and wet ink.
-- That imagined hands are the right size, and that every deal that fits is equally likely.
-- That opponents always find a move, think quickly, and outscore players who go by rules of thumb. That their move is legal is also checked each time they make one.
+- The screen and the keys. Two whole games are checked screen by screen against a plain count of the cards: the rules, scores, previews and face-up cards. Other tests read the final tally and the winners, and reach every legal rewrite from the menu.
+- That each hand is a fresh deal, that the shuffle is even, and that a game is four hands.
+- That every deal that fits can be imagined, and is equally likely.
+- That each temperament weighs points as it should, that the rival it watches is the game's leader, and that it picks the move that it rates best.
+- That opponents think quickly, and outscore players who go by rules of thumb.
+- That nothing panics. In particular, it isn't proved that an opponent's count of the deals that fit is never 0.
+
+## What's checked as it runs
+The game panics, rather than make a wrong move, if an opponent's move or the player's selection is refused, if an opponent has no deal to imagine, or if the next hand is dealt before this one is over.
 
 ## The code
 | Files in src/ | What they have |
