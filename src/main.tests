@@ -39,10 +39,10 @@ test "it says so if there's no terminal" {
 
 test "--seed chooses the cards" {
   run_as_written()
-  Env.arguments = ["--seed", "1"]
+  Env.arguments = ["--seed", "1619694"]  // Nobody can beat the sixth card, which is the K♥.
   Stdin.after(1s, "\r6\r")
   Stdin.after(5s, "q")
-  expect main() == 0 and Stdout.out.contains("You take the trick")
+  expect main() == 0 and Stdout.out.contains("You take the trick. It's worth +14")
 }
 
 test "without a seed, each run deals other cards" {

@@ -14,6 +14,10 @@ fn Player.new(seed: u64 = 1, size: (Int, Int) = (80, 24)) -> Player {
   player
 }
 
+// This deals the player J♠ Q♠ 8♥ 10♥ Q♥ K♥ A♥ 10♣, and each opponent just one heart. So however
+// they think, a lead of the K♥ takes the J♥, 9♥ and 7♥.
+const forced_trick_seed: u64 = 1619694
+
 fn Player.redraw(edit self) {
   frame = @session.render((edit provider) => with ui.View = edit provider { show(edit @app) })
   @screen = frame.text()
@@ -90,11 +94,26 @@ test "Enter does nothing out of turn, and Space never plays a card" {
   expect player.app.game.board().current.size == 1
 }
 
+// Plays on until the player has to follow suit, and also holds a card of another suit.
+fn Player.skip_to_barred_card(edit self) {
+  while not 0 < @app.playable().size < @app.game.your_sight().hand.size { @skip_step() }
+  @redraw()
+}
+
+// Takes the game one step further, without drawing it.
+fn Player.skip_step(edit self) {
+  match @app.stage() {
+    :your_play => @app.play_selected()
+    :your_rewrite => @app.make_selected_rewrite()
+    :hand_over => @app.deal_again()
+    else => @app.advance()
+  }
+}
+
 test "a card that doesn't follow suit can't be chosen" {
   var player = Player()
-  player.press("7\r")
-  while player.app.stage() != :your_play { player.press(" ") }
-  led = player.app.game.board().led_suit() else panic("an opponent won with a higher diamond")
+  player.skip_to_barred_card()
+  led = player.app.game.board().led_suit() else panic("any card may be led")
   expect player.app.game.your_sight().hand.any(card => card.suit == led)
   player.press(each("1", "2", "3", "4", "5", "6", "7", "8", left, right))
   expect player.app.selected_card()?.suit == led
@@ -108,10 +127,10 @@ test "the rules are posted beside the table" {
 }
 
 test "the sidebar shows who has taken each card, and what that scores" {
-  var player = Player()
+  var player = Player(forced_trick_seed)
   player.press("6\r   ")
-  expect player.sees("♥ Y · · · Y · Y ·") and player.sees("♣ · · · Y · · · ·")
-  expect player.sees("You +10 +10")
+  expect player.sees("♥ Y · Y · Y · Y ·") and player.sees("♣ · · · · · · · ·")
+  expect player.sees("You +14 +14")
 }
 
 test "an opponent's rewrite is posted as wet, and a tall screen lists it" {
@@ -125,19 +144,19 @@ test "an opponent's rewrite is posted as wet, and a tall screen lists it" {
 const up = "\x1b[A"
 const down = "\x1b[B"
 
-// Takes the first trick, which is K♥ J♥ 10♣ 7♥.
+// Takes the first trick, which is K♥ J♥ 9♥ 7♥.
 fn first_winner() -> Player {
-  var player = Player()
+  var player = Player(forced_trick_seed)
   player.press("6\r    ")
   player
 }
 
 test "the preview lists each rewrite of a rule with its effect on everyone" {
   var player = first_winner()
-  expect ["Rewrite rule 1: Hearts ♥ +3", "▸ Hearts ♥ +2 -3 · · ·", "Hearts ♥ -3 -18 · · ·"].all(
+  expect ["Rewrite rule 1: Hearts ♥ +3", "▸ Hearts ♥ +2 -4 · · ·", "Hearts ♥ -3 -24 · · ·"].all(
     text => player.sees(text)
   )
-  expect player.sees("Clubs ♣ +3 -6 · · ·") and player.sees("You +10 → +7")
+  expect player.sees("Clubs ♣ +3 -12 · · ·") and player.sees("You +14 → +10")
   player.press("3")
   expect player.sees("Rewrite rule 3: Jacks +2") and player.sees("Jacks -4 -6 · · ·")
 }
@@ -153,7 +172,7 @@ test "a rewrite is announced, and the new rule is posted" {
   var player = first_winner()
   player.press("{down.repeat(4)}\r")
   expect player.sees("You rewrite rule 1") and player.sees("Hearts ♥ +3 → Hearts ♥ -3")
-  expect player.sees("-18 · · ·") and player.sees("You -8 -8")
+  expect player.sees("-24 · · ·") and player.sees("You -10 -10")
   expect player.sees("1 Hearts ♥ -3 wet ink")
   player.wait(3s)
   expect player.sees("Your lead.")
@@ -169,9 +188,10 @@ fn Player.previewed_shifts(self) -> List<Int> {
 test "every legal rewrite can be reached, and does what its line says" {
   var player = Player(seed: each(1, 2, 3))
   while player.app.stage() != :your_rewrite or player.app.game.board().tricks.size < 2 {
-    player.press(if player.app.stage() is :your_play | :your_rewrite { "{left}\r" } else { " " })
+    player.skip_step()
   }
 
+  player.redraw()
   before = player.app.game.totals()
   var reached = List<Rewrite>()
   for _ in 0..3 {
@@ -196,21 +216,16 @@ fn Player.finish_hand(edit self) {
 
 // Finishes the hand more quickly, by not drawing each move.
 fn Player.skip_to_tally(edit self) {
-  while @app.stage() != :hand_over {
-    @app.advance()
-    @app.play_selected()
-    @app.make_selected_rewrite()
-  }
-
+  while @app.stage() != :hand_over { @skip_step() }
   @redraw()
 }
 
 test "the tally can be opened at any time, and the game waits" {
-  var player = Player()
+  var player = Player(forced_trick_seed)
   player.press("6\r   t")
   expect player.sees("Tally if the hand ended now") and player.sees("♥+3 ♣-1 J+2 Q♠-10 Sum")
-  expect player.sees("1 J♥ +3 · +2 · +5") and player.sees("1 10♣ · -1 · · -1")
-  expect player.sees("You: 4 cards, worth +10")
+  expect player.sees("1 J♥ +3 · +2 · +5") and player.sees("1 9♥ +3 · · · +3")
+  expect player.sees("You: 4 cards, worth +14")
   player.wait(1m)
   player.press(right)
   expect player.sees("Mags: 0 cards, worth 0")
