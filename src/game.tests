@@ -1,6 +1,6 @@
 import ./cards { Card }
 import ./guessing { Possibilities }
-import ./helpers { MoveCount, moves_per_hand, random_deal }
+import ./helpers { MoveCount, card, moves_per_hand, random_deal }
 import ./rules { opening_rules }
 
 fn finish_hand(edit game: Game) {
@@ -70,6 +70,15 @@ test "swapping hidden cards changes neither an opponent's move nor its next gues
   game.move_opponent(10)
   swapped.move_opponent(10)
   expect game.board() == swapped.board() and game.inspiration == swapped.inspiration
+}
+
+test "an opponent with the same cards answers the same lead alike, whichever seed dealt them" {
+  var game = Game.new(7183), other = Game.new(7513)
+  expect game.make_your_move(:play(card("8♣"))) and other.make_your_move(:play(card("8♣")))
+  expect game.deal.sight(:west) == other.deal.sight(:west)
+  game.move_opponent(opponent.full_effort)
+  other.move_opponent(opponent.full_effort)
+  expect game.board().current == other.board().current
 }
 
 // Returns how an opponent rates the end of a hand. It doesn't use the opponents' own code.
