@@ -107,12 +107,11 @@ pub fn Game.after_opponent(self, effort: Effort) -> Game {
   next
 }
 
-// Says whether two games agree in all that this player knows, and in the seed of the next guess.
+// Says whether two games agree in all that this player knows.
 fn look_alike(a: Game, b: Game, seat: Seat) -> Bool {
   a.deal.board == b.deal.board
     and a.deal.sight(seat).hand == b.deal.sight(seat).hand
     and a.earlier_hands == b.earlier_hands
-    and a.inspiration == b.inspiration
 }
 
 // However the other players' cards lie, and whatever shuffle put them there, an opponent makes the

@@ -58,18 +58,19 @@ fn random_game(seed: u32, hand: HandNumber, moves: MoveCount) -> Game {
   Game { ..Game.new(seed), deal: random_deal(seed, moves), earlier_hands }
 }
 
-test "swapping hidden cards changes neither an opponent's move nor its next guess" (
+test "neither the hidden cards nor the game's seed changes an opponent's move" (
   seed: u32,
+  other_seed: u64,
   hand: HandNumber,
   moves: MoveCount,
 ) {
   var game = random_game(seed, hand, moves), rng = random.new(seed)
   seat = game.opponent_to_move() else return
   deal = Possibilities(game.deal.sight(seat)).imagine(edit rng)
-  var swapped = Game { ..game, deal, shuffler: rng }
+  var swapped = Game { ..Game.new(other_seed), deal, earlier_hands: game.earlier_hands }
   game.move_opponent(10)
   swapped.move_opponent(10)
-  expect game.board() == swapped.board() and game.inspiration == swapped.inspiration
+  expect game.board() == swapped.board()
 }
 
 test "an opponent with the same cards answers the same lead alike, whichever seed dealt them" {
