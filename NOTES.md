@@ -25,4 +25,4 @@
 - The game waits while the help or the tally is open, or the terminal is smaller than 80 by 24.
 - q quits at once, and nothing is saved. It exits with 0, and Ctrl-C with 130.
 - After the fourth hand, n starts a new game with new cards.
-- A seed also fixes the opponents' guesses, so the same moves from you give the same game.
+- An opponent always makes the same move in the same position, so the same seed and the same moves from you give the same game.

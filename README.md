@@ -35,8 +35,7 @@ Mags is greedy, Otto is cautious and Vex is spiteful. For each card or rewrite, 
 These hold for every call that returns.
 
 **Opponents never peek.**
-- An opponent makes the same move, in any hand, however the cards that it can't see are placed.
-- No move lets a card into anyone's later guesses. Their seed takes a fixed step at each opponent's move, and your moves and new deals leave it alone.
+- An opponent makes the same move in any two games in which it has the same cards and has seen the same plays, rewrites and scores, wherever the other cards are and whatever seed dealt them.
 - An opponent thinks with its seat's temperament and everyone's earlier scores, and makes the move that it chose.
 
 **Every deal is whole, real or imagined.**
@@ -60,7 +59,6 @@ These hold for every call that returns.
 
 **Where the proofs stop.**
 - They stop short of the drawing and the keys, and of how an imagined hand is played out and rated.
-- The shuffle and the first guess come from one seed. The proof that opponents never peek compares games with the same seed for guesses, so it wouldn't notice code that worked the deal out from that number.
 - The rules about what may change a game or its board cover their own methods, and not code that replaces one whole.
 - They take the claims of the `random` library as given.
 

@@ -25,35 +25,14 @@ pub table temperament_at(seat: Seat) -> Temperament? {
   :east  => :spiteful
 }
 
-pub type Game {
-  deal: Deal,
-  pub readonly earlier_hands: List<Scores> = [],
-  shuffler: Rng,
-  // This seeds the opponents' guesses. It's kept apart from the generator that dealt the cards.
-  inspiration: u64,
-}
-  // No other method, even one that's added later, can let a card into the opponents' guesses.
-  claim every method except [move_opponent] { @inspiration == old @inspiration }
-
+pub type Game { deal: Deal, pub readonly earlier_hands: List<Scores> = [], shuffler: Rng }
   // A hand's scores stay as they were banked until a new game starts.
   claim every method except [deal_next_hand, start_again] { @earlier_hands == old @earlier_hands }
 
 pub fn Game.new(seed: u64) -> Game {
-  claim result.inspiration == first_inspiration(seed)
-
   var shuffler = random.stream(seed, 0)
   deal = Deal.shuffled(you, edit shuffler)
-  Game { deal, shuffler, inspiration: first_inspiration(seed) }
-}
-
-fn first_inspiration(seed: u64) -> u64 {
-  var guesser = random.stream(seed, 1)
-  guesser.next()
-}
-
-fn next_inspiration(inspiration: u64) -> u64 {
-  var guesser = random.new(inspiration)
-  guesser.next()
+  Game { deal, shuffler }
 }
 
 pub fn Game.board(self) -> read Board { @deal.board }
@@ -76,28 +55,24 @@ pub fn Game.opponent_to_move(self) -> Seat? {
 
 fn Game.opponent_choice(self, seat: Seat, effort: Effort) -> Move {
   temperament = temperament_at(seat) else panic("only an opponent is asked")
-  opponent.choose(@deal.sight(seat), temperament, @banked(), effort, @inspiration)
+  opponent.choose(@deal.sight(seat), temperament, @banked(), effort)
 }
 
 pub fn Game.move_opponent(edit self, effort: Effort) {
-  // One opponent's cards can't reach another through the seed of their guesses.
-  claim @inspiration == next_inspiration(old @inspiration)
-
   // It thinks with the temperament that the table shows, and knows everyone's earlier scores.
-  claim before opponent.choose(sight, temperament, banked, given_effort, _) {
+  claim before opponent.choose(sight, temperament, banked, given_effort) {
     temperament_at(sight.seat) == temperament and given_effort == effort and every player: Seat {
       banked[Int(player)] == banked_score(old @earlier_hands, player)
     }
   }
 
   // The move that it makes is the one that it chose.
-  claim any opponent.choose(sight, _, _, _, _) returned move {
+  claim any opponent.choose(sight, _, _, _) returned move {
     sight == (old @deal).sight(sight.seat) and @deal == (old @deal).after(sight.seat, move)
   }
 
   seat = @opponent_to_move() else panic("it's an opponent's turn")
   if not @deal.apply(seat, @opponent_choice(seat, effort)) { panic("an opponent's move is legal") }
-  @inspiration = next_inspiration(@inspiration)
 }
 
 // Returns the game as `move_opponent` would leave it, for claims to use.

@@ -1,7 +1,7 @@
 // How a computer player chooses a card or a rewrite. It's given a Sight and never a real Deal, so
 // it has nothing to peek at.
 import random
-import ./cards { Seat }
+import ./cards { Seat, deck }
 import ./deal { Move, Sight, is_legal }
 import ./guessing { Possibilities }
 import ./playout
@@ -28,14 +28,20 @@ fn Temperament.satisfaction(self, seat: Seat, outcome: Scores, banked: Scores) -
   own * (if own > 0 { @gain_weight } else { @loss_weight }) - best_rival * @rival_weight
 }
 
+// Gives each decision its own guesses, by numbering which cards are held, played and hidden. The
+// seed comes from the Sight so that it can't say anything about the hidden cards.
+fn guessing_seed(sight: Sight) -> Int {
+  var seed = 0
+  for card in deck {
+    place = if sight.hand.has(card) { 0 } else if sight.board.was_played(card) { 1 } else { 2 }
+    seed = 3 * seed + place
+  }
+
+  seed
+}
+
 // Returns the move that turns out best over many imagined deals. It has to be this player's turn.
-pub fn choose(
-  sight: Sight,
-  temperament: Temperament,
-  banked: Scores,
-  effort: Effort,
-  seed: u64,
-) -> Move {
+pub fn choose(sight: Sight, temperament: Temperament, banked: Scores, effort: Effort) -> Move {
   claim sight.moves().has(result)
   claim is_legal(result, sight.seat, sight.hand, sight.board)
 
@@ -56,7 +62,7 @@ pub fn choose(
   if moves is [only] { return only }
 
   possible = Possibilities(sight)
-  var totals = List.filled(moves.size, 0), rng = random.new(seed)
+  var totals = List.filled(moves.size, 0), rng = random.new(guessing_seed(sight))
   for round in 0..effort.ceil_div(moves.size) {
     invariant playout.final_scores.calls.size == round * moves.size
 
