@@ -50,6 +50,7 @@ These hold for every call that returns.
 
 **Everyone plays fair.**
 - A card is accepted exactly when it's played in turn, from the player's hand, and follows suit if it can. It's then recorded. Play goes clockwise, the highest card of the suit led takes the trick, and its winner leads the next.
+- A move takes the card that's played out of its player's hand, and no other card changes hands.
 - Each trick is followed by one rewrite, by its winner, before another card is played. It changes one rule's suit, rank or value, and nothing else changes the rules during a hand.
 - The rewrites on offer, and those that are accepted, are just those in the table above, less the rule that's wet.
 

@@ -131,6 +131,18 @@ pub fn Deal.apply(edit self, seat: Seat, move: Move) -> Bool {
     all_plays(@board) == all_plays(old @board) + [Play { seat, card }]
   }
 
+  // A player keeps every card that they were dealt until they play it.
+  claim if result and move is :play(card) {
+    every holder: Seat {
+      @hands[Int(holder)]
+        == if holder == seat {
+          (old @hands)[Int(seat)].filter(other => other != card)
+        } else {
+          (old @hands)[Int(holder)]
+        }
+    }
+  }
+
   claim if result and move is :rewrite(rewrite) {
     @board.rules == rewrite.applied_to((old @board).rules)
       and @board.tricks == (old @board).tricks

@@ -79,6 +79,14 @@ test "no card is ever lost or doubled" (seed: u32, move_count: MoveCount) {
   expect found.size == 32 and deck.all(wanted => found.has(wanted))
 }
 
+test "each player plays just the cards that they were dealt" (seed: u32) {
+  dealt = random_deal(seed, 0)
+  plays = random_deal(seed, moves_per_hand).board.tricks.flat_map(trick => copy trick.plays[..])
+  for seat in Seat.all {
+    expect deck.filter(held => plays.has(Play { seat, card: held })) == dealt.sight(seat).hand
+  }
+}
+
 test "the moves on offer are the ones accepted" (seed: u32, move_count: MoveCount, seat: Seat) {
   deal = random_deal(seed, move_count)
   candidates = deck.map(held => Move.play(held)) + [0, 1, 2, 3].flat_map(slot => {
