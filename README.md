@@ -53,6 +53,7 @@ These hold for every call that returns.
 - A move takes the card that's played out of its player's hand, and no other card changes hands.
 - Each trick is followed by one rewrite, by its winner, before another card is played. It changes one rule's suit, rank or value, and nothing else changes the rules during a hand.
 - The rewrites on offer, and those that are accepted, are just those in the table above, less the rule that's wet.
+- Opening the tally or the help, or choosing a card or a rewrite, never changes the game. Confirming makes just the move that's selected, and dealing again keeps every hand's scores until the game is over.
 
 **The hand keeps moving.**
 - Until a hand is over, it's somebody's turn, and they have a legal move.
@@ -60,7 +61,7 @@ These hold for every call that returns.
 
 **Where the proofs stop.**
 - They stop short of the drawing and the keys, and of how an imagined hand is played out and rated.
-- The rules about what may change a game or its board cover their own methods, and not code that replaces one whole.
+- The rules about what may change a game or its board cover their own methods. The limits in package.stet keep other modules from making a new one, but nothing rules out putting back an earlier copy.
 - They take the claims of the `random` library as given.
 
 ## What's only tested

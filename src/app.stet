@@ -3,6 +3,7 @@ import ./cards { Card, Seat }
 import ./game { Game, you }
 import ./opponent { Effort }
 import ./rules { Rewrite }
+import ./scoring { scores }
 
 // What the game is waiting for.
 pub type Stage =
@@ -31,6 +32,11 @@ pub type App {
 }
   // The interface sees the player's cards, so it mustn't have a say in how hard opponents think.
   claim every method { @effort == old @effort }
+
+  // Looking around and choosing never change the game. Each of these four says how it does.
+  claim every method except [deal_again, advance, play_selected, make_selected_rewrite] {
+    identical(@game, old @game)
+  }
 
 pub fn App.new(take game: Game, effort: Effort) -> App {
   claim result.effort == effort
@@ -70,6 +76,11 @@ pub fn App.step_tally(edit self, step: Int) { @inspect(neighbor(Seat.all, @tally
 // Deals the next hand, or the first of a new game.
 pub fn App.deal_again(edit self) {
   require @stage() == :hand_over
+
+  // No hand's scores are thrown away until the game is over.
+  claim if not (old @game).is_over() {
+    @game.earlier_hands == (old @game).earlier_hands + [scores((old @game).board())]
+  }
 
   if @game.is_over() { @game.start_again() } else { @game.deal_next_hand() }
   @open(:card_table)
@@ -126,6 +137,12 @@ pub fn App.step_card(edit self, step: Int) {
 }
 
 pub fn App.play_selected(edit self) {
+  claim if (old self).selected_card() is some(selected) {
+    identical(@game, (old @game).after_your_move(:play(selected)))
+  } else {
+    identical(@game, old @game)
+  }
+
   card = @selected_card() else return
   if not @game.make_your_move(:play(card)) { panic("only a playable card can be selected") }
   @after_move()
@@ -161,6 +178,12 @@ pub fn App.step_rewrite(edit self, step: Int) {
 }
 
 pub fn App.make_selected_rewrite(edit self) {
+  claim if (old self).selected_rewrite() is some(selected) {
+    identical(@game, (old @game).after_your_move(:rewrite(selected)))
+  } else {
+    identical(@game, old @game)
+  }
+
   rewrite = @selected_rewrite() else return
   if not @game.make_your_move(:rewrite(rewrite)) { panic("only a legal rewrite can be selected") }
   @after_move()

@@ -48,6 +48,13 @@ pub fn Game.make_your_move(edit self, move: Move) -> Bool {
   @deal.apply(you, move)
 }
 
+// Returns the game as `make_your_move` would leave it, for claims to use.
+pub fn Game.after_your_move(self, move: Move) -> Game {
+  var next = copy self
+  _ = next.make_your_move(move)
+  next
+}
+
 // Returns the opponent whose turn it is.
 pub fn Game.opponent_to_move(self) -> Seat? {
   if @board().turn() is :play(seat) | :rewrite(seat) and seat != you { seat } else { none }
