@@ -38,7 +38,8 @@ fn run_on_screen(edit app: App) -> ui.Ending {
 
 fn main() -> u8 {
   // Tests of the screen save time by giving opponents little effort, but a real game mustn't.
-  claim before App.new(_, effort) { effort == opponent.full_effort }
+  // The number is README.md's, so that lowering `full_effort` can't go unnoticed.
+  claim before App.new(_, effort) { effort >= 2000 }
 
   options = cli.read<Options>("winner-rewrites") catch e { return cli.report(e) }
   seed = options.seed else Random.bytes(8).load_le64(0)
