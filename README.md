@@ -68,7 +68,7 @@ These hold for every call that returns.
 - The screen and the keys. Two whole games are checked screen by screen against a plain count of the cards: the rules, scores, previews and face-up cards. Other tests read the final tally and the winners, and reach every legal rewrite from the menu.
 - That each hand is a fresh deal, that the shuffle is even, and that a game is four hands.
 - That every deal that fits can be imagined, and is equally likely.
-- That each temperament weighs points as it should, that the rival it watches is the game's leader, and that it picks the move that it rates best.
+- That each temperament weighs points as it should, that the rival it watches is the game's leader, and that it picks the move that it rates best over all the deals that fit. That is tested for a hand's last two rewrites, where the best can be worked out.
 - That opponents think quickly, and outscore players who go by rules of thumb.
 - That nothing panics. In particular, it isn't proved that an opponent's count of the deals that fit is never 0.
 

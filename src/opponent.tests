@@ -47,6 +47,40 @@ test "the last rewrite is the best one, since nothing is left to guess" (
   }
 }
 
+// Returns each way to deal the three cards that are hidden from this player before the last trick.
+fn last_deals(sight: Sight) -> List<Deal> {
+  var rng = random.new(1), found = List<Deal>()
+  possible = Possibilities(sight)
+  while found.size < possible.count() { found.push_unique(possible.imagine(edit rng)) }
+  found
+}
+
+// The last trick plays itself, so each move's average over every deal that fits can be worked out.
+test "the seventh rewrite is chosen for all the deals that fit, and not for one guess" {
+  set_time_limit(120s)
+  var rng = random.new(1), shortfall = 0.0, one_guess_shortfall = 0.0
+  for seed in 0..120 {
+    temperament = Temperament.all[seed % 3]
+    deal = random_deal(u32(seed), moves_per_hand - 6)
+    seat = mover(deal) else panic("a rewrite is due")
+    (moves, deals) = (deal.moves(seat), last_deals(deal.sight(seat)))
+    averages = Map.of(moves, move => {
+      total = deals.sum(imagined => {
+        outcome = playout.final_scores(imagined.after(seat, move), edit rng)
+        temperament.satisfaction(seat, outcome, nothing_banked)
+      })
+
+      (move, F64(total) / F64(deals.size))
+    })
+
+    best = averages.values().max() else panic("there's a move")
+    shortfall += best - averages[quick_choice(deal, seat, temperament, full_effort)]
+    one_guess_shortfall += best - averages[quick_choice(deal, seat, temperament, 1)]
+  }
+
+  expect 5.0 * shortfall < one_guess_shortfall
+}
+
 test "each temperament outscores players who only go by rules of thumb" {
   set_time_limit(120s)
   temperament = each(Temperament.all)
