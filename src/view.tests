@@ -2,10 +2,11 @@ import random
 import ./board { Board, Play }
 import ./cards { Card, Rank, Suit, deck }
 import ./game { Game }
+import ./paper { Face }
 import ./rules { Rewrite, Rule, Rules }
 
 // Runs the view with no terminal.
-type Player { app: App, session: ui.Session, screen: Text = "" }
+type Player { app: App, session: ui.Session, screen: Text = "", runs: List<Run> = [] }
 
 // With seed 1, the player is dealt J♠ Q♠ 8♥ 10♥ Q♥ K♥ 8♦ 9♦.
 fn Player.new(seed: u64 = 1, size: (Int, Int) = (80, 24)) -> Player {
@@ -21,6 +22,7 @@ const forced_trick_seed: u64 = 1619694
 fn Player.redraw(edit self) {
   frame = @session.render((edit provider) => with ui.View = edit provider { show(edit @app) })
   @screen = frame.text()
+  @runs = frame.runs().flat_map(row => row)
 }
 
 fn Player.press(edit self, keys: Str) {
@@ -412,18 +414,76 @@ fn Player.face_up_cards(self) -> Map<Card, Int> {
   found
 }
 
-// Only the player's hand and the trick are face up, unless a sheet is covering the trick.
-fn Player.check_cards(self) {
+// Returns the plays that should be on the table, which is none while the menu covers them.
+fn Player.trick(self) -> List<Play> {
   board = @app.game.board()
-  trick = match (@app.stage(), board.turn(), board.tricks.last()) {
+  match (@app.stage(), board.turn(), board.tricks.last()) {
     (:your_rewrite, _, _) => []
     (_, :rewrite(_), some(finished)) => copy finished.plays[..]
     else => board.current
   }
+}
 
-  visible = @app.game.your_sight().hand + trick.map(play => play.card)
+// Only the player's hand and the trick are face up.
+fn Player.check_cards(self) {
+  visible = @app.game.your_sight().hand + @trick().map(play => play.card)
   expect @face_up_cards()
     == Map.of(visible, card => (card, counted_worth(@previewed_rules(), card)))
+}
+
+// Returns the row and the middle column of a card's label, on a table of the smallest size.
+fn Player.place_of_card(self, card: Card) -> (Int, Int) { @place_of("│{card.label().pad_end(3)}│") }
+
+// Each card lies on its player's side, and the highest of the suit led is lit, as is the selection.
+fn Player.check_trick(self) {
+  trick = @trick()
+  for play in trick {
+    (row, column) = @place_of_card(play.card)
+    (middle_row, center) = (@place_of("greedy").0, @place_of("cautious").1)
+    expect match play.seat {
+      :west => column < center - 2
+      :east => column > center + 2
+      :north => row < middle_row and (column - center).abs() <= 2
+      :south => row > middle_row and (column - center).abs() <= 2
+    }
+  }
+
+  followers = trick.filter(play => play.card.suit == trick[0].card.suit)
+  best = followers.max_by(play => Int(play.card.rank))?.card
+  lit = @runs.filter(run => run.style.background == Face.lit.paper).map(run => run.text)
+  for card in deck {
+    expect lit.has(card.label()) == (card == best or card == @app.selected_card())
+  }
+}
+
+// The line below the table says what the player has to play.
+fn Player.check_prompt(self) {
+  if @app.stage() != :your_play { return }
+  prompt = match @app.game.board().current.first()?.card.suit {
+    none => "Your lead."
+    some(led) if @app.game.your_sight().hand.any(card => card.suit == led) => "Follow {led.name}"
+    some(led) => "You have no {led.name}"
+  }
+
+  expect @sees(prompt)
+}
+
+// The digit that's printed below a card or on a rule's tab is the key that chooses it.
+fn Player.check_digits(edit self) {
+  for card in @app.playable() {
+    (_, column) = @place_of_card(card)
+    @press("{@screen.lines()[@place_of("▸ You").0 - 1].char_list()[column]}")
+    expect @app.selected_card() == card
+  }
+
+  if @app.stage() != :your_rewrite { return }
+  board = copy @app.game.board()
+  for slot, rule in board.rules {
+    if board.amendments.last()?.slot == slot { continue }
+    expect @sees("{slot + 1} {look.shorthand(rule)}")
+    @press("{slot + 1}")
+    expect @sees("Rewrite rule {slot + 1}: {worded(rule)}")
+  }
 }
 
 // Each seat shows its score, how many cards it has left, and the suits that it's failed to follow.
@@ -469,6 +529,8 @@ fn Player.check_sheet(self) {
       expect @sees("│ {marker}{worded(rule)} {shifts} │")
     }
   } else if @app.stage() == :showing_rewrite and board.amendments.last() is some(latest) {
+    author = if latest.seat == you { "You rewrite" } else { "{player_name(latest.seat)} rewrites" }
+    expect @sees("{author} rule {latest.slot + 1}")
     earlier = with_rule(board.rules, latest.slot, latest.before)
     expect @sees("│ {worded(latest.before)} → {worded(board.rules[latest.slot])} │")
     expect @sees("Scores move by {worded_shifts(board, earlier, board.rules)} │")
@@ -497,11 +559,14 @@ test "every screen of a game tells the truth, and opponents need no key to move"
     for _ in 0..56 {
       is_your_turn = player.app.stage() is :your_play | :your_rewrite
       if is_your_turn {
+        player.check_digits()
         player.press(right.repeat(rng.below(8)) + down.repeat(rng.below(13)))
       }
 
       player.check_sidebar()
       player.check_cards()
+      player.check_trick()
+      player.check_prompt()
       player.check_seats()
       player.check_sheet()
       if is_your_turn { player.check_enter() } else { player.wait(3s) }
