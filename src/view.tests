@@ -578,6 +578,43 @@ test "every screen of a game tells the truth, and opponents need no key to move"
   }
 }
 
+// Counts the corners on the table, without the sidebar's.
+fn Player.corner_counts(self) -> List<Int> {
+  table_rows = @screen.lines().map(line => line.split_text("█").get(1) else "").join("")
+  ["╭", "╮", "╰", "╯"].map(corner => table_rows.count(corner))
+}
+
+// The widths are on each side of every change in the cards' size.
+test "nothing covers a card or a seat, at any size" {
+  var player = Player()
+  player.skip_to_tally()
+  player.press("n   ")  // Mags leads the second hand, so the table is as full as it gets.
+  columns = each(80, 94, 95, 110, 111, 126, 127, 200)
+  for rows in 24..=42 {
+    player.session.resize((columns, rows))
+    player.redraw()
+    expect player.corner_counts() == [8 + 3; 4]
+    expect player.screen.count("▊") == 3 * 7
+    cards = player.app.game.your_sight().hand + player.trick().map(play => play.card)
+    expect cards.all(card => player.sees("│{card.label()}"))
+    expect Seat.all.all(seat => player.screen.count(" {player_name(seat)} 0 ") == 1)
+  }
+}
+
+test "a full trick, and then the longest menu, fit with the hand at any size" {
+  var player = Player(forced_trick_seed)
+  player.press("6\r   ")
+  columns = each(80, 94, 95, 110, 111, 126, 127, 200)
+  for (keys, boxes) in [("", 7 + 4), (" 4", 7 + 1)] {
+    player.press(keys)
+    for rows in 24..=42 {
+      player.session.resize((columns, rows))
+      player.redraw()
+      expect player.corner_counts() == [boxes; 4]
+    }
+  }
+}
+
 test "all of the help fits on the smallest screen, and the game waits for it" {
   var player = Player()
   player.press("\r?")
