@@ -35,7 +35,7 @@ Mags is greedy, Otto is cautious and Vex is spiteful. For each card or rewrite, 
 These hold for every call that returns.
 
 **Opponents never peek.**
-- An opponent makes the same move in any two games in which it has the same cards and has seen the same plays, rewrites and scores, wherever the other cards are and whatever seed dealt them.
+- An opponent makes the same move in any two games in which it has the same hand and has seen the same plays, rewrites and scores, wherever the other cards are and whatever seed dealt them.
 - An opponent thinks with its seat's temperament and everyone's earlier scores, and makes the move that it chose.
 
 **Every deal is whole, real or imagined.**
@@ -57,7 +57,7 @@ These hold for every call that returns.
 
 **The hand keeps moving.**
 - Until a hand is over, it's somebody's turn, and they have a legal move.
-- An opponent's search ends, and the move that it returns is legal. Given a choice, it plays out at least as many endings as it's asked to, which is 2,000 in a real game.
+- An opponent's search ends, and the move that it returns is legal. Given a choice, it plays out at least as many endings as it's asked to, and a real game asks for at least 2,000.
 
 **Where the proofs stop.**
 - They stop short of the drawing and the keys, and of how an imagined hand is played out and rated.
@@ -65,10 +65,10 @@ These hold for every call that returns.
 - They take the claims of the `random` library as given.
 
 ## What's only tested
-- The screen and the keys. Two whole games are checked screen by screen against a plain count of the cards: the rules, scores, previews and face-up cards. Other tests read the final tally and the winners, and reach every legal rewrite from the menu.
+- The screen and the keys. Two whole games are checked screen by screen against a plain count of the cards: the rules, scores, previews, prompts, face-up cards and the digits that choose them. Other tests read the final tally and the winners, reach every legal rewrite from the menu, and check that nothing covers a card on larger screens.
 - That each hand is a fresh deal, that the shuffle is even, and that a game is four hands.
 - That every deal that fits can be imagined, and is equally likely.
-- That each temperament weighs points as it should, that the rival it watches is the game's leader, and that it picks the move that it rates best over all the deals that fit. That is tested for a hand's last two rewrites, where the best can be worked out.
+- That each temperament weighs points as it should, that the rival it watches is the game's leader, and that it picks the move that it rates best. Its choices are compared with the best on average for a hand's last two rewrites, where that can be worked out.
 - That opponents think quickly, and outscore players who go by rules of thumb.
 - That nothing panics. In particular, it isn't proved that an opponent's count of the deals that fit is never 0.
 
