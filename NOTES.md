@@ -1,9 +1,6 @@
 # Notes
 
 ## Open questions about the spec
-- Does the last trick's winner rewrite a rule too? The spec says "whoever wins a trick", so here they do, and the hand is scored after that.
-- May a winner leave the rules alone? The spec says that they rewrite one, so here they can't pass.
-- May any rule be rewritten at any time? The menu is left to the builder, and here the rule that was rewritten last is off it for one trick. Otherwise two players could spend a hand flipping hearts back and forth.
 - What should the digit of a card that can't be played do, or that of the wet rule? Here it's ignored, so Enter straight after it confirms whatever was selected before. It could clear the selection and say why.
 
 ## What must always hold
@@ -19,10 +16,14 @@
 10. Each opponent plays with the temperament that the table shows. The rival that it watches is the one who leads the game, counting earlier hands.
 
 ## Other rules
+- The last trick's winner rewrites too, and the hand is scored after that.
+- A winner can't pass.
+- The rule that was rewritten last is wet ink, and off the menu for one trick. Otherwise two players could spend a hand flipping hearts back and forth.
 - You lead the first hand, and the first lead moves clockwise with each hand. A trick's winner leads the next trick.
 - Players who tie for the highest score share the hand or the game.
 - Two rules may cover the same cards, and even be identical.
-- A preview counts only the cards that have been captured. The cards in your hand show what they'd be worth, too. The sidebar keeps showing the selected rewrite's effect while the tally or the help is open.
+- A preview counts only the cards that have been captured. The cards in your hand show what they'd be worth, too.
+- The sidebar keeps the selected rewrite's effect while the tally or the help is open.
 - The game waits while the help or the tally is open, or the terminal is smaller than 80 by 24.
 - q quits at once, and nothing is saved. It exits with 0, and Ctrl-C with 130.
 - After the fourth hand, n starts a new game with new cards.
