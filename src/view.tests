@@ -2,6 +2,8 @@ import random
 import ./board { Board, Play }
 import ./cards { Card, Rank, Suit, deck }
 import ./game { Game }
+import ./helpers { cards_of }
+import ./opponent { Effort, full_effort }
 import ./paper { Face }
 import ./rules { Rewrite, Rule, Rules }
 
@@ -9,8 +11,8 @@ import ./rules { Rewrite, Rule, Rules }
 type Player { app: App, session: ui.Session, screen: Text = "", runs: List<Run> = [] }
 
 // With seed 1, the player is dealt J♠ Q♠ 8♥ 10♥ Q♥ K♥ 8♦ 9♦.
-fn Player.new(seed: u64 = 1, size: (Int, Int) = (80, 24)) -> Player {
-  var player = Player { app: App.new(Game.new(seed), 1), session: ui.Session.new(size) }
+fn Player.new(seed: u64 = 1, size: (Int, Int) = (80, 24), effort: Effort = 1) -> Player {
+  var player = Player { app: App.new(Game.new(seed), effort), session: ui.Session.new(size) }
   player.press("\r")  // This closes the help that a game opens with.
   player
 }
@@ -676,4 +678,38 @@ test "the tally has room for the longest rule" {
   var player = first_winner()
   player.press("4{down.repeat(9)}\rt")
   expect player.sees("Trick Card ♥+3 ♣-1 J+2 10♠-10 Sum")
+}
+
+// This and `second_winner` meet the opponents of a real game, so they depend on how those play.
+fn following_hearts() -> Player {
+  var player = Player(seed: 3, effort: full_effort)
+  player.press("{left}\r")
+  while player.app.game.board().current.first()?.card.label() != "8♥" { player.skip_step() }
+  player.redraw()
+  expect player.app.game.your_sight().hand == cards_of("Q♠ 7♥ 10♥ 7♣ K♣ 8♦")
+  expect player.sees("Your turn. Follow hearts ♥.")
+  player
+}
+
+// Takes the first choice at each turn, until the player is to rewrite after the second trick.
+fn second_winner(seed: u64) -> Player {
+  var player = Player(seed, effort: full_effort)
+  while player.app.game.board().tricks.size < 2 { player.skip_step() }
+  player.press(" ")
+  expect player.app.stage() == :your_rewrite
+  player
+}
+
+test "Enter plays no other card after the digit of one that can't be played" {
+  var player = following_hearts()
+  player.press("1\r")
+  expect player.app.game.your_sight().hand == cards_of("Q♠ 7♥ 10♥ 7♣ K♣ 8♦")
+}
+
+test "Enter rewrites no other rule after the wet rule's digit" {
+  var player = second_winner(seed: 11)
+  expect player.sees("4 The Q♠ +10 wet ink") and player.sees("Rewrite rule 1: Hearts ♥ +3")
+  rules = player.app.game.board().rules
+  player.press("4\r")
+  expect player.app.game.board().rules == rules
 }
