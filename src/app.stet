@@ -1,8 +1,9 @@
 // The state of the interface, and what the player can do to it. It knows nothing about the screen.
 import ./cards { Card, Seat }
+import ./deal { is_legal }
 import ./game { Game, you }
 import ./opponent { Effort }
-import ./rules { Rewrite }
+import ./rules { Rewrite, Slot }
 import ./scoring { scores }
 
 // What the game is waiting for.
@@ -28,7 +29,7 @@ pub type App {
   chosen_rewrite: Rewrite? = none,
   opened: Page = :help,
   pub readonly tally_seat: Seat = you,
-  pub tally_row: Size = 0,
+  pub readonly tally_row: Size = 0,
 }
   // The interface sees the player's cards, so it mustn't have a say in how hard opponents think.
   claim every method { @effort == old @effort }
@@ -37,6 +38,26 @@ pub type App {
   claim every method except [deal_again, advance, play_selected, make_selected_rewrite] {
     identical(@game, old @game)
   }
+
+  // With nothing selected, no move is made and nothing gets selected until the player chooses.
+  // `after_move` starts the next turn, so a method that calls it has to keep this rule for it.
+  claim every method except [
+    choose_card,
+    step_card,
+    choose_rule,
+    step_rule,
+    step_rewrite,
+    after_move,
+  ] {
+    if (old self).awaits_choice() { @awaits_choice() and identical(@game, old @game) }
+  }
+
+// Says whether it's the player's turn, and nothing is selected. Claims use this.
+fn App.awaits_choice(self) -> Bool {
+  @stage() is :your_play | :your_rewrite
+    and @selected_card() is none
+    and @selected_rewrite() is none
+}
 
 pub fn App.new(take game: Game, effort: Effort) -> App {
   claim result.effort == effort
@@ -70,6 +91,8 @@ pub fn App.inspect(edit self, seat: Seat) {
   @tally_seat = seat
   @tally_row = 0
 }
+
+pub fn App.scroll_tally(edit self, row: Size) { @tally_row = row }
 
 pub fn App.step_tally(edit self, step: Int) { @inspect(neighbor(Seat.all, @tally_seat, step)) }
 
@@ -126,6 +149,16 @@ pub fn App.selected_card(self) -> Card? { @chosen_card else @playable().first() 
 
 // Chooses the card at this position in the hand, if it may be played.
 pub fn App.choose_card(edit self, position: Int) {
+  // The card that was asked for is selected if it's legal, and otherwise none is.
+  spec hand = (old @game).your_sight().hand
+  claim if @stage() == :your_play {
+    if hand.get(position) is some(card) and is_legal(:play(card), you, hand, @game.board()) {
+      @selected_card() == card
+    } else {
+      @awaits_choice()
+    }
+  }
+
   if @game.your_sight().hand.get(position) is some(card) and @playable().has(card) {
     @chosen_card = card
   }
@@ -157,7 +190,16 @@ fn App.rewrites(self) -> List<Rewrite> {
 pub fn App.selected_rewrite(self) -> Rewrite? { @chosen_rewrite else @rewrites().first() }
 
 // Turns to the rule in this slot, if it may be rewritten.
-pub fn App.choose_rule(edit self, slot: Int) {
+pub fn App.choose_rule(edit self, slot: Slot) {
+  // A rewrite of the rule that was asked for is selected unless it's wet, and then none is.
+  claim if @stage() == :your_rewrite {
+    if @game.board().wet_slot() == slot {
+      @awaits_choice()
+    } else {
+      @selected_rewrite()?.slot == slot
+    }
+  }
+
   if @rewrites().first_where(rewrite => rewrite.slot == slot) is some(first) {
     @chosen_rewrite = first
   }

@@ -39,7 +39,7 @@ pub fn show(edit app: App) {
     ui.label(summary, style: seat_style(seat), align: :right)
   })
 
-  app.tally_row = row
+  app.scroll_tally(row)
 }
 
 fn player_tabs(hand_scores: Scores, selected: Seat) {

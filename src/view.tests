@@ -1,6 +1,7 @@
 import random
 import ./board { Board, Play }
 import ./cards { Card, Rank, Suit, deck }
+import ./deal { Move }
 import ./game { Game }
 import ./helpers { cards_of }
 import ./opponent { Effort, full_effort }
@@ -458,12 +459,14 @@ fn Player.check_trick(self) {
   }
 }
 
-// The line below the table says what the player has to play.
+// The line below the table says what the player has to do.
 fn Player.check_prompt(self) {
+  if @app.stage() == :your_rewrite { expect @sees("You rewrite one rule.") }
   if @app.stage() != :your_play { return }
   prompt = match @app.game.board().current.first()?.card.suit {
     none => "Your lead."
-    some(led) if @app.game.your_sight().hand.any(card => card.suit == led) => "Follow {led.name}"
+    some(led) if @app.game.your_sight().hand.any(card => card.suit == led) =>
+      "Your turn. Follow {led.name}"
     some(led) => "You have no {led.name}"
   }
 
@@ -522,14 +525,21 @@ fn Player.text_around(self, row: Int, column: Int) -> Text {
   cells.map(cell => "{cell}").join("").trim()
 }
 
+// The menu lists each rewrite of this rule with its shifts, and marks the one that's selected.
+fn Player.check_menu(self, slot: Int) {
+  board = @app.game.board()
+  expect @sees("Rewrite rule {slot + 1}: {worded(board.rules[slot])}")
+  for rule in board.rules[slot].alternatives() {
+    marker = if @app.selected_rewrite() == Rewrite { slot, rule } { "▸ " } else { "" }
+    shifts = worded_shifts(board, board.rules, with_rule(board.rules, slot, rule))
+    expect @sees("│ {marker}{worded(rule)} {shifts} │")
+  }
+}
+
 fn Player.check_sheet(self) {
   board = @app.game.board()
   if @app.selected_rewrite() is some(selected) {
-    for rule in board.rules[selected.slot].alternatives() {
-      marker = if rule == selected.rule { "▸ " } else { "" }
-      shifts = worded_shifts(board, board.rules, with_rule(board.rules, selected.slot, rule))
-      expect @sees("│ {marker}{worded(rule)} {shifts} │")
-    }
+    @check_menu(selected.slot)
   } else if @app.stage() == :showing_rewrite and board.amendments.last() is some(latest) {
     author = if latest.seat == you { "You rewrite" } else { "{player_name(latest.seat)} rewrites" }
     expect @sees("{author} rule {latest.slot + 1}")
@@ -712,4 +722,170 @@ test "Enter rewrites no other rule after the wet rule's digit" {
   rules = player.app.game.board().rules
   player.press("4\r")
   expect player.app.game.board().rules == rules
+}
+
+// A plain model of the player's choice during one turn, which shares no code with App.
+type Chooser {
+  hand: List<Card>,
+  board: Board,
+  selected: Move? = none,
+  shown_slot: Int = 0,  // the rule that the menu is on
+  reason: Text? = none,
+}
+
+// Takes the game on to the player's next turn, which begins with the first choice selected.
+fn Player.start_turn(edit self) -> Chooser {
+  while @app.stage() is not :your_play | :your_rewrite { @skip_step() }
+  @redraw()
+  var model = Chooser { hand: @app.game.your_sight().hand, board: @app.game.board() }
+  model.select(
+    if model.is_rewriting() { model.lines(model.dry_slots()[0])[0] } else { model.plays()[0] }
+  )
+  model
+}
+
+fn Chooser.is_rewriting(self) -> Bool { @board.turn() is :rewrite(_) }
+
+fn Chooser.plays(self) -> List<Move> {
+  followers = @hand.filter(card => card.suit == @board.current.first()?.card.suit)
+  (if followers.is_empty() { @hand } else { followers }).map(card => Move.play(card))
+}
+
+fn Chooser.dry_slots(self) -> List<Int> {
+  [0, 1, 2, 3].filter(slot => @board.amendments.last()?.slot != slot)
+}
+
+fn Chooser.lines(self, slot: Int) -> List<Move> {
+  @board.rules[slot].alternatives().map(rule => Move.rewrite(Rewrite { slot, rule }))
+}
+
+fn Chooser.select(edit self, move: Move) {
+  (@selected, @reason) = (move, none)
+  if move is :rewrite(rewrite) { @shown_slot = rewrite.slot }
+}
+
+fn Chooser.refuse(edit self, take reason: Text) { (@selected, @reason) = (none, reason) }
+
+fn Chooser.press_digit(edit self, digit: Int) {
+  if not 1 <= digit <= (if @is_rewriting() { 4 } else { 8 }) { return }
+  if @is_rewriting() {
+    if @dry_slots().has(digit - 1) {
+      @select(@lines(digit - 1)[0])
+    } else {
+      @refuse("Rule {digit} is wet ink. Pick another.")
+    }
+  } else if digit > @hand.size {
+    @refuse("You have no card {digit}.")
+  } else if @plays().has(:play(@hand[digit - 1])) {
+    @select(:play(@hand[digit - 1]))
+  } else {
+    led = @board.current[0].card.suit
+    @refuse("You can't play the {@hand[digit - 1].label()}. Follow {led.name} {led.symbol}.")
+  }
+}
+
+// Going back is going forward through the reversed list.
+fn following<T: Equal + Copy>(choices: [T], current: T?, goes_back: Bool) -> T {
+  ordered = if goes_back { choices.reversed() } else { copy choices }
+  at = ordered.find_where(choice => choice == current) else return ordered[0]
+  ordered[(at + 1) % ordered.size]
+}
+
+table Arrow | keys: Str | is_sideways: Bool | goes_back: Bool {
+  leftward  | left      | true              | true
+  rightward | right     | true              | false
+  upward    | up        | false             | true
+  downward  | down      | false             | false
+}
+
+fn Chooser.press_arrow(edit self, arrow: Arrow) {
+  match (@is_rewriting(), arrow.is_sideways) {
+    (false, true) => @select(following(@plays(), @selected, arrow.goes_back))
+    (false, false) => {}
+    (true, true) => @select(@lines(following(@dry_slots(), @shown_slot, arrow.goes_back))[0])
+    (true, false) => @select(following(@lines(@shown_slot), @selected, arrow.goes_back))
+  }
+}
+
+// Returns the cards that stand above the rest of the hand, on a table of the smallest size.
+fn Player.raised_cards(self) -> List<Card> {
+  label_row = if @app.stage() == :your_rewrite { 18 } else { 16 }
+  @app.game.your_sight().hand.filter(card => @place_of_card(card).0 != label_row)
+}
+
+fn Player.marked_line_count(self) -> Int { @screen.count("│  ▸ ") }
+fn Player.status_line(self) -> Text { @screen.lines()[22].trim() }
+
+// The screen shows the model's selection and no other, or else the reason that there's none.
+fn Player.check_choice(self, model: Chooser) {
+  card: Card? = if model.selected is some(:play(chosen)) { chosen } else { none }
+  rewrite: Rewrite? = if model.selected is some(:rewrite(chosen)) { chosen } else { none }
+  expect @app.selected_card() == card and @app.selected_rewrite() == rewrite
+  expect @raised_cards() == model.hand.filter(held => held == card)
+  expect @marked_line_count() == Int(rewrite is not none)
+  if model.is_rewriting() { @check_menu(model.shown_slot) }
+  @check_sidebar()
+  @check_cards()
+  @check_trick()
+  if model.reason is some(reason) { expect @status_line() == reason } else { @check_prompt() }
+}
+
+// None of these may change the choice, even with the keys that are pressed on the other pages.
+type Detour = tally | help | hurry | wait | shrink
+type Press = digit(Int) | arrow(Arrow) | enter | detour(Detour)
+
+fn random_press(edit rng: random.Rng) -> Press {
+  match rng.below(10) {
+    0..=3 => :digit(rng.below(10))
+    4..=6 => :arrow(Arrow.all[rng.below(Arrow.all.size)])
+    7 | 8 => :enter
+    else => :detour(Detour.all[rng.below(Detour.all.size)])
+  }
+}
+
+fn Player.take_detour(edit self, detour: Detour) {
+  match detour {
+    :tally => @press("t2{right}{down}\rt")
+    :help => @press("?2{right}{down}\r")
+    :hurry => @press(" ")
+    :wait => @wait(1m)
+    :shrink => {
+      @session.resize((79, 24))
+      @press("2{right}\r")
+      @session.resize((80, 24))
+      @redraw()
+    }
+  }
+}
+
+// A generated list of presses would seldom be long enough to meet a refusal, so these are drawn
+// from the seed, until the first hand has been played.
+test "whatever is pressed, Enter makes the move that was asked for and is shown, or none" (
+  seed: u64,
+) {
+  set_time_limit(120s)
+  var player = Player(seed), model = player.start_turn(), rng = random.new(seed)
+  while player.app.game.hand_number() == 1 {
+    press = random_press(edit rng)
+    var expected = copy player.app.game
+    match press {
+      :digit(digit) => {
+        player.press("{digit}")
+        model.press_digit(digit)
+      }
+      :arrow(arrow) => {
+        player.press(arrow.keys)
+        model.press_arrow(arrow)
+      }
+      :enter => {
+        player.press("\r")
+        if model.selected is some(move) { expect expected.make_your_move(move) }
+      }
+      :detour(detour) => player.take_detour(detour)
+    }
+
+    expect player.app.game.board() == expected.board()
+    if press == :enter and model.selected is not none { model = player.start_turn() }
+    player.check_choice(model)
+  }
 }
