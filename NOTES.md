@@ -1,7 +1,7 @@
 # Notes
 
 ## Open questions about the spec
-- What should the digit of a card that can't be played do, or that of the wet rule? Here it's ignored, so Enter straight after it confirms whatever was selected before. It could clear the selection and say why.
+- Should a digit that could never be a choice be refused too? That's 5 to 8 in the rewrite menu, and 9 and 0 anywhere. Here they're ignored like any other key, so Enter straight after one makes the move that's still shown as selected.
 
 ## What must always hold
 1. Opponents never peek. What they do depends only on their own cards and on what everyone has seen.
@@ -14,12 +14,22 @@
 8. The game goes to the highest total of its four hands.
 9. Every hand is a fresh deal of the whole deck, and no card is ever lost, doubled or moved to another player's hand.
 10. Each opponent plays with the temperament that the table shows. The rival that it watches is the one who leads the game, counting earlier hands.
+11. When the last choice that I asked for was refused, Enter makes no move until I choose again.
+12. Enter makes only the move that the screen shows as selected.
 
 ## Other rules
 - The last trick's winner rewrites too, and the hand is scored after that.
 - A winner can't pass.
 - The rule that was rewritten last is wet ink, and off the menu for one trick. Otherwise two players could spend a hand flipping hearts back and forth.
 - You lead the first hand, and the first lead moves clockwise with each hand. A trick's winner leads the next trick.
+- Each of your turns begins with the first choice selected.
+- On your turn, these digits are refused. Each clears the selection, and the status line says why:
+  - A card that you can't play: "You can't play the Q♠. Follow hearts ♥."
+  - A digit from 1 to 8 that's beyond your last card: "You have no card 7."
+  - The wet rule: "Rule 4 is wet ink. Pick another."
+- The latest reason stays until you select something, even after a visit to the tally or the help.
+- While nothing is selected, no card is raised. The menu stays on the rule that it showed, with each line's shifts and no line marked. The sidebar has no arrow, and your cards show their worth by the posted rules.
+- From no selection, → selects the first card that you may play, and ← the last. In the menu, ↓ selects the first line of the rule that's shown and ↑ the last, and ← and → go to that rule's neighbor.
 - Players who tie for the highest score share the hand or the game.
 - Two rules may cover the same cards, and even be identical.
 - A preview counts only the cards that have been captured. The cards in your hand show what they'd be worth, too.

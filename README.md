@@ -29,6 +29,8 @@ The rule that was rewritten last is *wet ink*, and the next winner has to pick a
 | Deal the next hand | n |
 | Get help, or quit | ? or q |
 
+If a digit asks for a card that you can't play or don't have, or for the wet rule, the status line says so, and Enter does nothing until you choose again.
+
 Mags is greedy, Otto is cautious and Vex is spiteful. For each card or rewrite, they imagine deals that fit what's been seen, and play out about 2,000 endings. That takes a tenth of a second or so at most.
 
 ## What's proved
@@ -55,6 +57,10 @@ These hold for every call that returns.
 - The rewrites on offer, and those that are accepted, are just those in the table above, less the rule that's wet.
 - Opening the tally or the help, or choosing a card or a rewrite, never changes the game. Confirming makes just the move that's selected, and dealing again keeps every hand's scores until the game is over.
 
+**A refused choice makes no move.**
+- Asking for a card selects that card if it may be played, and asking for a rule selects one of its rewrites unless it's wet. Otherwise nothing is selected.
+- With nothing selected, no move is made and nothing gets selected until you choose again. Which key asks for what, and that the screen shows the selection, are only tested.
+
 **The hand keeps moving.**
 - Until a hand is over, it's somebody's turn, and they have a legal move.
 - An opponent's search ends, and the move that it returns is legal. Given a choice, it plays out at least as many endings as it's asked to, and a real game asks for at least 2,000.
@@ -66,6 +72,7 @@ These hold for every call that returns.
 
 ## What's only tested
 - The screen and the keys. Two whole games are checked screen by screen against a plain count of the cards: the rules, scores, previews, prompts, face-up cards and the digits that choose them. Other tests read the final tally and the winners, reach every legal rewrite from the menu, and check that nothing covers a card on larger screens.
+- That Enter makes just the move that the screen shows as selected. Random keys are pressed for whole hands, and after each the selection, the status line and the game are compared with a plain model.
 - That each hand is a fresh deal, that the shuffle is even, and that a game is four hands.
 - That every deal that fits can be imagined, and is equally likely.
 - That each temperament weighs points as it should, that the rival it watches is the game's leader, and that it picks the move that it rates best. Its choices are compared with the best on average for a hand's last two rewrites, where that can be worked out.

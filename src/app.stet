@@ -1,4 +1,5 @@
 // The state of the interface, and what the player can do to it. It knows nothing about the screen.
+import ./board { dry_rule_has_a_rewrite, some_rewrite_is_on_menu }
 import ./cards { Card, Seat }
 import ./deal { is_legal }
 import ./game { Game, you }
@@ -18,6 +19,13 @@ pub type Stage =
 // The game only moves on while the table is showing.
 pub type Page = card_table | tally | help
 
+// Why the player can't have what they asked for. The menu stays on the rule that it had `shown`.
+pub type Refusal = barred_card(Card) | no_card(position: Int) | wet_rule(slot: Slot, shown: Slot)
+
+// What came of the player's latest choice in this turn. Until they make one, the first on offer is
+// selected, and after one that's refused, nothing is.
+type Choice = first_on_offer | card(Card) | rewrite(Rewrite) | refused(Refusal)
+
 pub type App {
   pub readonly game: Game,
   effort: Effort,
@@ -25,8 +33,7 @@ pub type App {
   is_lingering: Bool = false,
   // This counts moves and pauses, so that each gets a timer of its own.
   pub readonly beat: Int = 0,
-  chosen_card: Card? = none,
-  chosen_rewrite: Rewrite? = none,
+  choice: Choice = :first_on_offer,
   opened: Page = :help,
   pub readonly tally_seat: Seat = you,
   pub readonly tally_row: Size = 0,
@@ -134,8 +141,12 @@ fn App.after_move(edit self) {
   // The only moves that leave no trick in progress are a trick's last card and a rewrite.
   @is_lingering = @game.board().current.is_empty()
   @beat += 1
-  @chosen_card = none
-  @chosen_rewrite = none
+  @choice = :first_on_offer
+}
+
+// Returns why nothing is selected, if the player's latest choice was refused.
+pub fn App.refusal(self) -> Refusal? {
+  if @choice is :refused(refusal) { refusal } else { none }
 }
 
 // Returns the cards that the player may play now.
@@ -145,9 +156,15 @@ pub fn App.playable(self) -> List<Card> {
 }
 
 // Returns the card that Enter would play.
-pub fn App.selected_card(self) -> Card? { @chosen_card else @playable().first() }
+pub fn App.selected_card(self) -> Card? {
+  match @choice {
+    :first_on_offer => @playable().first()
+    :card(card) => card
+    :rewrite(_) | :refused(_) => none
+  }
+}
 
-// Chooses the card at this position in the hand, if it may be played.
+// Chooses the card at this position in the hand, or refuses it.
 pub fn App.choose_card(edit self, position: Int) {
   // The card that was asked for is selected if it's legal, and otherwise none is.
   spec hand = (old @game).your_sight().hand
@@ -159,14 +176,17 @@ pub fn App.choose_card(edit self, position: Int) {
     }
   }
 
-  if @game.your_sight().hand.get(position) is some(card) and @playable().has(card) {
-    @chosen_card = card
+  if @stage() != :your_play { return }
+  @choice = match @game.your_sight().hand.get(position) {
+    some(card) if @playable().has(card) => :card(card)
+    some(card) => :refused(:barred_card(card))
+    none => :refused(:no_card(position))
   }
 }
 
 pub fn App.step_card(edit self, step: Int) {
-  selected = @selected_card() else return
-  @chosen_card = neighbor(@playable(), selected, step)
+  if @stage() != :your_play { return }
+  @choice = :card(neighbor(@playable(), @selected_card(), step))
 }
 
 pub fn App.play_selected(edit self) {
@@ -187,9 +207,24 @@ fn App.rewrites(self) -> List<Rewrite> {
 }
 
 // Returns the rewrite that's being previewed, which Enter would make.
-pub fn App.selected_rewrite(self) -> Rewrite? { @chosen_rewrite else @rewrites().first() }
+pub fn App.selected_rewrite(self) -> Rewrite? {
+  match @choice {
+    :first_on_offer => @rewrites().first()
+    :rewrite(rewrite) => rewrite
+    :card(_) | :refused(_) => none
+  }
+}
 
-// Turns to the rule in this slot, if it may be rewritten.
+// Returns the rule that the rewrite menu is on, or none if there's no menu.
+pub fn App.shown_slot(self) -> Slot? {
+  match @choice {
+    :rewrite(rewrite) => rewrite.slot
+    :refused(:wet_rule(_, shown)) => shown
+    else => @rewrites().first()?.slot
+  }
+}
+
+// Turns to the rule in this slot, or refuses it if it's wet.
 pub fn App.choose_rule(edit self, slot: Slot) {
   // A rewrite of the rule that was asked for is selected unless it's wet, and then none is.
   claim if @stage() == :your_rewrite {
@@ -200,23 +235,27 @@ pub fn App.choose_rule(edit self, slot: Slot) {
     }
   }
 
-  if @rewrites().first_where(rewrite => rewrite.slot == slot) is some(first) {
-    @chosen_rewrite = first
+  proof dry_rule_has_a_rewrite(@game.board(), slot)
+  proof some_rewrite_is_on_menu(@game.board())
+  shown = @shown_slot() else return
+  @choice = match @rewrites().first_where(rewrite => rewrite.slot == slot) {
+    some(first) => :rewrite(first)
+    none => :refused(:wet_rule(slot, shown))
   }
 }
 
 pub fn App.step_rule(edit self, step: Int) {
-  selected = @selected_rewrite() else return
+  shown = @shown_slot() else return
   var slots = @rewrites().map(rewrite => rewrite.slot)
   slots.dedup()
-  @choose_rule(neighbor(slots, selected.slot, step))
+  @choose_rule(neighbor(slots, shown, step))
 }
 
-// Moves through the rewrites of the selected rule.
+// Moves through the rewrites of the rule that's shown.
 pub fn App.step_rewrite(edit self, step: Int) {
-  selected = @selected_rewrite() else return
-  @chosen_rewrite =
-    neighbor(@rewrites().filter(rewrite => rewrite.slot == selected.slot), selected, step)
+  shown = @shown_slot() else return
+  lines = @rewrites().filter(rewrite => rewrite.slot == shown)
+  @choice = :rewrite(neighbor(lines, @selected_rewrite(), step))
 }
 
 pub fn App.make_selected_rewrite(edit self) {
@@ -231,8 +270,13 @@ pub fn App.make_selected_rewrite(edit self) {
   @after_move()
 }
 
-// Returns the choice that's `step` places from `current`, going around at the ends.
-fn neighbor<T: Equal + Copy>(choices: [T], current: T, step: Int) -> T {
-  at = choices.find(current) else panic("the current choice is on offer")
+// Returns the choice that's `step` places from `current`, going around at the ends. If there's
+// no current one, a step forward reaches the first, and a step back the last.
+fn neighbor<T: Equal + Copy>(choices: [T], current: T?, step: Int) -> T {
+  at = match current {
+    some(choice) => choices.find(choice) else panic("the current choice is on offer")
+    none => if step > 0 { -1 } else { choices.size }
+  }
+
   choices[(at + step).floor_mod(choices.size)]
 }

@@ -272,9 +272,18 @@ pub proof fn unplayed_cards_are_held(board: Board) {
 pub proof fn some_rewrite_is_on_menu(board: Board) {
   claim any rewrite: Rewrite { is_on_menu(board, rewrite) }
 
-  slot = if board.wet_slot() == 0 { 1 } else { 0 }
+  dry_rule_has_a_rewrite(board, if board.wet_slot() == 0 { 1 } else { 0 })
+}
+
+pub proof fn dry_rule_has_a_rewrite(board: Board, slot: Slot) {
+  claim if board.wet_slot() != slot {
+    any rewrite: Rewrite { rewrite.slot == slot and is_on_menu(board, rewrite) }
+  }
+
   rule = board.rules[slot]
   size = if rule.suit is not none and rule.rank is not none { 5 } else { 2 }
   value = if rule.value == size { -size } else { size }
-  prove is_on_menu(board, Rewrite { slot, rule: Rule { ..rule, value } })
+  prove if board.wet_slot() != slot {
+    is_on_menu(board, Rewrite { slot, rule: Rule { ..rule, value } })
+  }
 }

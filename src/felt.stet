@@ -53,11 +53,13 @@ pub fn draw(edit frame: Frame, app: App) {
   draw_opponent(edit frame, side, middle - seat_height / 2, :west, board)
   draw_opponent(edit frame, frame.columns - side, middle - seat_height / 2, :east, board)
 
-  if app.selected_rewrite() is some(rewrite) {
+  if app.shown_slot() is some(slot) {
     // The hand slides down to make room, and shows what its cards would be worth.
     lower_top = hand_top + 2
-    draw_hand(edit frame, lower_top, size, app, rewrite.applied_to(board.rules))
-    sheets.rewrite_menu(board, rewrite).draw(edit frame, (lower_top - tallest_menu) / 2)
+    selected = app.selected_rewrite()
+    rules = selected.map(rewrite => rewrite.applied_to(board.rules)) else board.rules
+    draw_hand(edit frame, lower_top, size, app, rules)
+    sheets.rewrite_menu(board, slot, selected).draw(edit frame, (lower_top - tallest_menu) / 2)
     return
   }
 

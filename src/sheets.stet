@@ -5,7 +5,7 @@ import ./cards { Seat, per_seat }
 import ./game { player_name, you }
 import ./look { run, shorthand, signed }
 import ./paper { Sheet, faint_on_sheet, inked, on_sheet }
-import ./rules { Rewrite, Rule }
+import ./rules { Rewrite, Rule, Slot }
 import ./scoring { Scores, preview }
 
 const rule_width = 17
@@ -24,15 +24,15 @@ fn shift_columns(shifts: Scores, paper: Style) -> List<Run> {
   })
 }
 
-// Has a tab for each rule. Below them is each way to rewrite the rule that `selected` is about,
-// with how it would move everyone's score.
-pub fn rewrite_menu(board: Board, selected: Rewrite) -> Sheet {
+// Has a tab for each rule. Below them is each way to rewrite the rule that's `shown`, with how it
+// would move everyone's score.
+pub fn rewrite_menu(board: Board, shown: Slot, selected: Rewrite?) -> Sheet {
   var tabs = List<Run>()
   for slot, rule in board.rules {
     style = if board.wet_slot() == slot {
       Style { ..faint_on_sheet, strike: true }
     } else {
-      Style { ..on_sheet, bold: slot == selected.slot, reverse: slot == selected.slot }
+      Style { ..on_sheet, bold: slot == shown, reverse: slot == shown }
     }
 
     tabs.push(run(" {slot + 1} {shorthand(rule)} ", style))
@@ -41,7 +41,7 @@ pub fn rewrite_menu(board: Board, selected: Rewrite) -> Sheet {
   heading = run("  becomes".pad_end(rule_width), faint_on_sheet)
   var lines: List<List<Run>> = [tabs, [heading, name_columns()]]
   for rewrite in board.rewrites() {
-    if rewrite.slot != selected.slot { continue }
+    if rewrite.slot != shown { continue }
     (marker, paper) = if rewrite == selected {
       ("▸", Style { ..bold, background: :numbered(222) })
     } else {
@@ -52,7 +52,7 @@ pub fn rewrite_menu(board: Board, selected: Rewrite) -> Sheet {
     lines.push([label] + shift_columns(preview(board, rewrite), paper))
   }
 
-  Sheet { title: "Rewrite rule {selected.slot + 1}: {in_full(board.rules[selected.slot])}", lines }
+  Sheet { title: "Rewrite rule {shown + 1}: {in_full(board.rules[shown])}", lines }
 }
 
 // Says what the latest rewrite was, and how it moved everyone's score.

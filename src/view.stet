@@ -1,8 +1,9 @@
 // What the screen shows, and what each key does.
 import extra/term_ui as ui
 import extra/tui { Run, Style }
-import ./app { App, Stage }
-import ./cards { Seat }
+import ./app { App, Refusal, Stage }
+import ./board { Board }
+import ./cards { Seat, Suit }
 import ./felt
 import ./game { player_name, you }
 import ./help
@@ -142,15 +143,29 @@ fn key_hints(app: App) {
   ui.styled_text(runs, wraps: false)
 }
 
+fn named(suit: Suit) -> Text { "{suit.name} {suit.symbol}" }
+
+fn reason(refusal: Refusal, board: Board) -> Text {
+  match refusal {
+    :barred_card(card) => {
+      led = board.led_suit() else panic("any card may be led")
+      "You can't play the {card.label()}. Follow {named(led)}."
+    }
+    :no_card(position) => "You have no card {position + 1}."
+    :wet_rule(slot, _) => "Rule {slot + 1} is wet ink. Pick another."
+  }
+}
+
 fn status(app: App) -> Text {
   if app.page() == :help { return "Press Enter when you're ready." }
   if app.page() == :tally and app.stage() != :hand_over { return "The game is paused." }
 
   board = app.game.board()
+  if app.refusal() is some(refusal) { return reason(refusal, board) }
   match app.stage() {
     :your_play => {
       led = board.led_suit() else return "Your lead."
-      suit = "{led.name} {led.symbol}"
+      suit = named(led)
       can_follow = app.playable().any(card => card.suit == led)
       if can_follow { "Your turn. Follow {suit}." } else { "You have no {suit}, so play any card." }
     }

@@ -3,7 +3,7 @@ import ./board { Board, Play }
 import ./cards { Card, Rank, Suit, deck }
 import ./deal { Move }
 import ./game { Game }
-import ./helpers { cards_of }
+import ./helpers { card, cards_of }
 import ./opponent { Effort, full_effort }
 import ./paper { Face }
 import ./rules { Rewrite, Rule, Rules }
@@ -120,8 +120,11 @@ test "a card that doesn't follow suit can't be chosen" {
   player.skip_to_barred_card()
   led = player.app.game.board().led_suit() else panic("any card may be led")
   expect player.app.game.your_sight().hand.any(card => card.suit == led)
-  player.press(each("1", "2", "3", "4", "5", "6", "7", "8", left, right))
-  expect player.app.selected_card()?.suit == led
+  key = each("1", "2", "3", "4", "5", "6", "7", "8", left, right)
+  player.press(key)
+  is_refused =
+    key.to_int() is some(digit) and player.app.game.your_sight().hand.get(digit - 1)?.suit != led
+  expect player.app.selected_card()?.suit == if is_refused { none } else { led }
 }
 
 test "the rules are posted beside the table" {
@@ -710,18 +713,98 @@ fn second_winner(seed: u64) -> Player {
   player
 }
 
-test "Enter plays no other card after the digit of one that can't be played" {
-  var player = following_hearts()
-  player.press("1\r")
-  expect player.app.game.your_sight().hand == cards_of("Q♠ 7♥ 10♥ 7♣ K♣ 8♦")
+// Presses Enter, which has to leave the game and the screen as they were.
+fn Player.check_idle_enter(edit self) {
+  board = copy @app.game.board()
+  screen = @screen
+  @press("\r")
+  expect @app.game.board() == board and @screen == screen
 }
 
-test "Enter rewrites no other rule after the wet rule's digit" {
+test "Enter plays no other card after the digit of one that can't be played" {
+  var player = following_hearts()
+  player.press("1")
+  expect player.status_line() == "You can't play the Q♠. Follow hearts ♥."
+  expect player.raised_cards().is_empty()
+  for _ in 0..2 { player.check_idle_enter() }
+  expect player.app.game.your_sight().hand == cards_of("Q♠ 7♥ 10♥ 7♣ K♣ 8♦")
+  expect player.app.stage() == :your_play
+  player.press("3\r")
+  expect player.app.game.your_sight().hand == cards_of("Q♠ 7♥ 7♣ K♣ 8♦")
+}
+
+test "a digit beyond the last card is refused, and an arrow then starts from its end" {
+  var player = following_hearts()
+  player.press("37")
+  expect player.status_line() == "You have no card 7."
+  player.check_idle_enter()
+  (arrow, raised) = each((right, "7♥"), (left, "10♥"))
+  player.press(arrow)
+  expect player.raised_cards() == cards_of(raised)
+  expect player.status_line() == "Your turn. Follow hearts ♥."
+}
+
+test "the latest reason is still there after the tally or the help" {
+  var player = following_hearts()
+  player.press("14")
+  for visit in ["tt", "??", "?\r"] {
+    player.press(visit)
+    expect player.status_line() == "You can't play the 7♣. Follow hearts ♥."
+    player.check_idle_enter()
+  }
+}
+
+test "Enter rewrites no other rule after the wet rule's digit, and nothing is previewed" {
   var player = second_winner(seed: 11)
   expect player.sees("4 The Q♠ +10 wet ink") and player.sees("Rewrite rule 1: Hearts ♥ +3")
-  rules = player.app.game.board().rules
-  player.press("4\r")
-  expect player.app.game.board().rules == rules
+  player.press(up)
+  expect player.sees("▸ Diamonds ♦ +3") and player.sees("You -1 → +8")
+  expect player.face_up_cards()[card("A♦")] == 3
+  player.press("4")
+  expect player.status_line() == "Rule 4 is wet ink. Pick another."
+  expect player.marked_line_count() == 0 and player.sees("│ You -1 -1 │")
+  expect player.face_up_cards()[card("A♥")] == 3 and player.face_up_cards()[card("A♦")] == 0
+  player.check_idle_enter()
+  player.press("{down}\r")
+  expect player.sees("1 Hearts ♥ +2 wet ink")
+}
+
+test "a digit that's no rule's leaves the reason, and an arrow goes on from the rule that's shown" {
+  var player = second_winner(seed: 11)
+  player.press("45")
+  expect player.status_line() == "Rule 4 is wet ink. Pick another."
+  player.press(left)
+  expect player.sees("Rewrite rule 3: Jacks +2") and player.sees("▸ Jacks +4")
+}
+
+test "the first rule is refused too when it's wet, and another digit then selects as usual" {
+  var player = second_winner(seed: 7)
+  expect player.sees("Rewrite rule 2") and player.sees("You -11 →")
+  player.press("1")
+  player.check_idle_enter()
+  expect player.status_line() == "Rule 1 is wet ink. Pick another."
+  player.press("2\r")
+  expect player.sees("2 Clubs ♣ +3 wet ink") and player.sees("│ You -7 -7 │")
+}
+
+test "a digit that's pressed out of turn is ignored" {
+  var player = Player()
+  player.press("\r")
+  while player.app.stage() is not :your_play | :your_rewrite {
+    screen = player.screen
+    player.press("12345678")
+    expect player.screen == screen
+    player.press(" ")
+  }
+
+  model = player.start_turn()
+  player.check_choice(model)
+}
+
+test "the sidebar keeps the selected rewrite's effect while the tally or the help is open" {
+  var player = first_winner()
+  player.press(each("t", "?"))
+  expect player.sees("You +14 → +10") and not player.sees("Rewrite rule")
 }
 
 // A plain model of the player's choice during one turn, which shares no code with App.
