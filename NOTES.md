@@ -16,6 +16,7 @@
 10. Each opponent plays with the temperament that the table shows. The rival that it watches is the one who leads the game, counting earlier hands.
 11. When the last choice that I asked for was refused, Enter makes no move until I choose again.
 12. Enter makes only the move that the screen shows as selected.
+13. When an opponent imagines what follows a move, nobody there passes up a rewrite that gains them more on the other three.
 
 ## Other rules
 - The last trick's winner rewrites too, and the hand is scored after that.

@@ -44,6 +44,9 @@ These hold for every call that returns.
 - Each card is in just one place, each hand is the right size, and nobody holds a suit that they've failed to follow.
 - An imagined deal has the thinker's own cards, and the same plays and rules as the real one.
 
+**Imagined players rewrite in their own interest.**
+- In the endings that an opponent plays out after a move, each trick's winner takes a rewrite that gains it the most on the other three together, by the cards captured so far.
+
 **Scores match the posted rules.**
 - A score is what the posted rules make that player's captured cards worth.
 - The tally lists just the cards that a player took, each with its trick. Each rule's points are in that rule's column, and they add up to the card's worth. The lines add up to the score.
@@ -66,7 +69,7 @@ These hold for every call that returns.
 - An opponent's search ends, and the move that it returns is legal. Given a choice, it plays out at least as many endings as it's asked to, and a real game asks for at least 2,000.
 
 **Where the proofs stop.**
-- They stop short of the drawing and the keys, and of how an imagined hand is played out and rated.
+- They stop short of the drawing and the keys, of which cards are played in an imagined ending, and of how that's rated.
 - The rules about what may change a game or its board cover their own methods. The limits in package.stet keep other modules from making a new one, but nothing rules out putting back an earlier copy.
 - They take the claims of the `random` library as given.
 

@@ -1,10 +1,10 @@
 // Plays an imagined hand to its end by rules of thumb, to see where a move might lead.
 import random { Rng }
-import ./board { Board, moves_left, winning_play }
+import ./board { Board, is_on_menu, moves_left, winning_play }
 import ./cards { Card, Seat }
 import ./deal { Deal, Move }
-import ./rules { worth }
-import ./scoring { Scores, preview, scores }
+import ./rules { Rewrite, worth }
+import ./scoring { Scores, posted_score, preview, scores }
 
 // One card in this many is played at random, so that a plan can't count on one line of play.
 const whim_odds = 5
@@ -12,8 +12,29 @@ const whim_odds = 5
 // A trick is usually worth taking for its rewrite, unless it costs at least this much.
 const ducking_cost = 6
 
+// How far the rewrite would leave this player ahead of each of the other three, added up. The
+// rewrite that gains the most on them is the one that makes this highest.
+spec fn lead_after(rewrite: Rewrite, seat: Seat, board: Board) -> Int {
+  rules = rewrite.applied_to(board.rules)
+  own = posted_score(rules, board.tricks, seat)
+  (own - posted_score(rules, board.tricks, seat.next()))
+    + (own - posted_score(rules, board.tricks, seat.next().next()))
+    + (own - posted_score(rules, board.tricks, seat.next().next().next()))
+}
+
 pub fn final_scores(take imagined: Deal, edit rng: Rng) -> Scores {
   claim terminates
+
+  // Nobody passes up a rewrite that gains them more on the other three.
+  claim before Deal.apply(deal, seat, move) {
+    if move is :rewrite(chosen) {
+      every other: Rewrite {
+        if is_on_menu(deal.board, other) {
+          lead_after(other, seat, deal.board) <= lead_after(chosen, seat, deal.board)
+        }
+      }
+    }
+  }
 
   while imagined.board.turn() is :play(seat) | :rewrite(seat) {
     decreases moves_left(imagined.board)
@@ -27,6 +48,14 @@ pub fn final_scores(take imagined: Deal, edit rng: Rng) -> Scores {
 
 pub fn rule_of_thumb(moves: [Move], seat: Seat, board: Board, edit rng: Rng) -> Move {
   require not moves.is_empty()
+  claim moves.has(result)
+  claim if moves[0] is :rewrite(_) and result is :rewrite(chosen) {
+    every move in moves {
+      if move is :rewrite(other) {
+        lead_after(other, seat, board) <= lead_after(chosen, seat, board)
+      }
+    }
+  }
 
   if moves[0] is :play(_) and rng.below(whim_odds) == 0 { return moves[rng.below(moves.size)] }
   best = moves.max_by(move => match move {
