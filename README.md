@@ -80,6 +80,7 @@ These hold for every call that returns.
 - That every deal that fits can be imagined, and is equally likely.
 - That each temperament weighs points as it should, that the rival it watches is the game's leader, and that it picks the move that it rates best. Its choices are compared with the best on average for a hand's last two rewrites, where that can be worked out.
 - That opponents think quickly, and outscore players who go by rules of thumb.
+- That they beat a plain player that shares none of their reasoning. It plays its lowest legal card, and takes the rewrite that gains it most on the others. The test is 20 games against opponents with a twentieth of their effort. At full effort, measured once, it won 2 of 60 games (seeds 0 to 59).
 - That nothing panics. In particular, it isn't proved that an opponent's count of the deals that fit is never 0.
 
 ## What's checked as it runs

@@ -1,6 +1,6 @@
 import ./cards { Card }
 import ./guessing { Possibilities }
-import ./helpers { MoveCount, card, moves_per_hand, random_deal }
+import ./helpers { MoveCount, card, counted_scores, moves_per_hand, random_deal, with_rule }
 import ./rules { opening_rules }
 
 fn finish_hand(edit game: Game) {
@@ -116,6 +116,44 @@ test "a hand's last rewrite suits the opponent's temperament, and the whole game
   }
 
   expect tried >= 30
+}
+
+// Plays its lowest legal card, and takes the rewrite that gains it most on the others. It shares
+// none of the opponents' reasoning, so it can't get worse along with them.
+fn plain_move(sight: Sight) -> Move? {
+  board = sight.board
+  sight.moves().max_by(move => match move {
+    :play(played) => -Int(played.rank)
+    :rewrite(rewrite) => {
+      points = counted_scores(board, with_rule(board.rules, rewrite.slot, rewrite.rule))
+      points.sum(other => points[Int(sight.seat)] - other)
+    }
+  })
+}
+
+// Returns the totals of a whole game between the plain player and the three opponents.
+fn plain_game(seed: u64, effort: Effort) -> Scores {
+  var game = Game.new(seed)
+  while not game.is_over() {
+    if game.board().turn() == :over {
+      game.deal_next_hand()
+    } else if plain_move(game.your_sight()) is some(move) {
+      expect game.make_your_move(move)
+    } else {
+      game.move_opponent(effort)
+    }
+  }
+
+  game.totals()
+}
+
+// To save time, the opponents get a twentieth of their real effort, which makes them weaker.
+test "a plain player wins less than its share of games, and each opponent outscores it" {
+  set_time_limit(240s)
+  games = List.filled_by(20, seed => plain_game(u64(seed), opponent.full_effort / 20))
+  expect 4 * games.count(totals => leaders(totals).has(you)) < games.size
+  points = per_seat(seat => games.sum(totals => totals[Int(seat)]))
+  expect Seat.all.all(seat => seat == you or points[Int(seat)] > points[Int(you)])
 }
 
 expect leaders([3, -1, 7, 0]) == [:north]

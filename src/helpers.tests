@@ -1,8 +1,10 @@
 // Sets up hands for the other tests, which write cards as they're shown, as in "10♥ Q♠".
+// It also keeps score without the game's own code.
 import random { Rng }
 import ./board { Board }
 import ./cards { Card, Seat, deck }
 import ./deal { Deal }
+import ./rules { Rule, Rules }
 
 pub fn card(label: Str) -> Card {
   deck.first_where(candidate => candidate.label() == label) else panic("{label} isn't a card")
@@ -51,4 +53,27 @@ pub fn random_deal(seed: u32, move_count: MoveCount) -> Deal {
   var deal = Deal.shuffled(Seat.all[seed % 4], edit rng)
   for _ in 0..move_count { move_at_random(edit deal, edit rng) }
   deal
+}
+
+// Returns what each player's captured cards are worth, without the code that keeps score.
+pub fn counted_scores(board: Board, rules: Rules) -> List<Int> {
+  var points = List.filled(4, 0)
+  for trick in board.tricks {
+    for play in trick.plays { points[Int(trick.winner)] += counted_worth(rules, play.card) }
+  }
+
+  points
+}
+
+pub fn counted_worth(rules: Rules, card: Card) -> Int {
+  rules.sum(rule => {
+    is_covered = (rule.suit else card.suit) == card.suit and (rule.rank else card.rank) == card.rank
+    if is_covered { Int(rule.value) } else { 0 }
+  })
+}
+
+pub fn with_rule(rules: Rules, slot: Int, rule: Rule) -> Rules {
+  var changed = rules
+  changed[slot] = rule
+  changed
 }

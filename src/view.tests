@@ -3,7 +3,7 @@ import ./board { Board, Play }
 import ./cards { Card, Rank, Suit, deck }
 import ./deal { Move }
 import ./game { Game }
-import ./helpers { card, cards_of }
+import ./helpers { card, cards_of, counted_scores, counted_worth, with_rule }
 import ./opponent { Effort, full_effort }
 import ./paper { Face }
 import ./rules { Rewrite, Rule, Rules }
@@ -306,23 +306,6 @@ fn verdict(points: [Int], prize: Str) -> Text {
   "│ {names.join(", ")} {verb} {prize} with {signed(best)}."
 }
 
-// Returns what each player's captured cards are worth, without the code that keeps score.
-fn counted_scores(board: Board, rules: Rules) -> List<Int> {
-  var points = List.filled(4, 0)
-  for trick in board.tricks {
-    for play in trick.plays { points[Int(trick.winner)] += counted_worth(rules, play.card) }
-  }
-
-  points
-}
-
-fn counted_worth(rules: Rules, card: Card) -> Int {
-  rules.sum(rule => {
-    is_covered = (rule.suit else card.suit) == card.suit and (rule.rank else card.rank) == card.rank
-    if is_covered { Int(rule.value) } else { 0 }
-  })
-}
-
 test "each hand goes to its highest score, and the game to the highest total" {
   var upsets = 0
   for seed in 1..=4 {
@@ -349,12 +332,6 @@ test "each hand goes to its highest score, and the game to the highest total" {
 }
 
 fn worded(rule: Rule) -> Text { "{rule.subject()} {signed(rule.value)}" }
-
-fn with_rule(rules: Rules, slot: Int, rule: Rule) -> Rules {
-  var changed = rules
-  changed[slot] = rule
-  changed
-}
 
 // Words how each score moves between two sets of rules, as a sheet should.
 fn worded_shifts(board: Board, from: Rules, to: Rules) -> Text {
