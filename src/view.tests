@@ -918,6 +918,30 @@ fn Player.take_detour(edit self, detour: Detour) {
   }
 }
 
+// Random presses seldom reach the wet rule, so this tries it from each of the others.
+test "the menu stays on its rule when the wet one is refused, and each arrow goes on from there" {
+  var player = Player(), model = player.start_turn()
+  while not model.is_rewriting() or model.board.amendments.is_empty() {
+    player.skip_step()
+    model = player.start_turn()
+  }
+
+  wet = model.board.wet_slot() else panic("a rule has been rewritten")
+  for slot in model.dry_slots() {
+    for arrow in Arrow.all {
+      for digit in [slot + 1, wet + 1, wet + 1] {
+        player.press("{digit}")
+        model.press_digit(digit)
+        player.check_choice(model)
+      }
+
+      player.press(arrow.keys)
+      model.press_arrow(arrow)
+      player.check_choice(model)
+    }
+  }
+}
+
 // A generated list of presses would seldom be long enough to meet a refusal, so these are drawn
 // from the seed, until the first hand has been played.
 test "whatever is pressed, Enter makes the move that was asked for and is shown, or none" (
