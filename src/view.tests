@@ -108,6 +108,8 @@ fn Player.skip_to_barred_card(edit self) {
 // Takes the game one step further, without drawing it.
 fn Player.skip_step(edit self) {
   match @app.stage() {
+    :your_play if @app.refusal() is not none => @app.step_card(1)
+    :your_rewrite if @app.refusal() is not none => @app.step_rewrite(1)
     :your_play => @app.play_selected()
     :your_rewrite => @app.make_selected_rewrite()
     :hand_over => @app.deal_again()
@@ -719,6 +721,16 @@ test "a digit beyond the last card is refused, and an arrow then starts from its
   player.press(arrow)
   expect player.raised_cards() == cards_of(raised)
   expect player.status_line() == "Your turn. Follow hearts ♥."
+}
+
+test "the hand can be played to its end after a refused digit" {
+  var player = Player()
+  player.skip_to_barred_card()
+  hand = player.app.game.your_sight().hand
+  barred = hand.find_where(held => not player.app.playable().has(held)) else panic("one is barred")
+  player.press("{barred + 1}")
+  player.skip_to_tally()
+  expect player.sees("Final tally") and player.status_line() == "The hand is over."
 }
 
 test "the latest reason is still there after the tally or the help" {
