@@ -1,7 +1,7 @@
 # Notes
 
 ## Open questions about the spec
-- Should a digit that could never be a choice be refused too? That's 5 to 8 in the rewrite menu, and 9 and 0 anywhere. Here they're ignored like any other key, so Enter straight after one makes the move that's still shown as selected.
+None.
 
 ## What must always hold
 1. Opponents never peek. What they do depends only on their own cards and on what everyone has seen.
@@ -17,6 +17,9 @@
 11. When the last choice that I asked for was refused, Enter makes no move until I choose again.
 12. Enter makes only the move that the screen shows as selected.
 13. When an opponent imagines what follows a move, nobody there passes up a rewrite that gains them more on the other three.
+14. A hint never peeks. In play or in the replay, it depends only on my own cards and on what everyone had seen by then.
+15. I'm never shown an opponent's card until it's played or the hand is over.
+16. The replay shows the hand just as it was played, and neither it nor a hint changes the game.
 
 ## Other rules
 - The last trick's winner rewrites too, and the hand is scored after that.
@@ -28,9 +31,22 @@
   - A card that you can't play: "You can't play the Q♠. Follow hearts ♥."
   - A digit from 1 to 8 that's beyond your last card: "You have no card 7."
   - The wet rule: "Rule 4 is wet ink. Pick another."
+- 9, 0, and 5 to 8 in the rewrite menu are ignored like any other key, so the selection stays.
 - The latest reason stays until you select something, even after a visit to the tally or the help.
 - While nothing is selected, no card is raised. The menu stays on the rule that it showed, with each line's shifts and no line marked. The sidebar has no arrow, and your cards show their worth by the posted rules.
 - From no selection, → selects the first card that you may play, and ← the last. In the menu, ↓ selects the first line of the rule that's shown and ↑ the last, and ← and → go to that rule's neighbor.
+- h works only on your turn at the table. It selects the move with the greatest average lead at the end of this hand, and makes no move. Your lead is your game total less the highest of the other three.
+  - A tie goes to the leftmost card, or to the lowest rule and then its topmost line. The same position always gives the same hint.
+  - The status is "Hint: play the 8♣." or "Hint: make rule 2 Diamonds ♦ +2." It stays until you choose again or move, even after a visit to the tally or the help.
+  - It's a selection like any other: it ends a refusal, the menu turns to its rule, the sidebar previews it, and the arrows go on from it.
+- r works where n does, on the final tally once the last rewrite's pause has ended. It always opens the replay at step 0, the deal. Each card and each rewrite is a step, so the last is 40.
+  - A step shows the cards that everyone still holds, in the order of your hand, and the trick so far. A finished trick stays in view for its rewrite.
+  - The sidebar is as it stood just after that step, and stays so while the help is open. Leaving the help returns to the same step.
+  - The status is "The deal.", or like "Trick 1: Vex plays the 7♣." or "Trick 1: Otto makes rule 3 Nines +2."
+  - A move of yours has a remark if the hint's average lead was higher by 1 or more before rounding, whether or not you asked: "The hint was to play the K♠, about 6 better." It's rounded to the nearest point, a half up.
+  - The arrows stay put where there's no step to go to. Keys other than those, r, Esc, ? and q do nothing, and it never moves by itself.
+  - No key keeps you waiting more than a second.
+- A hint, a step and a remark word a rule as the menu does, as in "make rule 4 The Q♠ +10".
 - Players who tie for the highest score share the hand or the game.
 - Two rules may cover the same cards, and even be identical.
 - A preview counts only the cards that have been captured. The cards in your hand show what they'd be worth, too.
