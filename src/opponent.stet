@@ -61,10 +61,31 @@ pub fn choose(sight: Sight, temperament: Temperament, banked: Scores, effort: Ef
   moves = sight.moves()
   if moves is [only] { return only }
 
+  best = endings(sight, effort).find_max_by(outcomes => {
+    outcomes.sum(outcome => temperament.satisfaction(sight.seat, outcome, banked))
+  })
+
+  moves[best else panic("there's a move")]
+}
+
+// Returns, for each of this player's moves, how the hand ended after it in each imagined deal.
+pub fn endings(sight: Sight, effort: Effort) -> List<List<Scores>> {
+  require not sight.moves().is_empty()
+  claim result.size == sight.moves().size
+  claim every outcomes in result { outcomes.size == effort.ceil_div(result.size) }
+
+  claim terminates
+
+  // It plays out all the endings that it's asked to, each deal for every move.
+  claim playout.final_scores.calls.size >= effort
+  claim playout.final_scores.calls.size == Possibilities.imagine.calls.size * sight.moves().size
+
+  moves = sight.moves()
   possible = Possibilities(sight)
-  var totals = List.filled(moves.size, 0), rng = random.new(guessing_seed(sight))
+  var found = List.filled(moves.size, List<Scores>()), rng = random.new(guessing_seed(sight))
   for round in 0..effort.ceil_div(moves.size) {
     invariant playout.final_scores.calls.size == round * moves.size
+    invariant every outcomes in found { outcomes.size == round }
 
     imagined = possible.imagine(edit rng)
 
@@ -72,13 +93,13 @@ pub fn choose(sight: Sight, temperament: Temperament, banked: Scores, effort: Ef
     luck = rng.next()
     for at, move in moves {
       invariant playout.final_scores.calls.size == round * moves.size + at
+      invariant every other, outcomes in found { outcomes.size == round + Int(other < at) }
 
       var trial = copy imagined, trial_rng = random.new(luck)
       if not trial.apply(sight.seat, move) { panic("an imagined deal allows the same moves") }
-      outcome = playout.final_scores(trial, edit trial_rng)
-      totals[at] += temperament.satisfaction(sight.seat, outcome, banked)
+      found[at].push(playout.final_scores(trial, edit trial_rng))
     }
   }
 
-  moves[totals.find_max_by(total => total) else panic("there's a move")]
+  found
 }
