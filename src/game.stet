@@ -3,6 +3,7 @@
 import random { Rng }
 import ./board { Board }
 import ./cards { Seat, per_seat }
+import ./coach
 import ./deal { Deal, Move, Sight, is_legal }
 import ./opponent { Effort, Temperament }
 import ./scoring { Scores, posted_score, scores }
@@ -105,6 +106,27 @@ pub fn opponents_never_peek(take a: Game, take b: Game, seat: Seat, effort: Effo
   a.move_opponent(effort)
   b.move_opponent(effort)
   look_alike(a, b, seat)
+}
+
+// Returns the move that's best for you. It has to be your turn.
+pub fn Game.hint(self, effort: Effort) -> Move {
+  claim is_legal(result, you, @your_sight().hand, @deal.board)
+
+  // The coach thinks from your seat, as hard as it's asked to, and knows the earlier scores.
+  claim any coach.hint(sight, banked, given_effort) returned move {
+    move == result
+      and sight == @your_sight()
+      and given_effort == effort
+      and every player: Seat { banked[Int(player)] == banked_score(@earlier_hands, player) }
+  }
+
+  coach.hint(@your_sight(), @banked(), effort)
+}
+
+// However the opponents' cards lie, and whatever shuffle put them there, you get the same hint.
+pub proof fn hints_never_peek(a: Game, b: Game, effort: Effort) {
+  require look_alike(a, b, you)
+  claim a.hint(effort) == b.hint(effort)
 }
 
 // Banks the finished hand's scores, and deals again under the opening rules.

@@ -73,6 +73,20 @@ test "neither the hidden cards nor the game's seed changes an opponent's move" (
   expect game.board() == swapped.board()
 }
 
+test "neither the hidden cards nor the game's seed changes a hint" (
+  seed: u32,
+  other_seed: u64,
+  hand: HandNumber,
+  moves: MoveCount,
+) {
+  var game = random_game(seed, hand, moves), rng = random.new(seed)
+  while game.opponent_to_move() is not none { game.move_opponent(1) }
+  if game.board().turn() == :over { return }
+  deal = Possibilities(game.your_sight()).imagine(edit rng)
+  swapped = Game { ..Game.new(other_seed), deal, earlier_hands: game.earlier_hands }
+  expect game.hint(10) == swapped.hint(10)
+}
+
 test "an opponent with the same cards answers the same lead alike, whichever seed dealt them" {
   var game = Game.new(7183), other = Game.new(7513)
   expect game.make_your_move(:play(card("8♣"))) and other.make_your_move(:play(card("8♣")))

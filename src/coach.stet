@@ -1,0 +1,74 @@
+// Advice for the player. Like an opponent, the coach is given a Sight and never a real Deal, so it
+// has nothing to peek at.
+import ./cards { Seat }
+import ./deal { Move, Sight, is_legal }
+import ./opponent { Effort, endings }
+import ./scoring { Scores }
+
+// A player's game total less the highest of the other three, if the hand ends with `outcome`.
+spec fn game_lead(seat: Seat, outcome: Scores, banked: Scores) -> Int {
+  (own, left, across, right) =
+    (Int(seat), Int(seat.next()), Int(seat.next().next()), Int(seat.next().next().next()))
+  banked[own]
+    + outcome[own]
+    - max(
+      banked[left] + outcome[left],
+      max(banked[across] + outcome[across], banked[right] + outcome[right]),
+    )
+}
+
+// Every move is tried on as many deals, so these totals rank the moves as their averages do.
+spec fn total_lead(seat: Seat, outcomes: [Scores], banked: Scores) -> Int {
+  outcomes.sum(outcome => game_lead(seat, outcome, banked))
+}
+
+fn lead(seat: Seat, outcome: Scores, banked: Scores) -> Int {
+  claim result == game_lead(seat, outcome, banked)
+
+  var best_rival = Int.min_value()
+  for rival in Seat.all {
+    if rival != seat {
+      best_rival = max(best_rival, banked[Int(rival)] + outcome[Int(rival)])
+    }
+  }
+
+  banked[Int(seat)] + outcome[Int(seat)] - best_rival
+}
+
+// Returns the player's lead after each move, added up over the deals that were imagined.
+fn total_leads(sight: Sight, banked: Scores, effort: Effort) -> List<Int> {
+  require not sight.moves().is_empty()
+  claim result.size == sight.moves().size
+  claim every at, outcomes in endings(sight, effort) {
+    result[at] == total_lead(sight.seat, outcomes, banked)
+  }
+
+  endings(sight, effort).map(outcomes => outcomes.sum(outcome => lead(sight.seat, outcome, banked)))
+}
+
+// Returns the position of the highest total, or of the first of those that tie.
+fn first_best(totals: [Int]) -> Int {
+  require not totals.is_empty()
+
+  totals.find_max_by(total => total) else panic("there's a move")
+}
+
+// Returns the move that leaves the greatest lead on average. It has to be this player's turn.
+// `banked` holds the points from earlier hands.
+pub fn hint(sight: Sight, banked: Scores, effort: Effort) -> Move {
+  claim is_legal(result, sight.seat, sight.hand, sight.board)
+
+  // No move does better in the endings that an opponent would imagine, and none before it as well.
+  claim if sight.moves().size > 1 {
+    any best, chosen in endings(sight, effort) {
+      sight.moves()[best] == result and every at, other in endings(sight, effort) {
+        total_lead(sight.seat, other, banked) + Int(at < best)
+          <= total_lead(sight.seat, chosen, banked)
+      }
+    }
+  }
+
+  moves = sight.moves()
+  if moves is [only] { return only }
+  moves[first_best(total_leads(sight, banked, effort))]
+}
