@@ -1,7 +1,7 @@
 // The state of the interface, and what the player can do to it. It knows nothing about the screen.
 import ./board { dry_rule_has_a_rewrite, some_rewrite_is_on_menu }
 import ./cards { Card, Seat }
-import ./deal { is_legal }
+import ./deal { Move, is_legal }
 import ./game { Game, you }
 import ./opponent { Effort }
 import ./rules { Rewrite, Slot }
@@ -24,7 +24,7 @@ pub type Refusal = barred_card(Card) | no_card(position: Int) | wet_rule(slot: S
 
 // What came of the player's latest choice in this turn. Until they make one, the first on offer is
 // selected, and after one that's refused, nothing is.
-type Choice = first_on_offer | card(Card) | rewrite(Rewrite) | refused(Refusal)
+type Choice = first_on_offer | card(Card) | rewrite(Rewrite) | hinted(Move) | refused(Refusal)
 
 pub type App {
   pub readonly game: Game,
@@ -54,6 +54,7 @@ pub type App {
     choose_rule,
     step_rule,
     step_rewrite,
+    choose_hint,
     after_move,
   ] {
     if (old self).awaits_choice() { @awaits_choice() and identical(@game, old @game) }
@@ -149,6 +150,28 @@ pub fn App.refusal(self) -> Refusal? {
   if @choice is :refused(refusal) { refusal } else { none }
 }
 
+// Returns the move that's selected, if it was a hint that selected it.
+pub fn App.hinted_move(self) -> Move? {
+  if @choice is :hinted(move) { move } else { none }
+}
+
+// Selects the move that's best for the player, if it's their turn.
+pub fn App.choose_hint(edit self) {
+  claim if @stage() is :your_play | :your_rewrite and (old self).hinted_move() is none {
+    @hinted_move() == @game.hint(@effort)
+  } else {
+    identical(self, old self)
+  }
+
+  // The move that's named as the hint is the one that Enter would make.
+  claim if @hinted_move() is some(:play(card)) { @selected_card() == card }
+  claim if @hinted_move() is some(:rewrite(rewrite)) { @selected_rewrite() == rewrite }
+
+  // Asking again would give the same hint, and a key that's held down mustn't pile up thinking.
+  if @stage() is not :your_play | :your_rewrite or @choice is :hinted(_) { return }
+  @choice = :hinted(@game.hint(@effort))
+}
+
 // Returns the cards that the player may play now.
 pub fn App.playable(self) -> List<Card> {
   if @stage() != :your_play { return [] }
@@ -159,8 +182,8 @@ pub fn App.playable(self) -> List<Card> {
 pub fn App.selected_card(self) -> Card? {
   match @choice {
     :first_on_offer => @playable().first()
-    :card(card) => card
-    :rewrite(_) | :refused(_) => none
+    :card(card) | :hinted(:play(card)) => card
+    :rewrite(_) | :hinted(:rewrite(_)) | :refused(_) => none
   }
 }
 
@@ -210,15 +233,15 @@ fn App.rewrites(self) -> List<Rewrite> {
 pub fn App.selected_rewrite(self) -> Rewrite? {
   match @choice {
     :first_on_offer => @rewrites().first()
-    :rewrite(rewrite) => rewrite
-    :card(_) | :refused(_) => none
+    :rewrite(rewrite) | :hinted(:rewrite(rewrite)) => rewrite
+    :card(_) | :hinted(:play(_)) | :refused(_) => none
   }
 }
 
 // Returns the rule that the rewrite menu is on, or none if there's no menu.
 pub fn App.shown_slot(self) -> Slot? {
   match @choice {
-    :rewrite(rewrite) => rewrite.slot
+    :rewrite(rewrite) | :hinted(:rewrite(rewrite)) => rewrite.slot
     :refused(:wet_rule(_, shown)) => shown
     else => @rewrites().first()?.slot
   }

@@ -12,6 +12,7 @@ const paragraphs: List<Text> = [
     + "for one trick, so the next winner has to pick another rule.",
   "Your cards are scored when the hand ends, by the rules as they stand then. The highest total "
     + "after four hands wins.",
+  "Press h on your turn for a hint.",
 ]
 
 table character(temperament: Temperament) -> Str {
@@ -26,7 +27,7 @@ pub fn show() {
     width: :fill,
     height: :fill,
     gap: 1,
-    padding: (2, 1),
+    padding: (2, 0),
     () => {
       for paragraph in paragraphs { ui.text(paragraph) }
       ui.column(() => {

@@ -1,6 +1,7 @@
 // The wording and colors that several parts of the screen share.
 import extra/tui { Color, Run, Style }
 import ./cards { Seat }
+import ./deal { Move }
 import ./rules { Rule }
 
 pub const muted = Style { dim: true }
@@ -27,6 +28,16 @@ pub fn points_style(points: Int) -> Style {
 }
 
 pub fn run(text: Str, style: Style = Style {}) -> Run { Run { text, style } }
+
+pub fn in_full(rule: Rule) -> Text { "{rule.subject()} {signed(rule.value)}" }
+
+// Words a move, as in "play the 8♣" or "make rule 2 Diamonds ♦ +2".
+pub fn in_words(move: Move) -> Text {
+  match move {
+    :play(card) => "play the {card.label()}"
+    :rewrite(rewrite) => "make rule {rewrite.slot + 1} {in_full(rewrite.rule)}"
+  }
+}
 
 // Writes a rule in a few columns, as in "♥+3", "J+2" or "Q♠-10".
 pub fn shorthand(rule: Rule) -> Text {

@@ -3,16 +3,14 @@ import extra/tui { Run, Style }
 import ./board { Board }
 import ./cards { Seat, per_seat }
 import ./game { player_name, you }
-import ./look { run, shorthand, signed }
+import ./look { in_full, run, shorthand, signed }
 import ./paper { Sheet, faint_on_sheet, inked, on_sheet }
-import ./rules { Rewrite, Rule, Slot }
+import ./rules { Rewrite, Slot }
 import ./scoring { Scores, preview }
 
 const rule_width = 17
 const shift_width = 6
 const bold = Style { ..on_sheet, bold: true }
-
-fn in_full(rule: Rule) -> Text { "{rule.subject()} {signed(rule.value)}" }
 
 fn name_columns() -> Run {
   run(Seat.all.map(seat => player_name(seat).pad_start(shift_width)).join(""), bold)

@@ -7,7 +7,7 @@ import ./cards { Seat, Suit }
 import ./felt
 import ./game { player_name, you }
 import ./help
-import ./look { signed }
+import ./look { in_words, signed }
 import ./rules { worth }
 import ./sidebar
 import ./tally_view
@@ -51,7 +51,7 @@ fn show_game(edit app: App) {
   })
 
   ui.label(" {status(app)}", style: Style { bold: true })
-  key_hints(app)
+  line_of_keys(app)
   match app.page() {
     :card_table => table_keys(edit app)
     :tally => tally_keys(edit app)
@@ -66,6 +66,7 @@ fn show_game(edit app: App) {
 fn table_keys(edit app: App) {
   if app.stage() == :your_play { card_keys(edit app) }
   if app.stage() == :your_rewrite { rewrite_keys(edit app) }
+  if ui.is_pressed(:char('h')) { app.choose_hint() }
   if ui.is_pressed(:char('t')) { app.open(:tally) }
 
   // Hurrying has a key of its own, so that one press too many can't play a card.
@@ -113,17 +114,18 @@ fn tally_keys(edit app: App) {
 }
 
 // Returns the keys that work now, each with what it does.
-fn hints(app: App) -> List<(Str, Str)> {
+fn working_keys(app: App) -> List<(Str, Str)> {
   browsing = [("←→ 1-4", "player"), ("↑↓", "scroll")]
   match (app.page(), app.stage()) {
     (:help, _) => [("Enter", "to the table")]
     (_, :hand_over) => browsing + [("n", if app.game.is_over() { "new game" } else { "next hand" })]
     (:tally, _) => browsing + [("t", "back")]
-    (_, :your_play) => [("←→ 1-8", "choose"), ("Enter", "play"), ("t", "tally")]
+    (_, :your_play) => [("←→ 1-8", "choose"), ("Enter", "play"), ("h", "hint"), ("t", "tally")]
     (_, :your_rewrite) => [
       ("←→ 1-4", "rule"),
       ("↑↓", "change"),
       ("Enter", "rewrite"),
+      ("h", "hint"),
       ("t", "tally"),
     ]
     (_, :opponent_thinking | :showing_trick | :showing_rewrite) => [
@@ -133,9 +135,9 @@ fn hints(app: App) -> List<(Str, Str)> {
   }
 }
 
-fn key_hints(app: App) {
+fn line_of_keys(app: App) {
   var runs = List<Run>()
-  for (keys, action) in hints(app) + [("?", "help"), ("q", "quit")] {
+  for (keys, action) in working_keys(app) + [("?", "help"), ("q", "quit")] {
     runs.push(Run { text: " {keys} ", style: Style { color: :cyan, bold: true } })
     runs.push(Run { text: "{action} ", style: Style { dim: true } })
   }
@@ -162,6 +164,7 @@ fn status(app: App) -> Text {
 
   board = app.game.board()
   if app.refusal() is some(refusal) { return reason(refusal, board) }
+  if app.hinted_move() is some(move) { return "Hint: {in_words(move)}." }
   match app.stage() {
     :your_play => {
       led = board.led_suit() else return "Your lead."

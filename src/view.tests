@@ -642,7 +642,7 @@ test "opponents wait too while the terminal is too small" {
   expect player.app.game.board().current.size == 2
 }
 
-const key_choices: List<Text> = [up, down, left, right, "1", "4", "8", "t", "n", "?", "\x1b[F"]
+const key_choices: List<Text> = [up, down, left, right, "1", "4", "8", "t", "n", "h", "?", "\x1b[F"]
 
 type Action = key(u8) | hurry | enter | finish_hand | wait | resize(u8, u8)
 
@@ -803,6 +803,7 @@ type Chooser {
   selected: Move? = none,
   shown_slot: Int = 0,  // the rule that the menu is on
   reason: Text? = none,
+  is_hinted: Bool = false,
 }
 
 // Takes the game on to the player's next turn, which begins with the first choice selected.
@@ -832,11 +833,26 @@ fn Chooser.lines(self, slot: Int) -> List<Move> {
 }
 
 fn Chooser.select(edit self, move: Move) {
-  (@selected, @reason) = (move, none)
+  (@selected, @reason, @is_hinted) = (move, none, false)
   if move is :rewrite(rewrite) { @shown_slot = rewrite.slot }
 }
 
-fn Chooser.refuse(edit self, take reason: Text) { (@selected, @reason) = (none, reason) }
+fn Chooser.refuse(edit self, take reason: Text) {
+  (@selected, @reason, @is_hinted) = (none, reason, false)
+}
+
+fn Chooser.take_hint(edit self, move: Move) {
+  @select(move)
+  @is_hinted = true
+}
+
+// Words a move as a hint or a remark should.
+fn advised(move: Move) -> Text {
+  match move {
+    :play(card) => "play the {card.label()}"
+    :rewrite(rewrite) => "make rule {rewrite.slot + 1} {worded(rewrite.rule)}"
+  }
+}
 
 fn Chooser.press_digit(edit self, digit: Int) {
   if not 1 <= digit <= (if @is_rewriting() { 4 } else { 8 }) { return }
@@ -899,31 +915,36 @@ fn Player.check_choice(self, model: Chooser) {
   @check_sidebar()
   @check_cards()
   @check_trick()
-  if model.reason is some(reason) { expect @status_line() == reason } else { @check_prompt() }
+  match (model.reason, model.selected) {
+    (some(reason), _) => { expect @status_line() == reason }
+    (_, some(move)) if model.is_hinted => { expect @status_line() == "Hint: {advised(move)}." }
+    else => @check_prompt()
+  }
 }
 
 // None of these may change the choice, even with the keys that are pressed on the other pages.
 type Detour = tally | help | hurry | wait | shrink
-type Press = digit(Int) | arrow(Arrow) | enter | detour(Detour)
+type Press = digit(Int) | arrow(Arrow) | hint | enter | detour(Detour)
 
 fn random_press(edit rng: random.Rng) -> Press {
-  match rng.below(10) {
+  match rng.below(11) {
     0..=3 => :digit(rng.below(10))
     4..=6 => :arrow(Arrow.all[rng.below(Arrow.all.size)])
     7 | 8 => :enter
+    9 => :hint
     else => :detour(Detour.all[rng.below(Detour.all.size)])
   }
 }
 
 fn Player.take_detour(edit self, detour: Detour) {
   match detour {
-    :tally => @press("t2{right}{down}\rt")
-    :help => @press("?2{right}{down}\r")
+    :tally => @press("t2{right}{down}h\rt")
+    :help => @press("?2{right}{down}h\r")
     :hurry => @press(" ")
     :wait => @wait(1m)
     :shrink => {
       @session.resize((79, 24))
-      @press("2{right}\r")
+      @press("2{right}h\r")
       @session.resize((80, 24))
       @redraw()
     }
@@ -973,6 +994,10 @@ test "whatever is pressed, Enter makes the move that was asked for and is shown,
         player.press(arrow.keys)
         model.press_arrow(arrow)
       }
+      :hint => {
+        player.press("h")
+        model.take_hint(expected.hint(1))
+      }
       :enter => {
         player.press("\r")
         if model.selected is some(move) { expect expected.make_your_move(move) }
@@ -984,4 +1009,88 @@ test "whatever is pressed, Enter makes the move that was asked for and is shown,
     if press == :enter and model.selected is not none { model = player.start_turn() }
     player.check_choice(model)
   }
+}
+
+// Takes the first choice at each turn, against the opponents of a real game, until this hand has
+// had this many moves and the pause after them. So its callers depend on how those opponents play.
+fn plainly_until(seed: u64, hand: Int, moves: Int) -> Player {
+  var player = Player(seed, effort: full_effort)
+  while player.app.game.hand_number() < hand
+      or move_count(player.app.game.board()) < moves
+      or player.app.stage() is :showing_trick | :showing_rewrite {
+    player.skip_step()
+  }
+
+  player.redraw()
+  player
+}
+
+fn move_count(board: Board) -> Int {
+  4 * board.tricks.size + board.current.size + board.amendments.size
+}
+
+fn Player.hand_scores(self) -> List<Int> {
+  counted_scores(@app.game.board(), @app.game.board().rules)
+}
+
+test "a hint ends a refusal, stays through the tally, and is a selection like any other" {
+  set_time_limit(120s)
+  var player = plainly_until(seed: 13, hand: 1, moves: 32)
+  player.press("2")
+  expect player.status_line() == "You can't play the A♦. Follow clubs ♣."
+  for keys in ["h", "tht"] {
+    player.press(keys)
+    expect player.raised_cards() == cards_of("8♣") and player.status_line() == "Hint: play the 8♣."
+    expect player.app.game.your_sight().hand == cards_of("8♣ A♦")
+  }
+
+  player.press("\r")
+  expect player.app.game.your_sight().hand == cards_of("A♦") and not player.sees("Hint")
+
+  while move_count(player.app.game.board()) < 39 { player.skip_step() }
+  player.press(" ")
+  expect player.hand_scores() == [0, 0, -3, 8]
+  player.press("h")
+  expect player.status_line() == "Hint: make rule 2 Diamonds ♦ +2."
+  expect ["▸ Diamonds ♦ +2", "You 0 → +10", "Vex +8 → 0"].all(text => player.sees(text))
+  player.press(up)
+  expect player.sees("▸ Hearts ♥ +2") and player.status_line().starts_with("You rewrite one rule.")
+  player.press("h\r ")
+  expect player.sees("Final tally") and player.hand_scores() == [10, 0, -5, 0]
+}
+
+test "a hint counts the earlier hands, even if it gives up this one" {
+  set_time_limit(120s)
+  var player = plainly_until(seed: 35, hand: 2, moves: 39)
+  expect player.app.game.earlier_hands == [[12, 54, 0, 0]]
+  player.press("h")
+  expect player.status_line() == "Hint: make rule 1 Clubs ♣ +3."
+  player.press("\r")
+  expect player.app.game.totals()[1] - player.app.game.totals()[0] == 32
+}
+
+test "a tie between hints goes to the lowest rule" {
+  set_time_limit(120s)
+  var player = plainly_until(seed: 28, hand: 1, moves: 39)
+  player.press("h")
+  expect player.status_line() == "Hint: make rule 1 Clubs ♣ -2."
+}
+
+test "h does nothing out of turn, and the line of keys tells of it just when it works" {
+  var player = Player()
+  while player.app.game.hand_number() == 1 {
+    is_your_turn = player.app.stage() is :your_play | :your_rewrite
+    expect player.sees("h hint") == is_your_turn and player.sees("? help q quit")
+    screen = player.screen
+    player.press("h")
+    expect (player.screen != screen) == is_your_turn
+    player.skip_step()
+    player.redraw()
+  }
+}
+
+test "the help tells of the hint" {
+  var player = Player()
+  player.press("?")
+  expect player.sees("Press h on your turn for a hint")
 }
