@@ -72,3 +72,55 @@ pub fn hint(sight: Sight, banked: Scores, effort: Effort) -> Move {
   if moves is [only] { return only }
   moves[first_best(total_leads(sight, banked, effort))]
 }
+
+// Says that the hint would have left a greater lead than the move that was made, by about `points`.
+pub data Remark { hint: Move, points: Int }
+
+// Compares a legal move with the hint for the same position.
+pub fn remark_on(made: Move, sight: Sight, banked: Scores, effort: Effort) -> Remark? {
+  require sight.moves().has(made)
+  claim if result is some(remark) { remark.hint == hint(sight, banked, effort) }
+
+  // Nobody is faulted for following the hint, or for the only move that they had.
+  claim if result is some(remark) {
+    remark.hint != made and sight.moves().size > 1 and remark.points >= 1
+  }
+
+  // The gap is between the two moves' leads, over the same imagined deals.
+  claim if sight.moves().size > 1 {
+    any at, outcomes in endings(sight, effort) {
+      sight.moves()[at] == made and any best, hinted in endings(sight, effort) {
+        sight.moves()[best] == hint(sight, banked, effort)
+          and tells_gap(
+            result?.points,
+            total_lead(sight.seat, hinted, banked) - total_lead(sight.seat, outcomes, banked),
+            outcomes.size,
+          )
+      }
+    }
+  }
+
+  moves = sight.moves()
+  if moves.size == 1 { return none }
+  totals = total_leads(sight, banked, effort)
+  best = first_best(totals)
+  gap = totals[best] - totals[moves.find(made) else panic("the move was legal")]
+  Remark { hint: moves[best], points: try average_gap(gap, effort.ceil_div(moves.size)) }
+}
+
+// Says whether `points` is the average gap to the nearest point, a half up, or none if it's
+// below 1.
+spec fn tells_gap(points: Int?, total: Int, deals: Int) -> Bool {
+  match points {
+    some(near) => total >= deals and (2 * near - 1) * deals <= 2 * total < (2 * near + 1) * deals
+    none => total < deals
+  }
+}
+
+// Returns the rounded average of a gap that was added up over some deals, if it's worth a remark.
+fn average_gap(total: Int, deals: Int) -> Int? {
+  require deals > 0
+  claim tells_gap(result, total, deals)
+
+  if total < deals { none } else { (2 * total + deals) / (2 * deals) }
+}

@@ -32,3 +32,41 @@ test "the last rewrite's hint is the first that leaves the greatest lead" (
   first = leads.find_where(ahead => ahead == leads.max()) else panic("one is the greatest")
   expect hint(deal.sight(seat), banked, 50) == moves[first]
 }
+
+expect [0, 50, 99].all(total => average_gap(total, 100) is none)
+expect [100, 149, 150, 249, 250].filter_map(total => average_gap(total, 100)) == [1, 1, 2, 2, 3]
+
+test "a last rewrite has a remark if it leaves a smaller lead than the hint, and by just that much" (
+  seed: u32,
+  earlier: [i8; 4],
+) {
+  banked: Scores = [earlier[0], earlier[1], earlier[2], earlier[3]]
+  deal = random_deal(seed, moves_per_hand - 1)
+  seat = mover(deal) else panic("a rewrite is due")
+  best = hint(deal.sight(seat), banked, 50)
+  for made in deal.moves(seat) {
+    points = counted_lead(deal.after(seat, best), seat, banked)
+      - counted_lead(deal.after(seat, made), seat, banked)
+    expect remark_on(made, deal.sight(seat), banked, 50)
+      == if points > 0 { Remark { hint: best, points } } else { none }
+  }
+}
+
+test "a remark at any point names the hint, and its average gap over the imagined endings" (
+  seed: u32,
+  move_count: MoveCount,
+  choice: u8,
+) {
+  deal = random_deal(seed, move_count)
+  seat = mover(deal) else return
+  (sight, moves, banked) = (deal.sight(seat), deal.moves(seat), [3, -8, 12, 0])
+  leads = endings(sight, 30).map(outcomes => outcomes.map(outcome => lead(seat, outcome, banked)))
+  at = choice % moves.size
+  best = leads.map(per_deal => per_deal.sum()).max() else panic("there's a move")
+  gap = F64(best - leads[at].sum()) / F64(leads[at].size)
+  remark = remark_on(moves[at], sight, banked, 30)
+  expect (remark is not none) == (gap >= 1.0)
+  if remark is some(Remark { hint: named, points }) {
+    expect named == hint(sight, banked, 30) and F64(points) == gap.round()
+  }
+}
