@@ -6,6 +6,7 @@ import ./cards { Seat, per_seat }
 import ./coach
 import ./deal { Deal, Move, Sight, is_legal }
 import ./opponent { Effort, Temperament }
+import ./replay { Replay }
 import ./scoring { Scores, posted_score, scores }
 
 // Each player leads the first trick of one hand.
@@ -26,9 +27,19 @@ pub table temperament_at(seat: Seat) -> Temperament? {
   :east  => :spiteful
 }
 
-pub type Game { deal: Deal, pub readonly earlier_hands: List<Scores> = [], shuffler: Rng }
+pub type Game {
+  deal: Deal,
+  pub readonly earlier_hands: List<Scores> = [],
+  shuffler: Rng,
+  seen: List<Sight> = [],  // what you knew before each move of this hand, for its replay
+}
   // A hand's scores stay as they were banked until a new game starts.
   claim every method except [deal_next_hand, start_again] { @earlier_hands == old @earlier_hands }
+
+  // Each move of this hand is recorded as it's made, and the record is never altered.
+  claim every method except [deal_next_hand, start_again] {
+    @seen == if @deal == old @deal { old @seen } else { old @seen + [(old @deal).sight(you)] }
+  }
 
 pub fn Game.new(seed: u64) -> Game {
   var shuffler = random.stream(seed, 0)
@@ -46,7 +57,14 @@ pub fn Game.make_your_move(edit self, move: Move) -> Bool {
   claim result == is_legal(move, you, (old @deal).sight(you).hand, (old @deal).board)
   claim @deal == (old @deal).after(you, move)
 
-  @deal.apply(you, move)
+  @make_move(you, move)
+}
+
+fn Game.make_move(edit self, seat: Seat, move: Move) -> Bool {
+  before = @your_sight()
+  is_made = @deal.apply(seat, move)
+  if is_made { @seen.push(before) }
+  is_made
 }
 
 // Returns the game as `make_your_move` would leave it, for claims to use.
@@ -80,7 +98,7 @@ pub fn Game.move_opponent(edit self, effort: Effort) {
   }
 
   seat = @opponent_to_move() else panic("it's an opponent's turn")
-  if not @deal.apply(seat, @opponent_choice(seat, effort)) { panic("an opponent's move is legal") }
+  if not @make_move(seat, @opponent_choice(seat, effort)) { panic("an opponent's move is legal") }
 }
 
 // Returns the game as `move_opponent` would leave it, for claims to use.
@@ -129,19 +147,29 @@ pub proof fn hints_never_peek(a: Game, b: Game, effort: Effort) {
   claim a.hint(effort) == b.hint(effort)
 }
 
+// Returns the finished hand, with a remark on each of your moves that the hint would have beaten.
+pub fn Game.replay(self, effort: Effort) -> Replay {
+  require @board().turn() == :over
+  claim result == Replay.new(@seen + [@your_sight()], @banked(), effort)
+
+  Replay.new(@seen + [@your_sight()], @banked(), effort)
+}
+
 // Banks the finished hand's scores, and deals again under the opening rules.
 pub fn Game.deal_next_hand(edit self) {
   require @board().turn() == :over and @hand_number() < hand_count
   claim @earlier_hands == old @earlier_hands + [scores((old @deal).board)]
-  claim @deal.board == Board.new(Seat.all[@earlier_hands.size])
+  claim @deal.board == Board.new(Seat.all[@earlier_hands.size]) and @seen.is_empty()
 
+  @seen.clear()
   @earlier_hands.push(scores(@board()))
   @deal = Deal.shuffled(Seat.all[@earlier_hands.size], edit @shuffler)
 }
 
 pub fn Game.start_again(edit self) {
-  claim @earlier_hands.is_empty() and @deal.board == Board.new(you)
+  claim @earlier_hands.is_empty() and @deal.board == Board.new(you) and @seen.is_empty()
 
+  @seen.clear()
   @earlier_hands.clear()
   @deal = Deal.shuffled(you, edit @shuffler)
 }

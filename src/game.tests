@@ -1,6 +1,7 @@
 import ./cards { Card }
 import ./guessing { Possibilities }
 import ./helpers { MoveCount, card, counted_scores, moves_per_hand, random_deal, with_rule }
+import ./replay { latest_move }
 import ./rules { opening_rules }
 
 fn finish_hand(edit game: Game) {
@@ -172,3 +173,42 @@ test "a plain player wins less than its share of games, and each opponent outsco
 
 expect leaders([3, -1, 7, 0]) == [:north]
 expect leaders([-2, -2, -9, -3]) == [:south, :west]
+
+// The real hands are private to this module, so this is where a replay can be compared with them.
+test "each hand's replay has every position, move and hint as they were at the time" (seed: u64) {
+  var game = Game.new(seed), rng = random.new(seed)
+  for _ in 0..=hand_count {
+    var positions: List<Game> = [game], made = List<(Seat, Move)>()
+    while game.board().turn() is :play(seat) | :rewrite(seat) {
+      if seat == you {
+        move = rng.choice(game.your_sight().moves()) else panic("there's a move")
+        expect game.make_your_move(move)
+        made.push((you, move))
+      } else {
+        made.push((seat, game.opponent_choice(seat, 1)))
+        game.move_opponent(1)
+      }
+
+      positions.push(game)
+    }
+
+    var replay = game.replay(1)
+    expect replay.steps.size == moves_per_hand + 1
+    for at, then in positions {
+      expect replay.at == at and replay.step().board == then.board()
+      expect Seat.all.all(seat => replay.hand(seat) == then.deal.sight(seat).hand)
+      expect latest_move(replay.step().board) == made.get(at - 1)
+      expect replay.step().remark
+        == if made.get(at - 1) is some((:south, move)) {
+          coach.remark_on(move, positions[at - 1].your_sight(), then.banked(), 1)
+        } else {
+          none
+        }
+
+      if replay.step().remark is some(remark) { expect remark.hint == positions[at - 1].hint(1) }
+      replay.turn(goes_back: false)
+    }
+
+    if game.is_over() { game.start_again() } else { game.deal_next_hand() }
+  }
+}

@@ -1,0 +1,95 @@
+// A finished hand, step by step. It's made from what the player saw, so it needs no real Deal: by
+// the end, everyone has seen who played each card.
+import parallel
+import ./board { Board, Play }
+import ./cards { Card, Seat, deck }
+import ./coach { Remark, remark_on }
+import ./deal { Move, Sight }
+import ./opponent { Effort }
+import ./rules { Rewrite }
+import ./scoring { Scores }
+
+// The hand as it stood at the deal or just after a move, with any remark on that move.
+pub data Step { board: Board, remark: Remark? }
+
+pub type Replay { pub readonly steps: List<Step>, pub readonly at: Size = 0 }
+  claim @at < @steps.size
+
+  // Moving through a replay never changes what it shows.
+  claim every method { @steps == old @steps }
+
+// `sights` has what the player knew at the deal, and then after each move.
+pub fn Replay.new(sights: [Sight], banked: Scores, effort: Effort) -> Replay {
+  require not sights.is_empty()
+  claim result.at == 0 and result.steps.size == sights.size
+  claim every at, step in result.steps {
+    step.board == sights[at].board
+      and step.remark
+        == if at == 0 { none } else { review(sights[at - 1], step.board, banked, effort) }
+  }
+
+  // A player can have 15 choices to weigh, and they're waiting for all of them.
+  steps = parallel.filled_by(sights.size, at => Step {
+    board: sights[at].board,
+    remark: if at == 0 { none } else { review(sights[at - 1], sights[at].board, banked, effort) },
+  })
+
+  Replay { steps }
+}
+
+// Remarks on the move that led to `after`, if it was this player's, by what they knew before it.
+fn review(before: Sight, after: Board, banked: Scores, effort: Effort) -> Remark? {
+  claim if result is some(remark) { remark.hint == coach.hint(before, banked, effort) }
+
+  (seat, move) = latest_move(after) else panic("a move has been made")
+  if seat == before.seat { remark_on(move, before, banked, effort) } else { none }
+}
+
+// Returns the trick that's being played, or else the one that has just been finished.
+pub fn trick_in_view(board: Board) -> List<Play> {
+  if board.current.is_empty() and board.tricks.last() is some(finished) {
+    copy finished.plays[..]
+  } else {
+    board.current
+  }
+}
+
+// Returns the latest card or rewrite and whose it was, or none at the deal.
+pub fn latest_move(board: Board) -> (Seat, Move)? {
+  if board.current.is_empty() and board.amendments.size == board.tricks.size {
+    latest = try board.amendments.last()
+    return (latest.seat, :rewrite(Rewrite { slot: latest.slot, rule: latest.after }))
+  }
+
+  play = try trick_in_view(board).last()
+  (play.seat, :play(play.card))
+}
+
+pub fn Replay.step(self) -> read Step { @steps[@at] }
+
+// Returns the cards that this player still holds, in the order of a dealt hand.
+pub fn Replay.hand(self, seat: Seat) -> List<Card> {
+  still_to_play(seat, @step().board, @steps[@steps.size - 1].board)
+}
+
+// Returns the cards that this player went on to play, between `board` and the end of the hand.
+fn still_to_play(seat: Seat, board: Board, ended: Board) -> List<Card> {
+  deck.filter(card => {
+    not board.was_played(card) and ended.tricks.any(trick => trick.plays.has(Play { seat, card }))
+  })
+}
+
+// Goes to the next step or the previous one, if there is one.
+pub fn Replay.turn(edit self, goes_back: Bool) {
+  to = if goes_back { @at - 1 } else { @at + 1 }
+  if 0 <= to < @steps.size { @at = to }
+}
+
+// Goes to the next step that has a remark or the previous one, if there is one.
+pub fn Replay.seek_remark(edit self, goes_back: Bool) {
+  if goes_back {
+    @at = @steps[..@at].find_last_where(step => step.remark is not none) else return
+  } else {
+    @at += 1 + (@steps[@at + 1..].find_where(step => step.remark is not none) else return)
+  }
+}

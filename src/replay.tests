@@ -1,0 +1,31 @@
+import ./helpers { card }
+
+// Returns a replay of seven steps, which is at `at` and has remarks at `remarked`.
+fn replay_at(at: Size, remarked: [Int]) -> Replay {
+  remark = Remark { hint: :play(card("7♠")), points: 1 }
+  steps = List.filled_by(7, step => {
+    Step { board: Board.new(:south), remark: if remarked.has(step) { remark } else { none } }
+  })
+
+  Replay { steps, at }
+}
+
+test "a turn goes one step, and stays put at each end" {
+  (from, goes_back, to) = each((0, true, 0), (0, false, 1), (3, true, 2), (6, false, 6))
+  var replay = replay_at(from, [])
+  replay.turn(goes_back)
+  expect replay.at == to
+}
+
+test "seeking goes to the nearest remark that way, or stays put" {
+  (remarked, backward, forward) = each(
+    (List<Int>(), [0, 1, 2, 3, 4, 5, 6], [0, 1, 2, 3, 4, 5, 6]),
+    ([1, 2, 4], [0, 1, 1, 2, 2, 4, 4], [1, 2, 4, 4, 4, 5, 6]),
+    ([6], [0, 1, 2, 3, 4, 5, 6], [6, 6, 6, 6, 6, 6, 6]),
+  )
+
+  (from, goes_back) = (each(0..7), each(true, false))
+  var replay = replay_at(from, remarked)
+  replay.seek_remark(goes_back)
+  expect replay.at == if goes_back { backward[from] } else { forward[from] }
+}
