@@ -4,6 +4,7 @@ import ./cards { Card, Seat }
 import ./deal { Move, is_legal }
 import ./game { Game, you }
 import ./opponent { Effort }
+import ./replay { Replay }
 import ./rules { Rewrite, Slot }
 import ./scoring { scores }
 
@@ -17,7 +18,7 @@ pub type Stage =
   | hand_over
 
 // The game only moves on while the table is showing.
-pub type Page = card_table | tally | help
+pub type Page = card_table | tally | replay | help
 
 // Why the player can't have what they asked for. The menu stays on the rule that it had `shown`.
 pub type Refusal = barred_card(Card) | no_card(position: Int) | wet_rule(slot: Slot, shown: Slot)
@@ -37,7 +38,15 @@ pub type App {
   opened: Page = :help,
   pub readonly tally_seat: Seat = you,
   pub readonly tally_row: Size = 0,
+  // Weighing a hand's moves takes a moment, so its replay is kept until the next deal.
+  replay: Replay? = none,
+  is_replaying: Bool = false,
 }
+  // There's only ever a replay of a hand that's over, and it's this hand's.
+  claim if @replay is some(kept) {
+    @game.board().turn() == :over and kept.steps == @game.replay(@effort).steps
+  }
+
   // The interface sees the player's cards, so it mustn't have a say in how hard opponents think.
   claim every method { @effort == old @effort }
 
@@ -84,9 +93,10 @@ pub fn App.stage(self) -> Stage {
   }
 }
 
-// Once a hand is over, its tally takes the table's place.
+// Once a hand is over, its tally or its replay takes the table's place.
 pub fn App.page(self) -> Page {
-  if @opened == :card_table and @stage() == :hand_over { :tally } else { @opened }
+  if @opened != :card_table or @stage() != :hand_over { return @opened }
+  if @is_replaying { :replay } else { :tally }
 }
 
 pub fn App.open(edit self, page: Page) {
@@ -104,6 +114,30 @@ pub fn App.scroll_tally(edit self, row: Size) { @tally_row = row }
 
 pub fn App.step_tally(edit self, step: Int) { @inspect(neighbor(Seat.all, @tally_seat, step)) }
 
+// Returns the replay if it's open, even if that's behind the help.
+pub fn App.shown_replay(self) -> read Replay? {
+  if @is_replaying { @replay } else { none }
+}
+
+// Opens the replay at the deal.
+pub fn App.open_replay(edit self) {
+  require @stage() == :hand_over
+
+  if edit @replay is some(kept) { kept.rewind() } else { @replay = @game.replay(@effort) }
+  @is_replaying = true
+  @open(:card_table)
+}
+
+pub fn App.close_replay(edit self) { @is_replaying = false }
+
+pub fn App.step_replay(edit self, goes_back: Bool) {
+  if edit @replay is some(replay) { replay.turn(goes_back) }
+}
+
+pub fn App.seek_remark(edit self, goes_back: Bool) {
+  if edit @replay is some(replay) { replay.seek_remark(goes_back) }
+}
+
 // Deals the next hand, or the first of a new game.
 pub fn App.deal_again(edit self) {
   require @stage() == :hand_over
@@ -113,6 +147,7 @@ pub fn App.deal_again(edit self) {
     @game.earlier_hands == (old @game).earlier_hands + [scores((old @game).board())]
   }
 
+  (@replay, @is_replaying) = (none, false)
   if @game.is_over() { @game.start_again() } else { @game.deal_next_hand() }
   @open(:card_table)
 }

@@ -188,8 +188,18 @@ pub fn Game.totals(self) -> Scores {
         + posted_score(@deal.board.rules, @deal.board.tricks, seat)
   }
 
+  @totals_at(@board())
+}
+
+// Returns the totals as they stood when this hand had reached `board`.
+pub fn Game.totals_at(self, board: Board) -> Scores {
+  claim every seat: Seat {
+    result[Int(seat)]
+      == banked_score(@earlier_hands, seat) + posted_score(board.rules, board.tricks, seat)
+  }
+
   banked = @banked()
-  current = scores(@board())
+  current = scores(board)
   per_seat(seat => banked[Int(seat)] + current[Int(seat)])
 }
 

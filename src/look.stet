@@ -31,11 +31,11 @@ pub fn run(text: Str, style: Style = Style {}) -> Run { Run { text, style } }
 
 pub fn in_full(rule: Rule) -> Text { "{rule.subject()} {signed(rule.value)}" }
 
-// Words a move, as in "play the 8♣" or "make rule 2 Diamonds ♦ +2".
-pub fn in_words(move: Move) -> Text {
+// Words a move, as in "play the 8♣" or "make rule 2 Diamonds ♦ +2". `ending` goes on the verb.
+pub fn in_words(move: Move, ending: Str = "") -> Text {
   match move {
-    :play(card) => "play the {card.label()}"
-    :rewrite(rewrite) => "make rule {rewrite.slot + 1} {in_full(rewrite.rule)}"
+    :play(card) => "play{ending} the {card.label()}"
+    :rewrite(rewrite) => "make{ending} rule {rewrite.slot + 1} {in_full(rewrite.rule)}"
   }
 }
 

@@ -1,6 +1,5 @@
 // A finished hand, step by step. It's made from what the player saw, so it needs no real Deal: by
 // the end, everyone has seen who played each card.
-import parallel
 import ./board { Board, Play }
 import ./cards { Card, Seat, deck }
 import ./coach { Remark, remark_on }
@@ -28,8 +27,7 @@ pub fn Replay.new(sights: [Sight], banked: Scores, effort: Effort) -> Replay {
         == if at == 0 { none } else { review(sights[at - 1], step.board, banked, effort) }
   }
 
-  // A player can have 15 choices to weigh, and they're waiting for all of them.
-  steps = parallel.filled_by(sights.size, at => Step {
+  steps = List.filled_by(sights.size, at => Step {
     board: sights[at].board,
     remark: if at == 0 { none } else { review(sights[at - 1], sights[at].board, banked, effort) },
   })
@@ -78,6 +76,8 @@ fn still_to_play(seat: Seat, board: Board, ended: Board) -> List<Card> {
     not board.was_played(card) and ended.tricks.any(trick => trick.plays.has(Play { seat, card }))
   })
 }
+
+pub fn Replay.rewind(edit self) { @at = 0 }
 
 // Goes to the next step or the previous one, if there is one.
 pub fn Replay.turn(edit self, goes_back: Bool) {

@@ -14,10 +14,10 @@ const width = 29
 const rows_for_history = 25
 
 pub fn show(app: App) {
-  board = app.game.board()
+  board = if app.shown_replay() is some(replay) { replay.step().board } else { app.game.board() }
   ui.with_size(width: :fixed(width), (_, rows) => {
     ui.panel("Points per card taken", () => posted_rules(board))
-    ui.panel("Hand {app.game.hand_number()} of {hand_count}", () => standings(app))
+    ui.panel("Hand {app.game.hand_number()} of {hand_count}", () => standings(app, board))
     if rows < rows_for_history {
       ui.panel("Taken by", height: :fill, () => taken_cards(board))
     } else {
@@ -42,10 +42,9 @@ fn posted_rules(board: Board) {
 }
 
 // While the player is choosing a rewrite, this also shows the scores that it would leave.
-fn standings(app: App) {
-  board = app.game.board()
+fn standings(app: App, board: Board) {
   current = scores(board)
-  totals = app.game.totals()
+  totals = app.game.totals_at(board)
   shifts = app.selected_rewrite().map(rewrite => preview(board, rewrite)) else [0; seat_count]
   ui.label("     this hand        game", style: muted)
   for at, seat in Seat.all {

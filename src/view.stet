@@ -8,6 +8,7 @@ import ./felt
 import ./game { player_name, you }
 import ./help
 import ./look { in_words, signed }
+import ./replay_view
 import ./rules { worth }
 import ./sidebar
 import ./tally_view
@@ -44,6 +45,7 @@ fn show_game(edit app: App) {
     match app.page() {
       :card_table => ui.canvas((edit frame) => felt.draw(edit frame, app))
       :tally => tally_view.show(edit app)
+      :replay => replay_view.show(app.shown_replay() else panic("the replay is open"))
       :help => help.show()
     }
 
@@ -55,6 +57,7 @@ fn show_game(edit app: App) {
   match app.page() {
     :card_table => table_keys(edit app)
     :tally => tally_keys(edit app)
+    :replay => replay_keys(edit app)
     :help => if ui.is_pressed(:enter) or ui.is_pressed(:escape) { app.open(:card_table) }
   }
 
@@ -108,17 +111,29 @@ fn tally_keys(edit app: App) {
 
   if app.stage() == :hand_over {
     if ui.is_pressed(:char('n')) { app.deal_again() }
+    if ui.is_pressed(:char('r')) { app.open_replay() }
   } else if ui.is_pressed(:char('t')) or ui.is_pressed(:escape) {
     app.open(:card_table)
   }
+}
+
+fn replay_keys(edit app: App) {
+  if ui.is_pressed(:left) { app.step_replay(goes_back: true) }
+  if ui.is_pressed(:right) { app.step_replay(goes_back: false) }
+  if ui.is_pressed(:up) { app.seek_remark(goes_back: true) }
+  if ui.is_pressed(:down) { app.seek_remark(goes_back: false) }
+  if ui.is_pressed(:char('r')) or ui.is_pressed(:escape) { app.close_replay() }
 }
 
 // Returns the keys that work now, each with what it does.
 fn working_keys(app: App) -> List<(Str, Str)> {
   browsing = [("←→ 1-4", "player"), ("↑↓", "scroll")]
   match (app.page(), app.stage()) {
+    (:help, _) if app.shown_replay() is not none => [("Enter", "to the replay")]
     (:help, _) => [("Enter", "to the table")]
-    (_, :hand_over) => browsing + [("n", if app.game.is_over() { "new game" } else { "next hand" })]
+    (:replay, _) => [("←→", "step"), ("↑↓", "remark"), ("r", "back")]
+    (_, :hand_over) =>
+      browsing + [("r", "replay"), ("n", if app.game.is_over() { "new game" } else { "next hand" })]
     (:tally, _) => browsing + [("t", "back")]
     (_, :your_play) => [("←→ 1-8", "choose"), ("Enter", "play"), ("h", "hint"), ("t", "tally")]
     (_, :your_rewrite) => [
@@ -161,6 +176,7 @@ fn reason(refusal: Refusal, board: Board) -> Text {
 fn status(app: App) -> Text {
   if app.page() == :help { return "Press Enter when you're ready." }
   if app.page() == :tally and app.stage() != :hand_over { return "The game is paused." }
+  if app.shown_replay() is some(replay) { return replay_view.caption(replay.step().board) }
 
   board = app.game.board()
   if app.refusal() is some(refusal) { return reason(refusal, board) }

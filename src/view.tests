@@ -642,7 +642,21 @@ test "opponents wait too while the terminal is too small" {
   expect player.app.game.board().current.size == 2
 }
 
-const key_choices: List<Text> = [up, down, left, right, "1", "4", "8", "t", "n", "h", "?", "\x1b[F"]
+const key_choices: List<Text> = [
+  up,
+  down,
+  left,
+  right,
+  "1",
+  "4",
+  "8",
+  "t",
+  "n",
+  "h",
+  "r",
+  "?",
+  "\x1b[F",
+]
 
 type Action = key(u8) | hurry | enter | finish_hand | wait | resize(u8, u8)
 
@@ -1089,8 +1103,92 @@ test "h does nothing out of turn, and the line of keys tells of it just when it 
   }
 }
 
-test "the help tells of the hint" {
+test "the help tells of the hint and the replay" {
   var player = Player()
   player.press("?")
-  expect player.sees("Press h on your turn for a hint")
+  expect player.sees("Press h on your turn for a hint") and player.sees("press r to replay it")
+}
+
+const escape = "\x1b"
+
+// Returns the words of each row inside the replay's panel, on the smallest screen.
+fn Player.replay_rows(self) -> List<Text> {
+  @screen.lines()[1..21].map(line => {
+    line.char_list()[1..50].map(cell => "{cell}").join("").words().list().join(" ")
+  })
+}
+
+fn Player.replayed_hands(self) -> List<Text> { @replay_rows()[1..5] }
+
+// Returns each name above a card of the replay's trick, with that card.
+fn Player.replayed_trick(self) -> List<Text> {
+  rows = @replay_rows()
+  labels = rows[8].replace("│", "").words().map(word => "{word}")
+  names = rows[6].words().map(word => "{word}")
+  expect names.size == labels.size
+  List.filled_by(names.size, at => "{names[at]} {labels[at]}")
+}
+
+fn Player.remark(self) -> Text { @replay_rows()[13..].join(" ").trim() }
+
+test "the replay goes from the deal to the last rewrite, and back to the tally" {
+  set_time_limit(120s)
+  var player = plainly_until(seed: 13, hand: 1, moves: 40)
+  expect player.hand_scores() == [3, 0, -2, 12]
+    and player.sees("r replay n next hand ? help q quit")
+  player.press("r")
+  at_deal = player.screen
+  expect player.sees("Step 0 of 40") and player.status_line() == "The deal."
+  expect player.sees("←→ step ↑↓ remark r back ? help q quit")
+  expect ["1 Hearts ♥ +3 │", "2 Clubs ♣ -1 │", "3 Jacks +2 │", "4 The Q♠ -10 │"].all(
+    text => player.sees(text)
+  )
+  expect Seat.all.all(seat => player.sees("│ {player_name(seat)} 0 0 │"))
+  expect player.replayed_hands() == [
+    "You 9♠ K♠ A♠ 10♥ J♥ 8♣ J♦ A♦",
+    "Mags 7♠ 8♠ 7♥ K♥ Q♣ K♣ 7♦ 9♦",
+    "Otto 10♠ J♠ Q♠ 8♥ A♥ 10♣ J♣ 10♦",
+    "Vex 9♥ Q♥ 7♣ 9♣ A♣ 8♦ Q♦ K♦",
+  ]
+  player.press(left + up)
+  expect player.screen == at_deal
+
+  player.press(right)
+  expect player.status_line() == "Trick 1: You play the 9♠."
+  player.press(right.repeat(3))
+  expect player.sees("Step 4 of 40") and player.status_line() == "Trick 1: Vex plays the 7♣."
+  expect player.replayed_trick() == ["You 9♠", "Mags 7♠", "Otto Q♠", "Vex 7♣"]
+  expect player.replayed_hands().all(row => row.words().count() == 1 + 7)
+  expect player.sees("│ Otto -11 -11 │")
+  player.press(right)
+  expect player.status_line() == "Trick 1: Otto makes rule 3 Nines +2."
+  expect player.sees("3 Nines +2 wet ink") and player.sees("│ Otto -9 -9 │")
+
+  for (keys, step) in [(right.repeat(28), 33), (right.repeat(4), 37)] {
+    player.press(keys)
+    expect player.sees("Step {step} of 40") and player.status_line().contains("You play")
+    expect player.remark() == ""
+  }
+
+  player.press(left.repeat(37) + down.repeat(16))
+  expect player.sees("Step 40 of 40")
+  expect player.status_line() == "Trick 8: You make rule 2 Clubs ♣ +3."
+  expect player.remark() == "The hint was to make rule 2 Diamonds ♦ +2, about 19 better."
+  at_end = player.screen
+  for keys in [down, right, "n", "\r", "?\r"] {
+    player.press(keys)
+    expect player.screen == at_end
+  }
+
+  player.press(escape)
+  expect player.sees("Vex wins hand 1 with +12.")
+  player.press("r")
+  expect player.screen == at_deal
+}
+
+test "a move that was the hint has no remark" {
+  set_time_limit(120s)
+  var player = plainly_until(seed: 42, hand: 1, moves: 40)
+  player.press("r{right.repeat(40)}")
+  expect player.status_line() == "Trick 8: You make rule 2 Spades ♠ +3." and player.remark() == ""
 }
