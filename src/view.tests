@@ -916,7 +916,7 @@ fn Player.raised_cards(self) -> List<Card> {
 }
 
 fn Player.marked_line_count(self) -> Int { @screen.count("│  ▸ ") }
-fn Player.status_line(self) -> Text { @screen.lines()[22].trim() }
+fn Player.status_line(self) -> Text { @screen.lines().last_items(2)[0].trim() }
 
 // The screen shows the model's selection and no other, or else the reason that there's none.
 fn Player.check_choice(self, model: Chooser) {
@@ -1191,4 +1191,161 @@ test "a move that was the hint has no remark" {
   var player = plainly_until(seed: 42, hand: 1, moves: 40)
   player.press("r{right.repeat(40)}")
   expect player.status_line() == "Trick 8: You make rule 2 Spades ♠ +3." and player.remark() == ""
+}
+
+// What a replay should show of one step, as noted down while the hand was being played.
+data Moment { sidebar: List<Text>, status: Text, trick: List<Play>, hint: Text? = none }
+
+fn Player.sidebar(self) -> List<Text> {
+  lines = @screen.lines()
+  lines[..lines.size - 2].map(
+    line => line.char_list().last_items(29).map(cell => "{cell}").join("")
+  )
+}
+
+// Plays a hand with the first choice at each turn, and returns the deal and then each move. It
+// presses h twice before each choice, and once in each pause.
+fn Player.watch_hand(edit self) -> List<Moment> {
+  var moments: List<Moment> = [Moment { sidebar: @sidebar(), status: "The deal.", trick: [] }]
+  while @app.game.board().turn() is :play(seat) | :rewrite(seat) {
+    (screen, count) = (@screen, move_count(@app.game.board()))
+    var hint: Text? = none
+    @press("h")
+    if seat == you {
+      hinted = @screen
+      hint = @status_line().trim_prefix("Hint: ").trim_suffix(".")
+      @press("h")
+      expect @screen == hinted
+      @press("{@first_choice_digit()}\r")
+    } else {
+      expect @screen == screen
+      @press(" ")
+    }
+
+    board = copy @app.game.board()
+    trick = if count % 5 < 3 { board.current } else { copy board.tricks[count / 5].plays[..] }
+    deed = if count % 5 < 4 {
+      "{if seat == you { "play" } else { "plays" }} the {trick[count % 5].card.label()}"
+    } else {
+      slot = board.amendments[count / 5].slot
+      "{if seat == you { "make" } else { "makes" }} rule {slot + 1} {worded(board.rules[slot])}"
+    }
+
+    status = "Trick {count / 5 + 1}: {player_name(seat)} {deed}."
+    moments.push(Moment { sidebar: @sidebar(), status, trick, hint })
+    if count % 5 >= 3 {
+      pause = @screen
+      @press("hr")
+      expect @screen == pause
+      @press(" ")
+    }
+  }
+
+  moments
+}
+
+fn Player.first_choice_digit(self) -> Int {
+  model = Chooser { hand: @app.game.your_sight().hand, board: @app.game.board() }
+  if model.is_rewriting() { return model.dry_slots()[0] + 1 }
+  1 + (model.hand.find_where(card => model.plays().has(:play(card))) else panic("there's a play"))
+}
+
+fn Player.check_step(self, moments: [Moment], at: Int) {
+  moment = moments[at]
+  expect @sees("Step {at} of 40") and @status_line() == moment.status
+  expect @sidebar() == moment.sidebar
+  expect @replayed_trick()
+    == moment.trick.map(play => "{player_name(play.seat)} {play.card.label()}")
+
+  // A card is held until the step that plays it.
+  later = moments[at..].flat_map(next => next.trick).filter(play => not moment.trick.has(play))
+  expect @replayed_hands() == Seat.all.map(seat => {
+    held = deck.filter(card => later.has(Play { seat, card }))
+    (["{player_name(seat)}"] + held.map(card => card.label())).join(" ")
+  })
+
+  if @remark() == "" { return }
+  hint = moment.hint else panic("only the player's moves have remarks")
+  expect @remark().starts_with("The hint was to {hint}, about ") and @remark().ends_with(" better.")
+}
+
+// Goes from the deal to the last step, and returns the steps that have a remark.
+fn Player.check_replay(edit self, moments: [Moment]) -> List<Int> {
+  var remarked = List<Int>()
+  for at in 0..=40 {
+    @check_step(moments, at)
+    if @remark() != "" { remarked.push(at) }
+    @press(right)
+  }
+
+  remarked
+}
+
+test "hints and a replay change nothing, and each remark names the hint that was shown" {
+  set_time_limit(120s)
+  var player = Player(seed: 13, effort: full_effort), unaided = Player(seed: 13)
+  moments = player.watch_hand()
+  expect player.hand_scores() == [3, 0, -2, 12]
+  player.press("r")
+  expect player.check_replay(moments).size > 1
+  player.press("rn")
+  unaided.skip_to_tally()
+  unaided.press("n")
+  expect player.app.game.your_sight() == unaided.app.game.your_sight()
+}
+
+// The taller screen has the list of rewrites.
+test "every step of every hand is replayed as it was seen, in this game and the next" {
+  set_time_limit(120s)
+  var player = Player(seed: each(1, 2), size: (80, each(24, 36)))
+  for _ in 0..5 {
+    expect not player.sees("r replay")
+    screen = player.screen
+    player.press("r")
+    expect player.screen == screen
+    moments = player.watch_hand()
+    (sight, tally) = (player.app.game.your_sight(), player.screen)
+    player.press("r")
+    _ = player.check_replay(moments)
+    player.press("r")
+    expect player.screen == tally and player.app.game.your_sight() == sight
+    player.press("n")
+  }
+}
+
+const idle_keys: List<Text> = ["n", "\r", " ", "h", "t", "2", "9"]
+
+test "whatever is pressed in the replay, it's at the step that the arrows have led to" (seed: u64) {
+  set_time_limit(120s)
+  var player = Player(seed), rng = random.new(seed), at = 40
+  moments = player.watch_hand()
+  sight = player.app.game.your_sight()
+  player.press("r")
+  remarked = player.check_replay(moments)
+  for _ in 0..40 {
+    (keys, to) = match rng.below(10) {
+      0 => (left, max(at - 1, 0))
+      1 => (right, min(at + 1, 40))
+      2 | 3 => (up, remarked.last_where(step => step < at) else at)
+      4 | 5 => (down, remarked.first_where(step => step > at) else at)
+      6 => ("?{right}{down}rn{["?", "\r", escape][rng.below(3)]}", at)
+      7 => ("rr", 0)
+      else => ("{idle_keys[rng.below(idle_keys.size)]}", at)
+    }
+
+    player.press(keys)
+    player.wait(1m)
+    at = to
+    player.check_step(moments, at)
+    expect player.app.game.your_sight() == sight
+  }
+}
+
+test "the sidebar stays at the replay's step while the help is open" {
+  var player = Player()
+  player.skip_to_tally()
+  player.press("r{right.repeat(12)}")
+  sidebar = player.sidebar()
+  player.press("?")
+  expect player.sidebar() == sidebar and player.sees("Enter to the replay")
 }
