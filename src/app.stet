@@ -116,6 +116,8 @@ pub fn App.step_tally(edit self, step: Int) { @inspect(neighbor(Seat.all, @tally
 
 // Returns the replay if it's open, even if that's behind the help.
 pub fn App.shown_replay(self) -> read Replay? {
+  claim if result is not none { @game.board().turn() == :over }
+
   if @is_replaying { @replay } else { none }
 }
 
@@ -187,6 +189,10 @@ pub fn App.refusal(self) -> Refusal? {
 
 // Returns the move that's selected, if it was a hint that selected it.
 pub fn App.hinted_move(self) -> Move? {
+  // The move that's named as the hint is the one that Enter would make.
+  claim if result is some(:play(card)) { @selected_card() == card }
+  claim if result is some(:rewrite(rewrite)) { @selected_rewrite() == rewrite }
+
   if @choice is :hinted(move) { move } else { none }
 }
 
@@ -197,10 +203,6 @@ pub fn App.choose_hint(edit self) {
   } else {
     identical(self, old self)
   }
-
-  // The move that's named as the hint is the one that Enter would make.
-  claim if @hinted_move() is some(:play(card)) { @selected_card() == card }
-  claim if @hinted_move() is some(:rewrite(rewrite)) { @selected_rewrite() == rewrite }
 
   // Asking again would give the same hint, and a key that's held down mustn't pile up thinking.
   if @stage() is not :your_play | :your_rewrite or @choice is :hinted(_) { return }

@@ -260,6 +260,11 @@ proof fn one_play_in_each_trick(tricks: [Trick], seat: Seat) {
   }
 }
 
+pub proof fn plays_are_in_tricks(board: Board, play: Play) {
+  claim all_plays(board).has(play)
+    == (board.current.has(play) or board.tricks.any(trick => trick.plays.has(play)))
+}
+
 pub proof fn unplayed_cards_are_held(board: Board) {
   claim played_cards(board).size
       + board.cards_held_by(:south)

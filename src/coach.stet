@@ -104,6 +104,7 @@ pub fn remark_on(made: Move, sight: Sight, banked: Scores, effort: Effort) -> Re
   if moves.size == 1 { return none }
   totals = total_leads(sight, banked, effort)
   best = first_best(totals)
+  if moves[best] == made { return none }
   gap = totals[best] - totals[moves.find(made) else panic("the move was legal")]
   Remark { hint: moves[best], points: try average_gap(gap, effort.ceil_div(moves.size)) }
 }

@@ -142,15 +142,26 @@ pub fn Game.hint(self, effort: Effort) -> Move {
 }
 
 // However the opponents' cards lie, and whatever shuffle put them there, you get the same hint.
-pub proof fn hints_never_peek(a: Game, b: Game, effort: Effort) {
+pub fn hints_never_peek(a: Game, b: Game, effort: Effort) -> Bool {
   require look_alike(a, b, you)
-  claim a.hint(effort) == b.hint(effort)
+  claim result
+
+  a.hint(effort) == b.hint(effort)
 }
 
 // Returns the finished hand, with a remark on each of your moves that the hint would have beaten.
 pub fn Game.replay(self, effort: Effort) -> Replay {
   require @board().turn() == :over
-  claim result == Replay.new(@seen + [@your_sight()], @banked(), effort)
+  claim result.at == 0 and result.steps.size == @seen.size + 1
+  claim result.steps[@seen.size].board == @deal.board
+  claim every at, sight in @seen { result.steps[at].board == sight.board }
+
+  // A remark names the hint for what you knew before that move, and nothing that came after.
+  claim every at, sight in @seen {
+    if result.steps[at + 1].remark is some(remark) {
+      remark.hint == coach.hint(sight, @banked(), effort)
+    }
+  }
 
   Replay.new(@seen + [@your_sight()], @banked(), effort)
 }

@@ -1,9 +1,9 @@
 // A finished hand, step by step. It's made from what the player saw, so it needs no real Deal: by
 // the end, everyone has seen who played each card.
-import ./board { Board, Play }
-import ./cards { Card, Seat, deck }
+import ./board { Board, Play, all_plays, plays_are_in_tricks }
+import ./cards { Card, Seat, deck, deck_has_each_card_once }
 import ./coach { Remark, remark_on }
-import ./deal { Move, Sight }
+import ./deal { Deal, Move, Sight }
 import ./opponent { Effort }
 import ./rules { Rewrite }
 import ./scoring { Scores }
@@ -63,6 +63,13 @@ pub fn latest_move(board: Board) -> (Seat, Move)? {
   (play.seat, :play(play.card))
 }
 
+// A step is told as the move that was made, by the player who made it.
+pub fn latest_move_is_true(take deal: Deal, seat: Seat, move: Move) -> Bool {
+  claim result
+
+  not deal.apply(seat, move) or latest_move(deal.board) == (seat, move)
+}
+
 pub fn Replay.step(self) -> read Step { @steps[@at] }
 
 // Returns the cards that this player still holds, in the order of a dealt hand.
@@ -72,9 +79,39 @@ pub fn Replay.hand(self, seat: Seat) -> List<Card> {
 
 // Returns the cards that this player went on to play, between `board` and the end of the hand.
 fn still_to_play(seat: Seat, board: Board, ended: Board) -> List<Card> {
+  claim every card: Card {
+    result.has(card)
+      == (not board.was_played(card)
+        and ended.tricks.any(trick => trick.plays.has(Play { seat, card })))
+  }
+
+  proof deck_has_each_card_once()
   deck.filter(card => {
     not board.was_played(card) and ended.tricks.any(trick => trick.plays.has(Play { seat, card }))
   })
+}
+
+// However a hand goes on to its end, a replay gives each player just the cards that they held.
+pub fn replayed_hands_are_true(deal: Deal, moves: [(Seat, Move)], seat: Seat, card: Card) -> Bool {
+  claim result
+
+  spec was_held = deal.sight(seat).hand.has(card)
+  prove if was_held { not deal.board.was_played(card) }
+  var later = copy deal
+  for (mover, move) in moves {
+    invariant if not deal.board.was_played(card) {
+      was_held
+        == (later.sight(seat).hand.has(card) or all_plays(later.board).has(Play { seat, card }))
+    }
+
+    _ = later.apply(mover, move)
+  }
+
+  if later.board.turn() != :over { return true }
+  prove later.board.current.is_empty() and later.board.cards_held_by(seat) == 0
+  prove later.sight(seat).hand.is_empty()
+  proof plays_are_in_tricks(later.board, Play { seat, card })
+  still_to_play(seat, deal.board, later.board).has(card) == deal.sight(seat).hand.has(card)
 }
 
 pub fn Replay.rewind(edit self) { @at = 0 }
