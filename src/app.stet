@@ -4,7 +4,7 @@ import ./cards { Card, Seat }
 import ./deal { Move, is_legal }
 import ./game { Game, you }
 import ./opponent { Effort }
-import ./replay { Replay }
+import ./replay { Replay, Step }
 import ./rules { Rewrite, Slot }
 import ./scoring { scores }
 
@@ -38,13 +38,20 @@ pub type App {
   opened: Page = :help,
   pub readonly tally_seat: Seat = you,
   pub readonly tally_row: Size = 0,
-  // Weighing a hand's moves takes a moment, so its replay is kept until the next deal.
-  replay: Replay? = none,
-  is_replaying: Bool = false,
+  // The steps of this hand's replay that have been worked out so far.
+  steps: List<Step> = [],
+  // This stays open behind the help.
+  pub readonly replay: Replay? = none,
 }
-  // There's only ever a replay of a hand that's over, and it's this hand's.
-  claim if @replay is some(kept) {
-    @game.board().turn() == :over and kept.steps == @game.replay(@effort).steps
+  // A step that was worked out early is just what it would be if it were worked out now.
+  claim @steps.size <= @game.move_count() + 1
+  claim every at, step in @steps {
+    if @game.step(at, @effort) returns fresh { step == fresh }
+  }
+
+  // There's only ever a replay of a hand that's over, and it has all of this hand's steps.
+  claim if @replay is some(shown) {
+    @game.board().turn() == :over and shown.steps == @steps and @steps.size > @game.move_count()
   }
 
   // The interface sees the player's cards, so it mustn't have a say in how hard opponents think.
@@ -96,7 +103,7 @@ pub fn App.stage(self) -> Stage {
 // Once a hand is over, its tally or its replay takes the table's place.
 pub fn App.page(self) -> Page {
   if @opened != :card_table or @stage() != :hand_over { return @opened }
-  if @is_replaying { :replay } else { :tally }
+  if @replay is none { :tally } else { :replay }
 }
 
 pub fn App.open(edit self, page: Page) {
@@ -114,23 +121,26 @@ pub fn App.scroll_tally(edit self, row: Size) { @tally_row = row }
 
 pub fn App.step_tally(edit self, step: Int) { @inspect(neighbor(Seat.all, @tally_seat, step)) }
 
-// Returns the replay if it's open, even if that's behind the help.
-pub fn App.shown_replay(self) -> read Replay? {
-  claim if result is not none { @game.board().turn() == :over }
+pub fn App.has_step_to_prepare(self) -> Bool { @steps.size <= @game.move_count() }
 
-  if @is_replaying { @replay } else { none }
+// Works out one more step of the replay. For a move of the player's, that takes as long as a hint.
+pub fn App.prepare_step(edit self) {
+  require @has_step_to_prepare()
+
+  @steps.push(@game.step(@steps.size, @effort))
 }
 
 // Opens the replay at the deal.
 pub fn App.open_replay(edit self) {
   require @stage() == :hand_over
+  claim @replay?.at == 0
 
-  if edit @replay is some(kept) { kept.rewind() } else { @replay = @game.replay(@effort) }
-  @is_replaying = true
+  while @has_step_to_prepare() { @prepare_step() }
+  @replay = Replay.new(@steps)
   @open(:card_table)
 }
 
-pub fn App.close_replay(edit self) { @is_replaying = false }
+pub fn App.close_replay(edit self) { @replay = none }
 
 pub fn App.step_replay(edit self, goes_back: Bool) {
   if edit @replay is some(replay) { replay.turn(goes_back) }
@@ -149,7 +159,7 @@ pub fn App.deal_again(edit self) {
     @game.earlier_hands == (old @game).earlier_hands + [scores((old @game).board())]
   }
 
-  (@replay, @is_replaying) = (none, false)
+  (@replay, @steps) = (none, [])
   if @game.is_over() { @game.start_again() } else { @game.deal_next_hand() }
   @open(:card_table)
 }

@@ -6,7 +6,7 @@ import ./cards { Seat, per_seat }
 import ./coach
 import ./deal { Deal, Move, Sight, is_legal }
 import ./opponent { Effort, Temperament }
-import ./replay { Replay }
+import ./replay { Step, review }
 import ./scoring { Scores, posted_score, scores }
 
 // Each player leads the first trick of one hand.
@@ -149,21 +149,22 @@ pub fn hints_never_peek(a: Game, b: Game, effort: Effort) -> Bool {
   a.hint(effort) == b.hint(effort)
 }
 
-// Returns the finished hand, with a remark on each of your moves that the hint would have beaten.
-pub fn Game.replay(self, effort: Effort) -> Replay {
-  require @board().turn() == :over
-  claim result.at == 0 and result.steps.size == @seen.size + 1
-  claim result.steps[@seen.size].board == @deal.board
-  claim every at, sight in @seen { result.steps[at].board == sight.board }
+// Returns how many moves this hand has had.
+pub fn Game.move_count(self) -> Int { @seen.size }
+
+// Returns the step of this hand's replay that comes after this many moves.
+pub fn Game.step(self, at: Int, effort: Effort) -> Step {
+  require 0 <= at <= @move_count()
+  claim result.board == if at == @seen.size { @deal.board } else { @seen[at].board }
 
   // A remark names the hint for what you knew before that move, and nothing that came after.
-  claim every at, sight in @seen {
-    if result.steps[at + 1].remark is some(remark) {
-      remark.hint == coach.hint(sight, @banked(), effort)
-    }
+  claim if result.remark is some(remark) {
+    at > 0 and remark.hint == coach.hint(@seen[at - 1], @banked(), effort)
   }
 
-  Replay.new(@seen + [@your_sight()], @banked(), effort)
+  board = if at == @seen.size { @board() } else { @seen[at].board }
+  remark = if at == 0 { none } else { review(@seen[at - 1], board, @banked(), effort) }
+  Step { board, remark }
 }
 
 // Banks the finished hand's scores, and deals again under the opening rules.

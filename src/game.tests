@@ -1,7 +1,7 @@
 import ./cards { Card }
 import ./guessing { Possibilities }
 import ./helpers { MoveCount, card, counted_scores, moves_per_hand, random_deal, with_rule }
-import ./replay { latest_move }
+import ./replay { Replay, latest_move }
 import ./rules { opening_rules }
 
 fn finish_hand(edit game: Game) {
@@ -192,7 +192,7 @@ test "each hand's replay has every position, move and hint as they were at the t
       positions.push(game)
     }
 
-    var replay = game.replay(1)
+    var replay = Replay.new(List.filled_by(game.move_count() + 1, at => game.step(at, 1)))
     expect replay.steps.size == moves_per_hand + 1
     for at, then in positions {
       expect replay.at == at and replay.step().board == then.board()

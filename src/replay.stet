@@ -17,26 +17,15 @@ pub type Replay { pub readonly steps: List<Step>, pub readonly at: Size = 0 }
   // Moving through a replay never changes what it shows.
   claim every method { @steps == old @steps }
 
-// `sights` has what the player knew at the deal, and then after each move.
-pub fn Replay.new(sights: [Sight], banked: Scores, effort: Effort) -> Replay {
-  require not sights.is_empty()
-  claim result.at == 0 and result.steps.size == sights.size
-  claim every at, step in result.steps {
-    step.board == sights[at].board
-      and step.remark
-        == if at == 0 { none } else { review(sights[at - 1], step.board, banked, effort) }
-  }
-
-  steps = List.filled_by(sights.size, at => Step {
-    board: sights[at].board,
-    remark: if at == 0 { none } else { review(sights[at - 1], sights[at].board, banked, effort) },
-  })
+// Starts at the deal, which is the first of `steps`.
+pub fn Replay.new(take steps: List<Step>) -> Replay {
+  require not steps.is_empty()
 
   Replay { steps }
 }
 
 // Remarks on the move that led to `after`, if it was this player's, by what they knew before it.
-fn review(before: Sight, after: Board, banked: Scores, effort: Effort) -> Remark? {
+pub fn review(before: Sight, after: Board, banked: Scores, effort: Effort) -> Remark? {
   claim if result is some(remark) { remark.hint == coach.hint(before, banked, effort) }
 
   (seat, move) = latest_move(after) else panic("a move has been made")
@@ -113,8 +102,6 @@ pub fn replayed_hands_are_true(deal: Deal, moves: [(Seat, Move)], seat: Seat, ca
   proof plays_are_in_tricks(later.board, Play { seat, card })
   still_to_play(seat, deal.board, later.board).has(card) == deal.sight(seat).hand.has(card)
 }
-
-pub fn Replay.rewind(edit self) { @at = 0 }
 
 // Goes to the next step or the previous one, if there is one.
 pub fn Replay.turn(edit self, goes_back: Bool) {

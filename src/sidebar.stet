@@ -14,7 +14,7 @@ const width = 29
 const rows_for_history = 25
 
 pub fn show(app: App) {
-  board = if app.shown_replay() is some(replay) { replay.step().board } else { app.game.board() }
+  board = if app.replay is some(replay) { replay.step().board } else { app.game.board() }
   ui.with_size(width: :fixed(width), (_, rows) => {
     ui.panel("Points per card taken", () => posted_rules(board))
     ui.panel("Hand {app.game.hand_number()} of {hand_count}", () => standings(app, board))

@@ -21,6 +21,10 @@ table pause_for(stage: Stage) -> Duration? {
   :your_play or :your_rewrite or :hand_over => none
 }
 
+// Weighing a whole hand's moves at r could take most of a second, so it's done along the way, a
+// step at a time, while the game is waiting anyway.
+const preparing_beat = 20ms
+
 const min_columns = 80
 const min_rows = 24
 
@@ -45,7 +49,7 @@ fn show_game(edit app: App) {
     match app.page() {
       :card_table => ui.canvas((edit frame) => felt.draw(edit frame, app))
       :tally => tally_view.show(edit app)
-      :replay => replay_view.show(app.shown_replay() else panic("the replay is open"))
+      :replay => replay_view.show(app.replay else panic("the replay is open"))
       :help => help.show()
     }
 
@@ -61,6 +65,7 @@ fn show_game(edit app: App) {
     :help => if ui.is_pressed(:enter) or ui.is_pressed(:escape) { app.open(:card_table) }
   }
 
+  if app.has_step_to_prepare() and ui.every("prepare", preparing_beat) { app.prepare_step() }
   if ui.is_pressed(:char('?')) {
     app.open(if app.page() == :help { :card_table } else { :help })
   }
@@ -129,7 +134,7 @@ fn replay_keys(edit app: App) {
 fn working_keys(app: App) -> List<(Str, Str)> {
   browsing = [("←→ 1-4", "player"), ("↑↓", "scroll")]
   match (app.page(), app.stage()) {
-    (:help, _) if app.shown_replay() is not none => [("Enter", "to the replay")]
+    (:help, _) if app.replay is not none => [("Enter", "to the replay")]
     (:help, _) => [("Enter", "to the table")]
     (:replay, _) => [("←→", "step"), ("↑↓", "remark"), ("r", "back")]
     (_, :hand_over) =>
@@ -176,7 +181,7 @@ fn reason(refusal: Refusal, board: Board) -> Text {
 fn status(app: App) -> Text {
   if app.page() == :help { return "Press Enter when you're ready." }
   if app.page() == :tally and app.stage() != :hand_over { return "The game is paused." }
-  if app.shown_replay() is some(replay) { return replay_view.caption(replay.step().board) }
+  if app.replay is some(replay) { return replay_view.caption(replay.step().board) }
 
   board = app.game.board()
   if app.refusal() is some(refusal) { return reason(refusal, board) }

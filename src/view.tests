@@ -1349,3 +1349,24 @@ test "the sidebar stays at the replay's step while the help is open" {
   player.press("?")
   expect player.sidebar() == sidebar and player.sees("Enter to the replay")
 }
+
+test "the replay is prepared while the game waits, unseen, and is the same as one made at r" {
+  seed: u64 = each(1, 2)
+  var patient = Player(seed), hasty = Player(seed)
+  for _ in 0..2 {
+    while patient.app.stage() != :hand_over {
+      patient.press(if patient.app.stage() is :your_play | :your_rewrite { "\r" } else { " " })
+      screen = patient.screen
+      for _ in 0..2 { patient.wait(preparing_beat) }
+      expect not patient.app.has_step_to_prepare() and patient.screen == screen
+    }
+
+    hasty.skip_to_tally()
+    expect hasty.app.has_step_to_prepare()
+    patient.press("r")
+    hasty.press("r")
+    expect patient.app.replay?.steps.size == 41 and patient.app.replay == hasty.app.replay
+    patient.press("rn")
+    hasty.press("rn")
+  }
+}
