@@ -70,3 +70,18 @@ test "a remark at any point names the hint, and its average gap over the imagine
     expect named == hint(sight, banked, 30) and F64(points) == gap.round()
   }
 }
+
+test "a tie between cards goes to the leftmost" {
+  var ties = 0
+  for seed in 0..200 {
+    deal = random_deal(u32(seed), 30 + seed % 4)
+    seat = mover(deal) else panic("a card is due")
+    sight = deal.sight(seat)
+    [one, other] = total_leads(sight, [0; 4], 4) else continue
+    if one != other { continue }
+    expect hint(sight, [0; 4], 4) == :play(sight.hand[0])
+    ties += 1
+  }
+
+  expect ties >= 10
+}

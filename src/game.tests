@@ -146,20 +146,34 @@ fn plain_move(sight: Sight) -> Move? {
   })
 }
 
-// Returns the totals of a whole game between the plain player and the three opponents.
-fn plain_game(seed: u64, effort: Effort) -> Scores {
+// Returns the totals of a whole game against the three opponents, with your moves from `choose`.
+fn whole_game(seed: u64, effort: Effort, choose: fn(Game) -> Move?) -> Scores {
   var game = Game.new(seed)
   while not game.is_over() {
     if game.board().turn() == :over {
       game.deal_next_hand()
-    } else if plain_move(game.your_sight()) is some(move) {
-      expect game.make_your_move(move)
+    } else if game.opponent_to_move() is none {
+      expect game.make_your_move(choose(game) else panic("there's a move"))
     } else {
       game.move_opponent(effort)
     }
   }
 
   game.totals()
+}
+
+fn plain_game(seed: u64, effort: Effort) -> Scores {
+  whole_game(seed, effort, game => plain_move(game.your_sight()))
+}
+
+// slow/hinted_games.stet measures the share of wins at full effort, which takes too long for here.
+test "following every hint scores more than playing plainly" {
+  set_time_limit(240s)
+  effort = opponent.full_effort / 20
+  hinted = List.filled_by(8, seed => whole_game(u64(seed), effort, game => game.hint(effort)))
+  plain = List.filled_by(8, seed => plain_game(u64(seed), effort))
+  expect hinted.sum(totals => totals[Int(you)]) > plain.sum(totals => totals[Int(you)])
+  expect hinted.any(totals => leaders(totals) == [you])
 }
 
 // To save time, the opponents get a twentieth of their real effort, which makes them weaker.

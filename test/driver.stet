@@ -15,7 +15,12 @@ pub type Driver { child: exec.Child, screen: tui.Pane }
 // Starts the program, and leaves the help that it opens with.
 pub fn Driver.new(seed: Int? = none) -> Driver {
   program = Env.get("PROGRAM") else panic("PROGRAM isn't set")
-  command: exec.Command = if seed is some(number) { "{program} --seed {number}" } else { "{program}" }
+  command: exec.Command = if seed is some(number) {
+    "{program} --seed {number}"
+  } else {
+    "{program}"
+  }
+
   options = exec.Start {
     input: :terminal,
     output: :terminal,
