@@ -24,14 +24,20 @@ The rule that was rewritten last is *wet ink*, and the next winner has to pick a
 |-|-|
 | Play a card | ← → or 1 to 8, then Enter |
 | Rewrite a rule | ← → or 1 to 4 for the rule, ↑ ↓ for the change, then Enter. Each line previews everyone's score |
+| Get a hint on your turn | h, which selects the best move. Enter makes it |
 | Skip a pause | Space |
 | Inspect the tally, at any time | t, then ← → for the player and ↑ ↓ for their cards |
+| Replay a hand that's over | r, then ← → for a step and ↑ ↓ for the steps with a remark. r or Esc goes back |
 | Deal the next hand | n |
 | Get help, or quit | ? or q |
 
 If a digit asks for a card that you can't play or don't have, or for the wet rule, the status line says so, and Enter does nothing until you choose again.
 
 Mags is greedy, Otto is cautious and Vex is spiteful. For each card or rewrite, they imagine deals that fit what's been seen, and play out about 2,000 endings. That takes a tenth of a second or so at most.
+
+A hint reasons the same way from your seat, and picks the move with the greatest average lead at the end of the hand. Your lead is your game total less the highest of the other three. **Following every hint won 110 of 400 games, or 27.5%** (seeds 0 to 399, not counting shared wins). slow/hinted_games.stet measures that.
+
+The replay shows everyone's cards at each of the hand's 40 steps. Where the hint would have done better than your move by a point or more on average, a remark says what it was, and by how much.
 
 ## What's proved
 These hold for every call that returns.
@@ -68,14 +74,29 @@ These hold for every call that returns.
 - Until a hand is over, it's somebody's turn, and they have a legal move.
 - An opponent's search ends, and the move that it returns is legal. Given a choice, it plays out at least as many endings as it's asked to, and a real game asks for at least 2,000.
 
+**A hint never peeks.**
+- You get the same hint in any two games in which you have the same hand and have seen the same plays, rewrites and scores. It's a legal move, it's worked out with the opponents' effort, and it's the move that's then selected.
+- Over the endings that are imagined for each move, no move has a greater average lead than the hint, counting earlier hands. A tie goes to the first on offer. That this is the leftmost card or the topmost line is only tested.
+- A remark names the hint for what you knew just before that move.
+- Comparing a move with the hint gives a remark exactly when the gap between their average leads is 1 or more, and rounds it to the nearest point, a half up. Following the hint never gets one. That each of your moves is compared, and nobody else's, is only tested.
+
+**The replay is the hand as it was played.**
+- There's a replay only while its hand is over, and it has a step for the deal and for each move, with the plays and rules as they stood then. A step that was prepared early is never out of date.
+- The move that's read from a step is the one that was made, by the player who made it. The cards that are worked out for each player, from the step and the hand's end, are just those that they held. Their order, and the drawing, are only tested.
+- Asking for a hint, and opening or moving through a replay, never change the game.
+
 **Where the proofs stop.**
-- They stop short of the drawing and the keys, of which cards are played in an imagined ending, and of how that's rated.
+- They stop short of the drawing and the keys, of which cards are played in an imagined ending, and of how an opponent rates it. That an imagined ending is counted for the move that led to it is only tested.
 - The rules about what may change a game or its board cover their own methods. The limits in package.stet keep other modules from making a new one, but nothing rules out putting back an earlier copy.
 - They take the claims of the `random` library as given.
 
 ## What's only tested
 - The screen and the keys. Two whole games are checked screen by screen against a plain count of the cards: the rules, scores, previews, prompts, face-up cards and the digits that choose them. Other tests read the final tally and the winners, reach every legal rewrite from the menu, and check that nothing covers a card on larger screens.
 - That Enter makes just the move that the screen shows as selected. Random keys are pressed for whole hands, and after each the selection, the status line and the game are compared with a plain model.
+- The replay's screen and keys. Each step of several games is compared with what the screen showed when it was played, and random keys with a plain model.
+- That no opponent's card is shown early. The screen is only ever given your own cards and the public record, even for the replay.
+- That h and the replay's keys are quick, on a hand in which you take every trick. Measured once, h took under 0.2 s and r under 0.05 s. Your moves are weighed while the game waits, so if a whole hand's keys are sent at once, r has to do that, and took 0.4 to 0.7 s.
+- That following the hints scores more than playing plainly.
 - That each hand is a fresh deal, that the shuffle is even, and that a game is four hands.
 - That every deal that fits can be imagined, and is equally likely.
 - That each temperament weighs points as it should, that the rival it watches is the game's leader, and that it picks the move that it rates best. Its choices are compared with the best on average for a hand's last two rewrites, where that can be worked out.
@@ -91,6 +112,7 @@ The game panics, rather than make a wrong move, if an opponent's move or the pla
 |-|-|
 | cards, rules, board, deal, scoring | One hand: its public record, its hidden cards and its scores |
 | guessing, playout, opponent | How an opponent thinks |
+| coach, replay | The hint, the remarks, and a hand's steps |
 | game | Four hands, and the only real deal |
 | app, view, main | The interface's state, its keys, and the terminal |
-| felt, paper, sheets, sidebar, tally_view, help, look | Drawing |
+| felt, paper, sheets, sidebar, tally_view, replay_view, help, look | Drawing |
