@@ -1,7 +1,7 @@
 # Notes
 
 ## Open questions about the spec
-None.
+- Should a replay during a hand show the opponents' cards? The ticket asks for "the same replay", which shows everyone's, but rule 15 forbids that, and the ticket doesn't lift it. So an opponent's card is face up only if it has been played since, and the rest are face down.
 
 ## What must always hold
 1. Opponents never peek. What they do depends only on their own cards and on what everyone has seen.
@@ -20,6 +20,7 @@ None.
 14. A hint never peeks. In play or in the replay, it depends only on my own cards and on what everyone had seen by then.
 15. I'm never shown an opponent's card until it's played or the hand is over.
 16. The replay shows the hand just as it was played, and neither it nor a hint changes the game.
+17. Looking back changes nothing: not the game, not my selection, and not what anyone plays next.
 
 ## Other rules
 - The last trick's winner rewrites too, and the hand is scored after that.
@@ -32,16 +33,19 @@ None.
   - A digit from 1 to 8 that's beyond your last card: "You have no card 7."
   - The wet rule: "Rule 4 is wet ink. Pick another."
 - 9, 0, and 5 to 8 in the rewrite menu are ignored like any other key, so the selection stays.
-- The latest reason stays until you select something, even after a visit to the tally or the help.
+- The latest reason stays until you select something, even after a visit to the tally, the replay or the help.
 - While nothing is selected, no card is raised. The menu stays on the rule that it showed, with each line's shifts and no line marked. The sidebar has no arrow, and your cards show their worth by the posted rules.
 - From no selection, → selects the first card that you may play, and ← the last. In the menu, ↓ selects the first line of the rule that's shown and ↑ the last, and ← and → go to that rule's neighbor.
 - h works only on your turn at the table. It selects the move with the greatest average lead at the end of this hand, and makes no move. Your lead is your game total less the highest of the other three.
   - A tie goes to the leftmost card, or to the lowest rule and then its topmost line. The same position always gives the same hint.
-  - The status is "Hint: play the 8♣." or "Hint: make rule 2 Diamonds ♦ +2." It stays until you choose again or move, even after a visit to the tally or the help.
+  - The status is "Hint: play the 8♣." or "Hint: make rule 2 Diamonds ♦ +2." It stays until you choose again or move, even after a visit to the tally, the replay or the help.
   - It's a selection like any other: it ends a refusal, the menu turns to its rule, the sidebar previews it, and the arrows go on from it.
-- r works where n does, on the final tally once the last rewrite's pause has ended. It always opens the replay at step 0, the deal. Each card and each rewrite is a step, so the last is 40.
+- r opens the replay of this hand's steps so far. Step 0 is the deal, and each card and each rewrite is a step, so a whole hand's last is 40.
+  - From the table, on anyone's turn and in any pause, it always opens at the latest step. From the final tally it always opens at step 0. In the help, and in the tally that t opens, r does nothing.
+  - r or Esc returns to the final tally, or to the table with the same selection, hint or refusal. A pause that was interrupted starts over, as it does after the tally or the help.
   - A step shows the cards that everyone still holds, in the order of your hand, and the trick so far. A finished trick stays in view for its rewrite.
-  - The sidebar is as it stood just after that step, and stays so while the help is open. Leaving the help returns to the same step.
+  - The cards that an opponent hasn't played yet are face down. They come after the others, so that their places give nothing away.
+  - The sidebar is as it stood just after that step, with no preview of a selected rewrite, and stays so while the help is open. Leaving the help returns to the same step.
   - The status is "The deal.", or like "Trick 1: Vex plays the 7♣." or "Trick 1: Otto makes rule 3 Nines +2."
   - A move of yours has a remark if the hint's average lead was higher by 1 or more before rounding, whether or not you asked: "The hint was to play the K♠, about 6 better." It's rounded to the nearest point, a half up.
   - The arrows stay put where there's no step to go to. Keys other than those, r, Esc, ? and q do nothing, and it never moves by itself.
@@ -50,8 +54,8 @@ None.
 - Players who tie for the highest score share the hand or the game.
 - Two rules may cover the same cards, and even be identical.
 - A preview counts only the cards that have been captured. The cards in your hand show what they'd be worth, too.
-- The sidebar keeps the selected rewrite's effect while the tally or the help is open.
-- The game waits while the help or the tally is open, or the terminal is smaller than 80 by 24.
+- The sidebar keeps the selected rewrite's effect while the tally or the help is open, unless the help was opened from the replay.
+- The game waits while the help, the tally or the replay is open, or the terminal is smaller than 80 by 24.
 - q quits at once, and nothing is saved. It exits with 0, and Ctrl-C with 130.
 - After the fourth hand, n starts a new game with new cards.
 - An opponent always makes the same move in the same position, so the same seed and the same moves from you give the same game.
