@@ -136,7 +136,7 @@ pub fn App.open_replay(edit self) {
   claim @replay?.at == 0
 
   while @has_step_to_prepare() { @prepare_step() }
-  @replay = Replay.new(@steps)
+  @replay = Replay.new(@steps, @game.your_sight(), 0)
   @open(:card_table)
 }
 

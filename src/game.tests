@@ -4,14 +4,16 @@ import ./helpers { MoveCount, card, counted_scores, moves_per_hand, random_deal,
 import ./replay { Replay, latest_move }
 import ./rules { opening_rules }
 
-fn finish_hand(edit game: Game) {
-  while game.board().turn() != :over {
-    if game.your_sight().moves().first() is some(move) {
-      expect game.make_your_move(move)
-    } else {
-      game.move_opponent(1)
-    }
+fn make_next_move(edit game: Game) {
+  if game.your_sight().moves().first() is some(move) {
+    expect game.make_your_move(move)
+  } else {
+    game.move_opponent(1)
   }
+}
+
+fn finish_hand(edit game: Game) {
+  while game.board().turn() != :over { make_next_move(edit game) }
 }
 
 test "a game is four hands, each with a new leader and the opening rules, and they add up" {
@@ -188,6 +190,10 @@ test "a plain player wins less than its share of games, and each opponent outsco
 expect leaders([3, -1, 7, 0]) == [:north]
 expect leaders([-2, -2, -9, -3]) == [:south, :west]
 
+fn replay_from_deal(game: Game) -> Replay {
+  Replay.new(List.filled_by(game.move_count() + 1, at => game.step(at, 1)), game.your_sight(), 0)
+}
+
 // The real hands are private to this module, so this is where a replay can be compared with them.
 test "each hand's replay has every position, move and hint as they were at the time" (seed: u64) {
   var game = Game.new(seed), rng = random.new(seed)
@@ -206,7 +212,7 @@ test "each hand's replay has every position, move and hint as they were at the t
       positions.push(game)
     }
 
-    var replay = Replay.new(List.filled_by(game.move_count() + 1, at => game.step(at, 1)))
+    var replay = replay_from_deal(game)
     expect replay.steps.size == moves_per_hand + 1
     for at, then in positions {
       expect replay.at == at and replay.step().board == then.board()
@@ -224,5 +230,28 @@ test "each hand's replay has every position, move and hint as they were at the t
     }
 
     if game.is_over() { game.start_again() } else { game.deal_next_hand() }
+  }
+}
+
+test "a replay during a hand has all of your cards, and of the others' just those played since" (
+  seed: u64,
+  moves: MoveCount,
+) {
+  var game = Game.new(seed)
+  var deals: List<Deal> = [game.deal]
+  for _ in 0..moves {
+    make_next_move(edit game)
+    deals.push(game.deal)
+  }
+
+  var replay = replay_from_deal(game)
+  for then in deals {
+    for seat in Seat.all {
+      secret = if seat == you { List<Card>() } else { game.deal.sight(seat).hand }
+      expect replay.hand(seat) == then.sight(seat).hand.filter(held => not secret.has(held))
+      expect replay.hidden_count(seat) == secret.size
+    }
+
+    replay.turn(goes_back: false)
   }
 }

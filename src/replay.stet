@@ -1,5 +1,5 @@
-// A finished hand, step by step. It's made from what the player saw, so it needs no real Deal: by
-// the end, everyone has seen who played each card.
+// A hand so far, step by step. It's made from what the player has seen and never from a real Deal,
+// so it can't give away a card that an opponent has yet to play.
 import ./board { Board, Play, all_plays, plays_are_in_tricks }
 import ./cards { Card, Seat, deck, deck_has_each_card_once }
 import ./coach { Remark, remark_on }
@@ -11,17 +11,21 @@ import ./scoring { Scores }
 // The hand as it stood at the deal or just after a move, with any remark on that move.
 pub data Step { board: Board, remark: Remark? }
 
-pub type Replay { pub readonly steps: List<Step>, pub readonly at: Size = 0 }
+pub type Replay {
+  pub readonly steps: List<Step>,
+  pub readonly viewer: Sight,  // what the player knows at the last step
+  pub readonly at: Size,
+}
   claim @at < @steps.size
 
   // Moving through a replay never changes what it shows.
-  claim every method { @steps == old @steps }
+  claim every method { @steps == old @steps and @viewer == old @viewer }
 
-// Starts at the deal, which is the first of `steps`.
-pub fn Replay.new(take steps: List<Step>) -> Replay {
-  require not steps.is_empty()
+// The first of `steps` is the deal.
+pub fn Replay.new(take steps: List<Step>, take viewer: Sight, at: Size) -> Replay {
+  require at < steps.size
 
-  Replay { steps }
+  Replay { steps, viewer, at }
 }
 
 // Remarks on the move that led to `after`, if it was this player's, by what they knew before it.
@@ -61,30 +65,43 @@ pub fn latest_move_is_true(take deal: Deal, seat: Seat, move: Move) -> Bool {
 
 pub fn Replay.step(self) -> read Step { @steps[@at] }
 
-// Returns the cards that this player still holds, in the order of a dealt hand.
-pub fn Replay.hand(self, seat: Seat) -> List<Card> {
-  still_to_play(seat, @step().board, @steps[@steps.size - 1].board)
+// Returns the cards that this player is known to hold at this step, in the order of a dealt hand.
+pub fn Replay.hand(self, seat: Seat) -> List<Card> { known_cards(seat, @step().board, @viewer) }
+
+// Returns how many more cards this player holds, which the viewer hasn't seen.
+pub fn Replay.hidden_count(self, seat: Seat) -> Int {
+  if seat == @viewer.seat { 0 } else { @viewer.board.cards_held_by(seat) }
 }
 
-// Returns the cards that this player went on to play, between `board` and the end of the hand.
-fn still_to_play(seat: Seat, board: Board, ended: Board) -> List<Card> {
+// Returns the cards that the viewer now knows this player to have held at an earlier `board`.
+fn known_cards(seat: Seat, board: Board, viewer: Sight) -> List<Card> {
   claim every card: Card {
-    result.has(card)
-      == (not board.was_played(card)
-        and ended.tricks.any(trick => trick.plays.has(Play { seat, card })))
+    result.has(card) == (not board.was_played(card) and knows_owner(viewer, seat, card))
   }
 
   proof deck_has_each_card_once()
-  deck.filter(card => {
-    not board.was_played(card) and ended.tricks.any(trick => trick.plays.has(Play { seat, card }))
-  })
+  deck.filter(card => not board.was_played(card) and knows_owner(viewer, seat, card))
 }
 
-// However a hand goes on to its end, a replay gives each player just the cards that they held.
-pub fn replayed_hands_are_true(deal: Deal, moves: [(Seat, Move)], seat: Seat, card: Card) -> Bool {
+// Says whether the viewer has seen that this card was dealt to this player.
+fn knows_owner(viewer: Sight, seat: Seat, card: Card) -> Bool {
+  (seat == viewer.seat and viewer.hand.has(card))
+    or viewer.board.current.has(Play { seat, card })
+    or viewer.board.tricks.any(trick => trick.plays.has(Play { seat, card }))
+}
+
+// However far a hand has gone on, a replay gives each player just the cards that they held, less
+// those that the viewer's opponents have yet to play. Once it's over, that leaves none out.
+pub fn replayed_hands_are_true(
+  deal: Deal,
+  moves: [(Seat, Move)],
+  viewer: Seat,
+  seat: Seat,
+  card: Card,
+) -> Bool {
   claim result
 
-  spec was_held = deal.sight(seat).hand.has(card)
+  was_held = deal.sight(seat).hand.has(card)
   prove if was_held { not deal.board.was_played(card) }
   var later = copy deal
   for (mover, move) in moves {
@@ -96,11 +113,15 @@ pub fn replayed_hands_are_true(deal: Deal, moves: [(Seat, Move)], seat: Seat, ca
     _ = later.apply(mover, move)
   }
 
-  if later.board.turn() != :over { return true }
+  proof plays_are_in_tricks(later.board, Play { seat, card })
+  is_shown = known_cards(seat, deal.board, later.sight(viewer)).has(card)
+  if later.board.turn() != :over {
+    return is_shown == (was_held and (seat == viewer or not later.sight(seat).hand.has(card)))
+  }
+
   prove later.board.current.is_empty() and later.board.cards_held_by(seat) == 0
   prove later.sight(seat).hand.is_empty()
-  proof plays_are_in_tricks(later.board, Play { seat, card })
-  still_to_play(seat, deal.board, later.board).has(card) == deal.sight(seat).hand.has(card)
+  is_shown == was_held
 }
 
 // Goes to the next step or the previous one, if there is one.

@@ -1,4 +1,4 @@
-import ./helpers { card }
+import ./helpers { card, sample_deal }
 
 // Returns a replay of seven steps, which is at `at` and has remarks at `remarked`.
 fn replay_at(at: Size, remarked: [Int]) -> Replay {
@@ -7,7 +7,7 @@ fn replay_at(at: Size, remarked: [Int]) -> Replay {
     Step { board: Board.new(:south), remark: if remarked.has(step) { remark } else { none } }
   })
 
-  Replay { steps, at }
+  Replay.new(steps, sample_deal().sight(:south), at)
 }
 
 test "a turn goes one step, and stays put at each end" {
