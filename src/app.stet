@@ -49,9 +49,11 @@ pub type App {
     if @game.step(at, @effort) returns fresh { step == fresh }
   }
 
-  // There's only ever a replay of a hand that's over, and it has all of this hand's steps.
+  // A replay has all of this hand's steps so far, and knows just what the player does.
   claim if @replay is some(shown) {
-    @game.board().turn() == :over and shown.steps == @steps and @steps.size > @game.move_count()
+    shown.viewer == @game.your_sight()
+      and shown.steps == @steps
+      and @steps.size > @game.move_count()
   }
 
   // The interface sees the player's cards, so it mustn't have a say in how hard opponents think.
@@ -100,10 +102,11 @@ pub fn App.stage(self) -> Stage {
   }
 }
 
-// Once a hand is over, its tally or its replay takes the table's place.
+// The replay takes the table's place while it's open, and so does the tally once a hand is over.
 pub fn App.page(self) -> Page {
-  if @opened != :card_table or @stage() != :hand_over { return @opened }
-  if @replay is none { :tally } else { :replay }
+  if @opened != :card_table { return @opened }
+  if @replay is not none { return :replay }
+  if @stage() == :hand_over { :tally } else { :card_table }
 }
 
 pub fn App.open(edit self, page: Page) {
@@ -130,13 +133,13 @@ pub fn App.prepare_step(edit self) {
   @steps.push(@game.step(@steps.size, @effort))
 }
 
-// Opens the replay at the deal.
+// Opens the replay at the latest step, or from the final tally at the deal.
 pub fn App.open_replay(edit self) {
-  require @stage() == :hand_over
-  claim @replay?.at == 0
+  claim @replay?.at == if @stage() == :hand_over { 0 } else { @game.move_count() }
 
   while @has_step_to_prepare() { @prepare_step() }
-  @replay = Replay.new(@steps, @game.your_sight(), 0)
+  at = if @stage() == :hand_over { 0 } else { @steps.size - 1 }
+  @replay = Replay.new(@steps, @game.your_sight(), at)
   @open(:card_table)
 }
 
@@ -166,6 +169,7 @@ pub fn App.deal_again(edit self) {
 
 // Ends a pause, or has an opponent move. It does nothing if the game is waiting for the player.
 pub fn App.advance(edit self) {
+  require @replay is none
   claim if (old self).stage() == :opponent_thinking {
     identical(@game, (old @game).after_opponent(@effort))
   } else {
@@ -260,6 +264,7 @@ pub fn App.step_card(edit self, step: Int) {
 }
 
 pub fn App.play_selected(edit self) {
+  require @replay is none
   claim if (old self).selected_card() is some(selected) {
     identical(@game, (old @game).after_your_move(:play(selected)))
   } else {
@@ -329,6 +334,7 @@ pub fn App.step_rewrite(edit self, step: Int) {
 }
 
 pub fn App.make_selected_rewrite(edit self) {
+  require @replay is none
   claim if (old self).selected_rewrite() is some(selected) {
     identical(@game, (old @game).after_your_move(:rewrite(selected)))
   } else {

@@ -1,10 +1,10 @@
-// One step of a replay: everyone's cards face up, the trick, and any remark on the player's move.
+// One step of a replay: everyone's cards, the trick, and any remark on the player's move.
 import extra/term_ui as ui
 import extra/tui { Frame, Style }
 import ./board { Board, winning_play }
 import ./cards { Card, Seat }
 import ./game { player_name, you }
-import ./look { in_words, run, seat_style }
+import ./look { in_words, muted, run, seat_style }
 import ./paper { Extent, Face, draw_card }
 import ./replay { Replay, latest_move, trick_in_view }
 import ./rules { worth }
@@ -15,7 +15,10 @@ pub fn show(replay: Replay) {
   step = replay.step()
   title = "Step {replay.at} of {replay.steps.size - 1}"
   ui.panel(title, width: :fill, height: :fill, padding: (2, 1), () => {
-    for seat in Seat.all { show_hand(seat, replay.hand(seat)) }
+    for seat in Seat.all {
+      show_hand(seat, replay.hand(seat), replay.hidden_count(seat))
+    }
+
     ui.separator()
     ui.canvas(
       height: :fixed(card_size.height + 1),
@@ -31,12 +34,15 @@ pub fn show(replay: Replay) {
   })
 }
 
-fn show_hand(seat: Seat, hand: [Card]) {
+// The cards that the player hasn't seen lie face down, after the rest.
+fn show_hand(seat: Seat, hand: [Card], hidden_count: Int) {
   labels = hand.map(card => {
     run(card.label().pad_start(4), Style { color: if card.suit.is_red { :red } else { :usual } })
   })
 
-  ui.styled_text([run(player_name(seat).pad_end(5), seat_style(seat))] + labels, wraps: false)
+  name = run(player_name(seat).pad_end(5), seat_style(seat))
+  backs = run("  ▊▊".repeat(hidden_count), muted)
+  ui.styled_text([name] + labels + [backs], wraps: false)
 }
 
 // The cards lie in the order they were played, each below its player's name. The best is lit.

@@ -41,11 +41,12 @@ fn posted_rules(board: Board) {
   }
 }
 
-// While the player is choosing a rewrite, this also shows the scores that it would leave.
+// Outside a replay, this also shows the scores that the selected rewrite would leave.
 fn standings(app: App, board: Board) {
   current = scores(board)
   totals = app.game.totals_at(board)
-  shifts = app.selected_rewrite().map(rewrite => preview(board, rewrite)) else [0; seat_count]
+  selected = if app.replay is none { app.selected_rewrite() } else { none }
+  shifts = selected.map(rewrite => preview(board, rewrite)) else [0; seat_count]
   ui.label("     this hand        game", style: muted)
   for at, seat in Seat.all {
     after = current[at] + shifts[at]

@@ -82,6 +82,9 @@ fn table_keys(edit app: App) {
     is_due = ui.after("beat {app.beat}", pause)
     if ui.is_pressed(:char(' ')) or is_due { app.advance() }
   }
+
+  // This comes last, since the game mustn't move on once the replay is open.
+  if ui.is_pressed(:char('r')) { app.open_replay() }
 }
 
 fn card_keys(edit app: App) {

@@ -1204,7 +1204,7 @@ fn Player.sidebar(self) -> List<Text> {
 }
 
 // Plays a hand with the first choice at each turn, and returns the deal and then each move. It
-// presses h twice before each choice, and once in each pause.
+// presses h twice before each choice, and once in each pause, where it also looks back.
 fn Player.watch_hand(edit self) -> List<Moment> {
   var moments: List<Moment> = [Moment { sidebar: @sidebar(), status: "The deal.", trick: [] }]
   while @app.game.board().turn() is :play(seat) | :rewrite(seat) {
@@ -1235,7 +1235,7 @@ fn Player.watch_hand(edit self) -> List<Moment> {
     moments.push(Moment { sidebar: @sidebar(), status, trick, hint })
     if count % 5 >= 3 {
       pause = @screen
-      @press("hr")
+      @press("hrr")
       expect @screen == pause
       @press(" ")
     }
@@ -1301,7 +1301,7 @@ test "every step of every hand is replayed as it was seen, in this game and the 
   for _ in 0..5 {
     expect not player.sees("r replay")
     screen = player.screen
-    player.press("r")
+    player.press("rr")
     expect player.screen == screen
     moments = player.watch_hand()
     (sight, tally) = (player.app.game.your_sight(), player.screen)
@@ -1369,4 +1369,138 @@ test "the replay is prepared while the game waits, unseen, and is the same as on
     patient.press("rn")
     hasty.press("rn")
   }
+}
+
+// Says whether the sidebar has these scores for the hand and the game, with no arrow beside any.
+fn Player.sees_standings(self, hand: [Int], game: [Int]) -> Bool {
+  Seat.all.all(seat => {
+    @sees("│ {player_name(seat)} {signed(hand[Int(seat)])} {signed(game[Int(seat)])} │")
+  })
+}
+
+test "r in the rewrite menu opens the replay at the latest step, with no preview" {
+  set_time_limit(120s)
+  var player = plainly_until(seed: 13, hand: 1, moves: 39)
+  player.press("r")
+  expect player.sees("Step 39 of 39") and player.status_line() == "Trick 8: Otto plays the J♣."
+  expect player.sees_standings([0, 0, -3, 8], [0, 0, -3, 8])
+  latest = player.screen
+  for key in [right, down, "\r", " ", "h", "t", "n", "2"] {
+    player.press(key)
+    expect player.screen == latest
+  }
+
+  player.press(up)
+  expect player.sees("Step 26 of 39") and player.status_line() == "Trick 6: You play the J♥."
+  expect player.remark() == "The hint was to play the 8♣, about 3 better."
+  player.press(left.repeat(21))
+  expect player.sees("Step 5 of 39") and player.sees("│ Otto -9 -9 │")
+  expect player.status_line() == "Trick 1: Otto makes rule 3 Nines +2."
+}
+
+test "a hint is still selected after the replay, and the help that's opened from it" {
+  set_time_limit(120s)
+  var player = plainly_until(seed: 13, hand: 1, moves: 39)
+  player.press("hr{left}")
+  sidebar = player.sidebar()
+  player.press("?")
+  expect player.sidebar() == sidebar
+  player.press("\r")
+  expect player.sees("Step 38 of 39")
+  player.press(escape)
+  expect player.status_line() == "Hint: make rule 2 Diamonds ♦ +2."
+  expect player.sees("▸ Diamonds ♦ +2") and player.sees("You 0 → +10")
+  player.press("\r ")
+  expect player.sees("Final tally") and player.hand_scores() == [10, 0, -5, 0]
+}
+
+test "a refusal is still there after the replay, and r does nothing in the tally or the help" {
+  set_time_limit(120s)
+  var player = plainly_until(seed: 13, hand: 1, moves: 39)
+  player.press("1rr")
+  expect player.status_line() == "Rule 1 is wet ink. Pick another."
+  expect player.marked_line_count() == 0
+  player.check_idle_enter()
+  menu = player.screen
+  for (key, title) in [("t", "Tally if the hand ended now"), ("?", "Winner Rewrites the Rules")] {
+    player.press("{key}r")
+    expect player.sees(title)
+    player.press(key)
+    expect player.screen == menu
+  }
+}
+
+test "r on your turn shows the card that you still hold, and always opens at the latest step" {
+  set_time_limit(120s)
+  var player = plainly_until(seed: 2, hand: 1, moves: 38)
+  player.press("r")
+  expect player.sees("Step 38 of 38") and player.status_line() == "Trick 8: Vex plays the Q♥."
+  expect player.replayed_hands() == ["You A♦", "Mags", "Otto", "Vex"]
+  player.press(left.repeat(3))
+  expect player.sees("Step 35 of 38")
+  expect player.status_line() == "Trick 7: Mags makes rule 2 Clubs ♣ +3."
+  player.press("rr")
+  expect player.sees("Step 38 of 38")
+  player.press(escape)
+  player.press("\r")
+  expect player.trick().last() == Play { seat: you, card: card("A♦") }
+}
+
+// Stops in the pause after the first hand's last trick, which Vex takes.
+fn last_trick_lost() -> Player {
+  var player = plainly_until(seed: 2, hand: 1, moves: 38)
+  player.press("\r")
+  expect player.status_line() == "Vex takes the trick. It's worth +9, for now."
+  player
+}
+
+test "the game waits for the replay, and then carries on by itself" {
+  set_time_limit(120s)
+  var player = last_trick_lost()
+  player.press("r")
+  player.wait(10s)
+  expect player.sees("Step 39 of 39")
+  player.press(escape)
+  for pause in [1400ms, 600ms, 3s] { player.wait(pause) }
+  expect player.sees("1 Hearts ♥ -3") and player.sees("Final tally")
+  expect player.hand_scores() == [4, 25, 0, -3]
+}
+
+test "r opens at the last step in the hand's last pause, and at the deal from the final tally" {
+  set_time_limit(120s)
+  var player = last_trick_lost()
+  player.press("  r")
+  expect player.sees("Step 40 of 40")
+  player.press(escape)
+  expect player.status_line() == "The rules have changed." and player.sees("Vex rewrites rule 1")
+  player.wait(3s)
+  player.press("r")
+  expect player.sees("Step 0 of 40")
+  player.press(escape)
+  expect player.sees("Mags wins hand 1 with +25.")
+}
+
+test "looking back in a later hand stops at its deal, and counts the earlier hands" {
+  set_time_limit(120s)
+  var player = plainly_until(seed: 35, hand: 2, moves: 39)
+  player.press("r")
+  expect player.sees("Step 39 of 39")
+  player.press(left.repeat(39))
+  expect player.sees("Step 0 of 39") and player.status_line() == "The deal."
+  expect player.sees_standings([0, 0, 0, 0], [12, 54, 0, 0])
+  at_deal = player.screen
+  player.press(left)
+  expect player.screen == at_deal
+}
+
+test "looking back shows an opponent's card only once it's been played" {
+  var player = Player(forced_trick_seed)
+  dealt = "You J♠ Q♠ 8♥ 10♥ Q♥ K♥ A♥ 10♣"
+  (seven, eight) = (" ▊▊".repeat(7), " ▊▊".repeat(8))
+  player.press("r")
+  expect player.sees("Step 0 of 0") and player.status_line() == "The deal."
+  expect player.replayed_hands() == [dealt, "Mags{eight}", "Otto{eight}", "Vex{eight}"]
+  player.press("r6\r r{left}{left}")
+  expect player.sees("Step 0 of 2")
+  expect player.replayed_hands() == [dealt, "Mags J♥{seven}", "Otto{eight}", "Vex{eight}"]
 }
