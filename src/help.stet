@@ -12,7 +12,7 @@ const paragraphs: List<Text> = [
     + "for one trick, so the next winner has to pick another rule.",
   "Your cards are scored when the hand ends, by the rules as they stand then. The highest total "
     + "after four hands wins.",
-  "Press h on your turn for a hint. When a hand is over, press r to replay it step by step.",
+  "Press h on your turn for a hint. During a hand or after it, press r to replay it.",
 ]
 
 table character(temperament: Temperament) -> Str {

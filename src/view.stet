@@ -136,6 +136,7 @@ fn replay_keys(edit app: App) {
 // Returns the keys that work now, each with what it does.
 fn working_keys(app: App) -> List<(Str, Str)> {
   browsing = [("←→ 1-4", "player"), ("↑↓", "scroll")]
+  looking = [("t", "tally"), ("r", "replay")]
   match (app.page(), app.stage()) {
     (:help, _) if app.replay is not none => [("Enter", "to the replay")]
     (:help, _) => [("Enter", "to the table")]
@@ -143,18 +144,10 @@ fn working_keys(app: App) -> List<(Str, Str)> {
     (_, :hand_over) =>
       browsing + [("r", "replay"), ("n", if app.game.is_over() { "new game" } else { "next hand" })]
     (:tally, _) => browsing + [("t", "back")]
-    (_, :your_play) => [("←→ 1-8", "choose"), ("Enter", "play"), ("h", "hint"), ("t", "tally")]
-    (_, :your_rewrite) => [
-      ("←→ 1-4", "rule"),
-      ("↑↓", "change"),
-      ("Enter", "rewrite"),
-      ("h", "hint"),
-      ("t", "tally"),
-    ]
-    (_, :opponent_thinking | :showing_trick | :showing_rewrite) => [
-      ("Space", "hurry"),
-      ("t", "tally"),
-    ]
+    (_, :your_play) => [("←→ 1-8", "choose"), ("Enter", "play"), ("h", "hint")] + looking
+    (_, :your_rewrite) =>
+      [("←→ 1-4", "rule"), ("↑↓", "line"), ("Enter", "rewrite"), ("h", "hint")] + looking
+    (_, :opponent_thinking | :showing_trick | :showing_rewrite) => [("Space", "hurry")] + looking
   }
 }
 

@@ -1107,6 +1107,7 @@ test "the help tells of the hint and the replay" {
   var player = Player()
   player.press("?")
   expect player.sees("Press h on your turn for a hint") and player.sees("press r to replay it")
+  expect player.sees("During a") and player.sees("None of them can see your cards.")
 }
 
 const escape = "\x1b"
@@ -1299,7 +1300,7 @@ test "every step of every hand is replayed as it was seen, in this game and the 
   set_time_limit(120s)
   var player = Player(seed: each(1, 2), size: (80, each(24, 36)))
   for _ in 0..5 {
-    expect not player.sees("r replay")
+    expect player.sees("r replay")
     screen = player.screen
     player.press("rr")
     expect player.screen == screen
@@ -1503,4 +1504,14 @@ test "looking back shows an opponent's card only once it's been played" {
   player.press("r6\r r{left}{left}")
   expect player.sees("Step 0 of 2")
   expect player.replayed_hands() == [dealt, "Mags J♥{seven}", "Otto{eight}", "Vex{eight}"]
+}
+
+test "the table's line of keys always tells of r, and fits the smallest screen" {
+  var player = Player(forced_trick_seed)
+  player.press("6")  // This takes the trick, so the rewrite menu comes up too.
+  while player.app.stage() != :hand_over {
+    expect player.sees("t tally r replay ? help q quit")
+    player.skip_step()
+    player.redraw()
+  }
 }
