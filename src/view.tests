@@ -937,7 +937,7 @@ fn Player.check_choice(self, model: Chooser) {
 }
 
 // None of these may change the choice, even with the keys that are pressed on the other pages.
-type Detour = tally | help | hurry | wait | shrink
+type Detour = tally | replay | help | hurry | wait | shrink
 type Press = digit(Int) | arrow(Arrow) | hint | enter | detour(Detour)
 
 fn random_press(edit rng: random.Rng) -> Press {
@@ -953,6 +953,7 @@ fn random_press(edit rng: random.Rng) -> Press {
 fn Player.take_detour(edit self, detour: Detour) {
   match detour {
     :tally => @press("t2{right}{down}h\rt")
+    :replay => @press("r2{left}{up}{right}{down}htn\r r")
     :help => @press("?2{right}{down}h\r")
     :hurry => @press(" ")
     :wait => @wait(1m)
@@ -1251,18 +1252,24 @@ fn Player.first_choice_digit(self) -> Int {
   1 + (model.hand.find_where(card => model.plays().has(:play(card))) else panic("there's a play"))
 }
 
+// `moments` has the hand so far.
 fn Player.check_step(self, moments: [Moment], at: Int) {
   moment = moments[at]
-  expect @sees("Step {at} of 40") and @status_line() == moment.status
+  expect @sees("Step {at} of {moments.size - 1} ") and @status_line() == moment.status
   expect @sidebar() == moment.sidebar
   expect @replayed_trick()
     == moment.trick.map(play => "{player_name(play.seat)} {play.card.label()}")
 
-  // A card is held until the step that plays it.
+  // A card is held until the step that plays it. If none does, an opponent's is face down.
   later = moments[at..].flat_map(next => next.trick).filter(play => not moment.trick.has(play))
+  (plays, unplayed) = (moments.flat_map(next => next.trick), @app.game.your_sight().hand)
   expect @replayed_hands() == Seat.all.map(seat => {
-    held = deck.filter(card => later.has(Play { seat, card }))
-    (["{player_name(seat)}"] + held.map(card => card.label())).join(" ")
+    held = deck.filter(card => {
+      later.has(Play { seat, card }) or (seat == you and unplayed.has(card))
+    })
+
+    hidden = if seat == you { 0 } else { 8 - deck.count(card => plays.has(Play { seat, card })) }
+    (["{player_name(seat)}"] + held.map(card => card.label())).join(" ") + " ▊▊".repeat(hidden)
   })
 
   if @remark() == "" { return }
@@ -1514,4 +1521,50 @@ test "the table's line of keys always tells of r, and fits the smallest screen" 
     player.skip_step()
     player.redraw()
   }
+}
+
+test "looking back at every turn and pause shows the hand so far, and changes nothing" {
+  set_time_limit(120s)
+  (seed, rows) = each((u64(1), 24), (u64(2), 36))
+  var plain = Player(seed, size: (80, rows)), curious = Player(seed, size: (80, rows))
+  var watcher = Player(seed, size: (80, rows)), rng = random.new(seed)
+  for _ in 0..2 {
+    moments = watcher.watch_hand()
+    while curious.app.stage() != :hand_over {
+      latest = move_count(curious.app.game.board())
+      curious.press("r")
+      curious.wait(1m)
+      curious.check_step(moments[..latest + 1], latest)
+      earlier = rng.below(latest + 1)
+      curious.press(left.repeat(latest - earlier))
+      curious.check_step(moments[..latest + 1], earlier)
+      curious.press(["r", escape][rng.below(2)])
+      expect curious.screen == plain.screen
+
+      // The game has to carry on with no key, unless it's the player's turn.
+      if plain.app.stage() is :your_play | :your_rewrite {
+        curious.press("\r")
+      } else {
+        curious.wait(3s)
+      }
+
+      plain.skip_step()
+      plain.redraw()
+      expect curious.screen == plain.screen
+    }
+
+    plain.press("n")
+    curious.press("n")
+    watcher.press("n")
+  }
+}
+
+test "r at the very moment that a pause ends opens a replay that's up to date" {
+  var player = Player(forced_trick_seed)
+  player.press("6\r{" ".repeat(each(0..=3))}")
+  player.session.advance(3s)
+  player.press("r")
+  latest = move_count(player.app.game.board())
+  player.wait(1m)
+  expect player.sees("Step {latest} of {latest}") and move_count(player.app.game.board()) == latest
 }
