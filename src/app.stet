@@ -85,6 +85,11 @@ fn App.awaits_choice(self) -> Bool {
     and @selected_rewrite() is none
 }
 
+// Says whether two states have the same game, pause, and selection, hint or refusal.
+spec fn is_same_table(a: App, b: App) -> Bool {
+  identical(a.game, b.game) and a.is_lingering == b.is_lingering and a.choice == b.choice
+}
+
 pub fn App.new(take game: Game, effort: Effort) -> App {
   claim result.effort == effort
 
@@ -110,6 +115,8 @@ pub fn App.page(self) -> Page {
 }
 
 pub fn App.open(edit self, page: Page) {
+  claim is_same_table(self, old self)
+
   @opened = page
   @inspect(you)
 }
@@ -129,6 +136,7 @@ pub fn App.has_step_to_prepare(self) -> Bool { @steps.size <= @game.move_count()
 // Works out one more step of the replay. For a move of the player's, that takes as long as a hint.
 pub fn App.prepare_step(edit self) {
   require @has_step_to_prepare()
+  claim is_same_table(self, old self)
 
   @steps.push(@game.step(@steps.size, @effort))
 }
@@ -136,6 +144,7 @@ pub fn App.prepare_step(edit self) {
 // Opens the replay at the latest step, or from the final tally at the deal.
 pub fn App.open_replay(edit self) {
   claim @replay?.at == if @stage() == :hand_over { 0 } else { @game.move_count() }
+  claim is_same_table(self, old self)
 
   while @has_step_to_prepare() { @prepare_step() }
   at = if @stage() == :hand_over { 0 } else { @steps.size - 1 }
@@ -143,13 +152,21 @@ pub fn App.open_replay(edit self) {
   @open(:card_table)
 }
 
-pub fn App.close_replay(edit self) { @replay = none }
+pub fn App.close_replay(edit self) {
+  claim is_same_table(self, old self)
+
+  @replay = none
+}
 
 pub fn App.step_replay(edit self, goes_back: Bool) {
+  claim is_same_table(self, old self)
+
   if edit @replay is some(replay) { replay.turn(goes_back) }
 }
 
 pub fn App.seek_remark(edit self, goes_back: Bool) {
+  claim is_same_table(self, old self)
+
   if edit @replay is some(replay) { replay.seek_remark(goes_back) }
 }
 

@@ -66,7 +66,12 @@ pub fn latest_move_is_true(take deal: Deal, seat: Seat, move: Move) -> Bool {
 pub fn Replay.step(self) -> read Step { @steps[@at] }
 
 // Returns the cards that this player is known to hold at this step, in the order of a dealt hand.
-pub fn Replay.hand(self, seat: Seat) -> List<Card> { known_cards(seat, @step().board, @viewer) }
+pub fn Replay.hand(self, seat: Seat) -> List<Card> {
+  // No card is given away: each is the viewer's own, or has been played for all to see.
+  claim every card in result { @viewer.hand.has(card) or @viewer.board.was_played(card) }
+
+  known_cards(seat, @step().board, @viewer)
+}
 
 // Returns how many more cards this player holds, which the viewer hasn't seen.
 pub fn Replay.hidden_count(self, seat: Seat) -> Int {
@@ -114,9 +119,11 @@ pub fn replayed_hands_are_true(
   }
 
   proof plays_are_in_tricks(later.board, Play { seat, card })
+  is_still_held = later.sight(seat).hand.has(card)
+  prove if is_still_held { not later.board.was_played(card) }
   is_shown = known_cards(seat, deal.board, later.sight(viewer)).has(card)
   if later.board.turn() != :over {
-    return is_shown == (was_held and (seat == viewer or not later.sight(seat).hand.has(card)))
+    return is_shown == (was_held and (seat == viewer or not is_still_held))
   }
 
   prove later.board.current.is_empty() and later.board.cards_held_by(seat) == 0
