@@ -27,7 +27,7 @@ The rule that was rewritten last is *wet ink*, and the next winner has to pick a
 | Get a hint on your turn | h, which selects the best move. Enter makes it |
 | Skip a pause | Space |
 | Inspect the tally, at any time | t, then ← → for the player and ↑ ↓ for their cards |
-| Replay a hand that's over | r, then ← → for a step and ↑ ↓ for the steps with a remark. r or Esc goes back |
+| Replay the hand so far, from the table or the final tally | r, then ← → for a step and ↑ ↓ for the steps with a remark. r or Esc goes back |
 | Deal the next hand | n |
 | Get help, or quit | ? or q |
 
@@ -37,7 +37,7 @@ Mags is greedy, Otto is cautious and Vex is spiteful. For each card or rewrite, 
 
 A hint reasons the same way from your seat, and picks the move with the greatest average lead at the end of the hand. Your lead is your game total less the highest of the other three. **Following every hint won 110 of 400 games, or 27.5%** (seeds 0 to 399, not counting shared wins). slow/hinted_games.stet measures that.
 
-The replay shows everyone's cards at each of the hand's 40 steps. Where the hint would have done better than your move by a point or more on average, a remark says what it was, and by how much.
+The replay shows everyone's cards at each of the hand's 40 steps. During a hand it opens at the latest step, the game waits for you, and the cards that your opponents have yet to play stay face down. Where the hint would have done better than your move by a point or more on average, a remark says what it was, and by how much.
 
 ## What's proved
 These hold for every call that returns.
@@ -81,9 +81,10 @@ These hold for every call that returns.
 - Comparing a move with the hint gives a remark exactly when the gap between their average leads is 1 or more, and rounds it to the nearest point, a half up. Following the hint never gets one. That each of your moves is compared, and nobody else's, is only tested.
 
 **The replay is the hand as it was played.**
-- There's a replay only while its hand is over, and it has a step for the deal and for each move, with the plays and rules as they stood then. A step that was prepared early is never out of date.
-- The move that's read from a step is the one that was made, by the player who made it. The cards that are worked out for each player, from the step and the hand's end, are just those that they held. Their order, and the drawing, are only tested.
-- Asking for a hint, and opening or moving through a replay, never change the game.
+- A replay has a step for the deal and for each of this hand's moves so far, with the plays and rules as they stood then. A step that was prepared early is never out of date. It opens at the latest step, or at the deal once the final tally has come.
+- The move that's read from a step is the one that was made, by the player who made it. The cards that are worked out for each player, from the step and what you've seen since, are just those that they held, less any that an opponent has yet to play. Their order, the number that are face down, and the drawing are only tested.
+- Every card in a replay's hands is your own, or has been played.
+- Asking for a hint, and opening or moving through a replay, never change the game. Opening, moving through and closing a replay also keep your selection, hint or refusal, and any pause.
 
 **Where the proofs stop.**
 - They stop short of the drawing and the keys, of which cards are played in an imagined ending, and of how an opponent rates it. That an imagined ending is counted for the move that led to it is only tested.
@@ -93,9 +94,9 @@ These hold for every call that returns.
 ## What's only tested
 - The screen and the keys. Two whole games are checked screen by screen against a plain count of the cards: the rules, scores, previews, prompts, face-up cards and the digits that choose them. Other tests read the final tally and the winners, reach every legal rewrite from the menu, and check that nothing covers a card on larger screens.
 - That Enter makes just the move that the screen shows as selected. Random keys are pressed for whole hands, and after each the selection, the status line and the game are compared with a plain model.
-- The replay's screen and keys. Each step of several games is compared with what the screen showed when it was played, and random keys with a plain model.
+- The replay's screen and keys. Each step of several games is compared with what the screen showed when it was played, and random keys with a plain model. A player who looks back at every turn and pause sees the same game as one who never does, and it carries on by itself afterward.
 - That no opponent's card is shown early. The screen is only ever given your own cards and the public record, even for the replay.
-- That h and the replay's keys are quick, on a hand in which you take every trick. Measured once, h took under 0.2 s and r under 0.05 s. Your moves are weighed while the game waits, so if a whole hand's keys are sent at once, r has to do that, and took 0.4 to 0.7 s.
+- That h and the replay's keys are quick, on a hand in which you take every trick. Measured once, h took under 0.2 s and r under 0.05 s, from the table or the final tally. Your moves are weighed while the game waits, so if a whole hand's keys are sent at once, r has to do that, and took 0.4 to 0.7 s.
 - That following the hints scores more than playing plainly.
 - That each hand is a fresh deal, that the shuffle is even, and that a game is four hands.
 - That every deal that fits can be imagined, and is equally likely.
@@ -105,7 +106,7 @@ These hold for every call that returns.
 - That nothing panics. In particular, it isn't proved that an opponent's count of the deals that fit is never 0.
 
 ## What's checked as it runs
-The game panics, rather than make a wrong move, if an opponent's move or the player's selection is refused, if an opponent has no deal to imagine, or if the next hand is dealt before this one is over.
+The game panics, rather than make a wrong move, if an opponent's move or the player's selection is refused, if an opponent has no deal to imagine, if a move is made or a pause ended while the replay is open, or if the next hand is dealt before this one is over.
 
 ## The code
 | Files in src/ | What they have |
