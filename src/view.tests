@@ -107,6 +107,7 @@ fn Player.skip_to_barred_card(edit self) {
 
 // Takes the game one step further, without drawing it.
 fn Player.skip_step(edit self) {
+  @app.close_replay()  // The game waits until the player leaves it.
   match @app.stage() {
     :your_play if @app.refusal() is not none => @app.step_card(1)
     :your_rewrite if @app.refusal() is not none => @app.step_rewrite(1)
@@ -1567,4 +1568,12 @@ test "r at the very moment that a pause ends opens a replay that's up to date" {
   latest = move_count(player.app.game.board())
   player.wait(1m)
   expect player.sees("Step {latest} of {latest}") and move_count(player.app.game.board()) == latest
+}
+
+test "no key moves an opponent while the replay is open, and the hand can then be finished" {
+  var player = Player(seed: 0)
+  player.press("\rr \r")
+  expect player.sees("Step 1 of 1") and move_count(player.app.game.board()) == 1
+  player.skip_to_tally()
+  expect player.sees("Final tally")
 }
