@@ -40,7 +40,7 @@ A hint reasons the same way from your seat, and picks the move with the greatest
 The replay shows everyone's cards at each of the hand's 40 steps. During a hand it opens at the latest step, the game waits for you, and the cards that your opponents have yet to play stay face down. Where the hint would have done better than your move by a point or more on average, a remark says what it was, and by how much.
 
 ## What's proved
-These hold for every call that returns.
+These rules are proved for the game behind the screen. What each key asks for, what's drawn, and that the game carries on after a pause are only tested. The proofs also assume that nothing panics, which is only tested too.
 
 **Opponents never peek.**
 - An opponent makes the same move in any two games in which it has the same hand and has seen the same plays, rewrites and scores, wherever the other cards are and whatever seed dealt them.
@@ -56,7 +56,7 @@ These hold for every call that returns.
 **Scores match the posted rules.**
 - A score is what the posted rules make that player's captured cards worth.
 - The tally lists just the cards that a player took, each with its trick. Each rule's points are in that rule's column, and they add up to the card's worth. The lines add up to the score.
-- A total is this hand's score plus the earlier hands', as they were when each ended. The game's result comes from the totals, and the leaders are just those with the highest. Naming them on the screen is only tested.
+- A total is this hand's score plus the earlier hands', as they were when each ended. The game's result comes from the totals, and the leaders are just those with the highest.
 - A rewrite moves each score by just what its preview worked out.
 
 **Everyone plays fair.**
@@ -68,7 +68,7 @@ These hold for every call that returns.
 
 **A refused choice makes no move.**
 - Asking for a card selects that card if it may be played, and asking for a rule selects one of its rewrites unless it's wet. Otherwise nothing is selected.
-- With nothing selected, no move is made and nothing gets selected until you choose again. Which key asks for what, and that the screen shows the selection, are only tested.
+- With nothing selected, no move is made and nothing gets selected until you choose again.
 
 **The hand keeps moving.**
 - Until a hand is over, it's somebody's turn, and they have a legal move.
@@ -78,17 +78,18 @@ These hold for every call that returns.
 - You get the same hint in any two games in which you have the same hand and have seen the same plays, rewrites and scores. It's a legal move, it's worked out with the opponents' effort, and it's the move that's then selected.
 - Over the endings that are imagined for each move, no move has a greater average lead than the hint, counting earlier hands. A tie goes to the first on offer. That this is the leftmost card or the topmost line is only tested.
 - A remark names the hint for what you knew just before that move.
-- Comparing a move with the hint gives a remark exactly when the gap between their average leads is 1 or more, and rounds it to the nearest point, a half up. Following the hint never gets one. That each of your moves is compared, and nobody else's, is only tested.
+- A move earns a remark exactly when the hint's average lead is higher by 1 or more, so following the hint never does. The gap is rounded to the nearest point, a half up. That the replay has each remark that your moves earned, with that number, and no others, is only tested.
 
 **The replay is the hand as it was played.**
-- A replay has a step for the deal and for each of this hand's moves so far, with the plays and rules as they stood then. A step that was prepared early is never out of date. It opens at the latest step, or at the deal once the final tally has come.
-- The move that's read from a step is the one that was made, by the player who made it. The cards that are worked out for each player, from the step and what you've seen since, are just those that they held, less any that an opponent has yet to play. Their order, the number that are face down, and the drawing are only tested.
-- Every card in a replay's hands is your own, or has been played.
-- Asking for a hint, and opening or moving through a replay, never change the game. Opening, moving through and closing a replay also keep your selection, hint or refusal, and any pause.
+- A replay has a step for the deal and for each of this hand's moves so far, with the plays and rules as they stood then. It opens at the latest step, or at the deal once the final tally has come.
+- A step gives the move that was made, and the player who made it.
+- Working out a player's earlier hand gives just the cards that they held, less any that an opponent has yet to play. That the replay does so for the right step and player is only tested, as are the cards' order and the number that are face down.
+- Every face-up card in a replay's hands is your own, or has been played.
+- Asking for a hint, and opening or moving through a replay, never change the game. A visit to the replay also keeps the card or rewrite that you've selected, and any hint or refusal, and doesn't skip a pause. It doesn't keep your place in the final tally, which goes back to the top of your own cards.
 
 **Where the proofs stop.**
-- They stop short of the drawing and the keys, of which cards are played in an imagined ending, and of how an opponent rates it. That an imagined ending is counted for the move that led to it is only tested.
-- The rules about what may change a game or its board cover their own methods. The limits in package.stet keep other modules from making a new one, but nothing rules out putting back an earlier copy.
+- They don't cover which cards are played in an imagined ending, or how an opponent rates it. That an imagined ending is counted for the move that led to it is only tested.
+- They don't rule out code that swaps the whole game, or its record of the hand, for an earlier copy. The limits in package.stet keep other modules from swapping in a new one.
 - They take the claims of the `random` library as given.
 
 ## What's only tested
