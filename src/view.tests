@@ -1196,6 +1196,54 @@ test "a move that was the hint has no remark" {
   expect player.status_line() == "Trick 8: You make rule 2 Spades ♠ +3." and player.remark() == ""
 }
 
+// Plays to the final tally, following every hint.
+fn Player.follow_hints(edit self) {
+  while @app.stage() != :hand_over { @press(" h\r") }
+}
+
+// Selects the rewrite with these words, from the rule with this digit.
+fn Player.select_rewrite(edit self, digit: Int, words: Str) {
+  @press("{digit}")
+  for _ in 0..13 {
+    if not @sees("▸ {words} ") { @press(down) }
+  }
+
+  expect @sees("▸ {words} ")
+}
+
+// In both of these hands, the player's last card is sure to take the last trick.
+test "the hint for the seventh rewrite counts on the hint for the eighth" {
+  set_time_limit(120s)
+  (seed, hand, hint, totals) = each(
+    (u64(233), 2, "make rule 4 The Q♣ +10", [23, 24, 12, 49]),
+    (u64(227), 1, "make rule 2 Clubs ♣ +3", [20, 8, 1, 8]),
+  )
+
+  var player = plainly_until(seed, hand, moves: 34)
+  player.press("h")
+  expect player.status_line() == "Hint: {hint}."
+  player.follow_hints()
+  expect player.app.game.totals() == totals
+  player.press("r{right.repeat(35)}")
+  expect player.status_line() == "Trick 7: You {hint}." and player.remark() == ""
+}
+
+test "a remark on the seventh rewrite counts on the hint for the eighth" {
+  set_time_limit(120s)
+  (seed, hand, digit, made, totals, advice) = each(
+    (u64(233), 2, 2, "Spades ♠ -1", [23, 15, 12, 58], "make rule 4 The Q♣ +10, about 9 better"),
+    (u64(227), 1, 4, "The 8♦ +5", [7, -4, 1, 1], "make rule 2 Clubs ♣ +3, about 6 better"),
+  )
+
+  var player = plainly_until(seed, hand, moves: 34)
+  player.select_rewrite(digit, made)
+  player.press("\r")
+  player.follow_hints()
+  expect player.app.game.totals() == totals
+  player.press("r{right.repeat(35)}")
+  expect player.remark() == "The hint was to {advice}."
+}
+
 // What a replay should show of one step, as noted down while the hand was being played.
 data Moment { sidebar: List<Text>, status: Text, trick: List<Play>, hint: Text? = none }
 
