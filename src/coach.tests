@@ -52,6 +52,49 @@ test "a last rewrite has a remark if it leaves a smaller lead than the hint, and
   }
 }
 
+// Returns a deal whose seventh rewrite is due, from a player whose last card nobody can beat.
+fn sure_of_last_trick(seed: u32) -> (Deal, Seat) {
+  var next = seed
+  loop {
+    deal = random_deal(next, moves_per_hand - 6)
+    seat = mover(deal) else panic("a rewrite is due")
+    last = deal.sight(seat).hand[0]
+    if not Seat.all.any(other => deal.sight(other).hand[0].beats(last)) { return (deal, seat) }
+    next = next +% 1
+  }
+}
+
+// Plays the real deal to its end. Everyone else has just one card left.
+fn after_hints(take deal: Deal, seat: Seat, banked: Scores) -> Deal {
+  while mover(deal) is some(next) {
+    move = if next == seat { hint(deal.sight(seat), banked, 1) } else { deal.moves(next)[0] }
+    expect deal.apply(next, move)
+  }
+
+  deal
+}
+
+test "with the last trick sure, the seventh rewrite's hint ends best, and a remark is exact" (
+  seed: u32,
+  earlier: [i8; 4],
+) {
+  set_time_limit(120s)
+  banked: Scores = [earlier[0], earlier[1], earlier[2], earlier[3]]
+  (deal, seat) = sure_of_last_trick(seed)
+  (sight, moves) = (deal.sight(seat), deal.moves(seat))
+  leads = moves.map(move => {
+    counted_lead(after_hints(deal.after(seat, move), seat, banked), seat, banked)
+  })
+
+  best = leads.find_where(ahead => ahead == leads.max()) else panic("one is the greatest")
+  expect hint(sight, banked, 50) == moves[best]
+  for at, made in moves {
+    points = leads[best] - leads[at]
+    expect remark_on(made, sight, banked, 50)
+      == if points > 0 { Remark { hint: moves[best], points } } else { none }
+  }
+}
+
 test "a remark at any point names the hint, and its average gap over the imagined endings" (
   seed: u32,
   move_count: MoveCount,
