@@ -1,7 +1,7 @@
 # Notes
 
 ## Open questions about the spec
-- Should a replay during a hand show the opponents' cards? The ticket asks for "the same replay", which shows everyone's, but rule 15 forbids that, and the ticket doesn't lift it. So an opponent's card is face up only if it has been played since, and the rest are face down.
+None.
 
 ## What must always hold
 1. Opponents never peek. What they do depends only on their own cards and on what everyone has seen.
@@ -21,6 +21,7 @@
 15. I'm never shown an opponent's card until it's played or the hand is over.
 16. The replay shows the hand just as it was played, and neither it nor a hint changes the game.
 17. Looking back changes nothing: not the game, not my selection, and not what anyone plays next.
+18. When the seventh rewrite is mine and my last card is sure to take the last trick, no rewrite ends better than the hint, if I follow the hints afterward. A remark there gives the true difference.
 
 ## Other rules
 - The last trick's winner rewrites too, and the hand is scored after that.
@@ -37,6 +38,7 @@
 - While nothing is selected, no card is raised. The menu stays on the rule that it showed, with each line's shifts and no line marked. The sidebar has no arrow, and your cards show their worth by the posted rules.
 - From no selection, → selects the first card that you may play, and ← the last. In the menu, ↓ selects the first line of the rule that's shown and ↑ the last, and ← and → go to that rule's neighbor.
 - h works only on your turn at the table. It selects the move with the greatest average lead at the end of this hand, and makes no move. Your lead is your game total less the highest of the other three.
+  - Wherever it looks ahead to a last rewrite of yours, it counts on your making the one that it would then advise. It imagines every other later move as an opponent does. Remarks are weighed the same way.
   - A tie goes to the leftmost card, or to the lowest rule and then its topmost line. The same position always gives the same hint.
   - The status is "Hint: play the 8♣." or "Hint: make rule 2 Diamonds ♦ +2." It stays until you choose again or move, even after a visit to the tally, the replay or the help.
   - It's a selection like any other: it ends a refusal, the menu turns to its rule, the sidebar previews it, and the arrows go on from it.

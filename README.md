@@ -35,7 +35,9 @@ If a digit asks for a card that you can't play or don't have, or for the wet rul
 
 Mags is greedy, Otto is cautious and Vex is spiteful. For each card or rewrite, they imagine deals that fit what's been seen, and play out about 2,000 endings. That takes a tenth of a second or so at most.
 
-A hint reasons the same way from your seat, and picks the move with the greatest average lead at the end of the hand. Your lead is your game total less the highest of the other three. **Following every hint won 110 of 400 games, or 27.5%** (seeds 0 to 399, not counting shared wins). slow/hinted_games.stet measures that.
+A hint reasons the same way from your seat, and picks the move with the greatest average lead at the end of the hand. Your lead is your game total less the highest of the other three. Wherever it imagines you taking the last trick, it counts on your making the last rewrite that it would then advise.
+
+A hint is exact for a hand's last rewrite, and for the seventh if your last card is sure to take the last trick. Otherwise it's an estimate, and so is a remark's number. **Following every hint won 110 of 400 games, or 27.5%** (seeds 0 to 399, not counting shared wins). slow/hinted_games.stet measures that.
 
 The replay shows everyone's cards at each of the hand's 40 steps. During a hand it opens at the latest step, the game waits for you, and the cards that your opponents have yet to play stay face down. Where the hint would have done better than your move by a point or more on average, a remark says what it was, and by how much.
 
@@ -77,6 +79,7 @@ These rules are proved for the game behind the screen. What each key asks for, w
 **A hint never peeks.**
 - You get the same hint in any two games in which you have the same hand and have seen the same plays, rewrites and scores. It's a legal move, it's worked out with the opponents' effort, and it's the move that's then selected.
 - Over the endings that are imagined for each move, no move has a greater average lead than the hint, counting earlier hands. A tie goes to the first on offer. That this is the leftmost card or the topmost line is only tested.
+- In those endings, a last rewrite of yours is one that leaves you the greatest lead, and every other rewrite is one that an opponent could imagine.
 - A remark names the hint for what you knew just before that move.
 - A move earns a remark exactly when the hint's average lead is higher by 1 or more, so following the hint never does. The gap is rounded to the nearest point, a half up. That the replay has each remark that your moves earned, with that number, and no others, is only tested.
 
@@ -98,6 +101,7 @@ These rules are proved for the game behind the screen. What each key asks for, w
 - The replay's screen and keys. Each step of several games is compared with what the screen showed when it was played, and random keys with a plain model. A player who looks back at every turn and pause sees the same game as one who never does, and it carries on by itself afterward.
 - That no opponent's card is shown early. The screen is only ever given your own cards and the public record, even for the replay.
 - That h and the replay's keys are quick, on a hand in which you take every trick. Measured once, h took under 0.2 s and r under 0.05 s, from the table or the final tally. Your moves are weighed while the game waits, so if a whole hand's keys are sent at once, r has to do that, and took 0.4 to 0.7 s.
+- That a hint and a remark are exact where "How to play" says so. For random hands and earlier scores, they're compared with how each rewrite really ends.
 - That following the hints scores more than playing plainly.
 - That each hand is a fresh deal, that the shuffle is even, and that a game is four hands.
 - That every deal that fits can be imagined, and is equally likely.

@@ -112,6 +112,13 @@ pub fn Board.turn(self) -> Turn {
   if @tricks.size == hand_size { :over } else { :play(last.winner) }
 }
 
+// Says whether all that's left of the hand is its last rewrite.
+pub fn Board.awaits_last_rewrite(self) -> Bool {
+  claim result == (moves_left(self) == 1)
+
+  @tricks.size == hand_size and @amendments.size < hand_size
+}
+
 pub fn Board.led_suit(self) -> Suit? { @current.first()?.card.suit }
 
 // Records a card from the player whose turn it is. Only a Deal can tell whether they may play it.

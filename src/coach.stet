@@ -3,47 +3,35 @@
 import ./cards { Seat }
 import ./deal { Move, Sight, is_legal }
 import ./opponent { Effort, endings }
-import ./scoring { Scores }
-
-// A player's game total less the highest of the other three, if the hand ends with `outcome`.
-spec fn game_lead(seat: Seat, outcome: Scores, banked: Scores) -> Int {
-  (own, left, across, right) =
-    (Int(seat), Int(seat.next()), Int(seat.next().next()), Int(seat.next().next().next()))
-  banked[own]
-    + outcome[own]
-    - max(
-      banked[left] + outcome[left],
-      max(banked[across] + outcome[across], banked[right] + outcome[right]),
-    )
-}
+import ./playout { Coached }
+import ./scoring { Scores, game_lead, lead }
 
 // Every move is tried on as many deals, so these totals rank the moves as their averages do.
 spec fn total_lead(seat: Seat, outcomes: [Scores], banked: Scores) -> Int {
   outcomes.sum(outcome => game_lead(seat, outcome, banked))
 }
 
-fn lead(seat: Seat, outcome: Scores, banked: Scores) -> Int {
-  claim result == game_lead(seat, outcome, banked)
-
-  var best_rival = Int.min_value()
-  for rival in Seat.all {
-    if rival != seat {
-      best_rival = max(best_rival, banked[Int(rival)] + outcome[Int(rival)])
-    }
+// Returns the endings that an opponent would imagine for each move, except that a last rewrite of
+// this player's is the one that they'd be advised to make.
+fn coached_endings(sight: Sight, banked: Scores, effort: Effort) -> List<List<Scores>> {
+  require not sight.moves().is_empty()
+  claim before playout.final_scores(_, _, coached) {
+    coached == Coached { seat: sight.seat, banked }
   }
 
-  banked[Int(seat)] + outcome[Int(seat)] - best_rival
+  endings(sight, effort, Coached { seat: sight.seat, banked })
 }
 
 // Returns the player's lead after each move, added up over the deals that were imagined.
 fn total_leads(sight: Sight, banked: Scores, effort: Effort) -> List<Int> {
   require not sight.moves().is_empty()
   claim result.size == sight.moves().size
-  claim every at, outcomes in endings(sight, effort) {
+  claim every at, outcomes in coached_endings(sight, banked, effort) {
     result[at] == total_lead(sight.seat, outcomes, banked)
   }
 
-  endings(sight, effort).map(outcomes => outcomes.sum(outcome => lead(sight.seat, outcome, banked)))
+  coached_endings(sight, banked, effort)
+    .map(outcomes => outcomes.sum(outcome => lead(sight.seat, outcome, banked)))
 }
 
 // Returns the position of the highest total, or of the first of those that tie.
@@ -58,10 +46,10 @@ fn first_best(totals: [Int]) -> Int {
 pub fn hint(sight: Sight, banked: Scores, effort: Effort) -> Move {
   claim is_legal(result, sight.seat, sight.hand, sight.board)
 
-  // No move does better in the endings that an opponent would imagine, and none before it as well.
+  // No move does better in the endings that are imagined, and none before it as well.
   claim if sight.moves().size > 1 {
-    any best, chosen in endings(sight, effort) {
-      sight.moves()[best] == result and every at, other in endings(sight, effort) {
+    any best, chosen in coached_endings(sight, banked, effort) {
+      sight.moves()[best] == result and every at, other in coached_endings(sight, banked, effort) {
         total_lead(sight.seat, other, banked) + Int(at < best)
           <= total_lead(sight.seat, chosen, banked)
       }
@@ -88,8 +76,8 @@ pub fn remark_on(made: Move, sight: Sight, banked: Scores, effort: Effort) -> Re
 
   // The gap is between the two moves' leads, over the same imagined deals.
   claim if sight.moves().size > 1 {
-    any at, outcomes in endings(sight, effort) {
-      sight.moves()[at] == made and any best, hinted in endings(sight, effort) {
+    any at, outcomes in coached_endings(sight, banked, effort) {
+      sight.moves()[at] == made and any best, hinted in coached_endings(sight, banked, effort) {
         sight.moves()[best] == hint(sight, banked, effort)
           and tells_gap(
             result?.points,

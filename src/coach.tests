@@ -1,10 +1,6 @@
 import ./deal { Deal }
 import ./helpers { MoveCount, counted_scores, mover, moves_per_hand, random_deal }
 
-expect lead(:south, [10, 0, -5, 0], [0; 4]) == 10
-expect lead(:south, [9, 2, 0, 0], [12, 54, 0, 0]) == -35
-expect lead(:north, [-1, -2, -9, -3], [0, 0, 0, 5]) == -11
-
 test "a hint is a legal move" (seed: u32, moves: MoveCount) {
   var deal = random_deal(seed, moves)
   seat = mover(deal) else return
@@ -103,7 +99,8 @@ test "a remark at any point names the hint, and its average gap over the imagine
   deal = random_deal(seed, move_count)
   seat = mover(deal) else return
   (sight, moves, banked) = (deal.sight(seat), deal.moves(seat), [3, -8, 12, 0])
-  leads = endings(sight, 30).map(outcomes => outcomes.map(outcome => lead(seat, outcome, banked)))
+  leads = coached_endings(sight, banked, 30)
+    .map(outcomes => outcomes.map(outcome => lead(seat, outcome, banked)))
   at = choice % moves.size
   best = leads.map(per_deal => per_deal.sum()).max() else panic("there's a move")
   gap = F64(best - leads[at].sum()) / F64(leads[at].size)

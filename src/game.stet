@@ -7,7 +7,7 @@ import ./coach
 import ./deal { Deal, Move, Sight, is_legal }
 import ./opponent { Effort, Temperament }
 import ./replay { Step, review }
-import ./scoring { Scores, posted_score, scores }
+import ./scoring { Scores, game_totals, posted_score, scores }
 
 // Each player leads the first trick of one hand.
 pub const hand_count = 4
@@ -210,9 +210,7 @@ pub fn Game.totals_at(self, board: Board) -> Scores {
       == banked_score(@earlier_hands, seat) + posted_score(board.rules, board.tricks, seat)
   }
 
-  banked = @banked()
-  current = scores(board)
-  per_seat(seat => banked[Int(seat)] + current[Int(seat)])
+  game_totals(board, @banked())
 }
 
 // Returns the players who share the highest of these scores.

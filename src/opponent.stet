@@ -4,7 +4,7 @@ import random
 import ./cards { Seat, deck }
 import ./deal { Move, Sight, is_legal }
 import ./guessing { Possibilities }
-import ./playout
+import ./playout { Coached }
 import ./scoring { Scores }
 
 // How much each temperament cares about a point won, a point lost, and a point for its best rival.
@@ -53,6 +53,9 @@ pub fn choose(sight: Sight, temperament: Temperament, banked: Scores, effort: Ef
       and playout.final_scores.calls.size == Possibilities.imagine.calls.size * sight.moves().size
   }
 
+  // An opponent imagines everyone going by rules of thumb, itself included.
+  claim before playout.final_scores(_, _, coached) { coached is none }
+
   // Each ending is judged for this player, by this temperament and these earlier scores.
   claim before Temperament.satisfaction(judge, seat, _, earlier) {
     judge == temperament and seat == sight.seat and earlier == banked
@@ -61,7 +64,7 @@ pub fn choose(sight: Sight, temperament: Temperament, banked: Scores, effort: Ef
   moves = sight.moves()
   if moves is [only] { return only }
 
-  best = endings(sight, effort).find_max_by(outcomes => {
+  best = endings(sight, effort, coached: none).find_max_by(outcomes => {
     outcomes.sum(outcome => temperament.satisfaction(sight.seat, outcome, banked))
   })
 
@@ -69,7 +72,7 @@ pub fn choose(sight: Sight, temperament: Temperament, banked: Scores, effort: Ef
 }
 
 // Returns, for each of this player's moves, how the hand ended after it in each imagined deal.
-pub fn endings(sight: Sight, effort: Effort) -> List<List<Scores>> {
+pub fn endings(sight: Sight, effort: Effort, coached: Coached?) -> List<List<Scores>> {
   require not sight.moves().is_empty()
   claim result.size == sight.moves().size
   claim every outcomes in result { outcomes.size == effort.ceil_div(result.size) }
@@ -97,7 +100,7 @@ pub fn endings(sight: Sight, effort: Effort) -> List<List<Scores>> {
 
       var trial = copy imagined, trial_rng = random.new(luck)
       if not trial.apply(sight.seat, move) { panic("an imagined deal allows the same moves") }
-      found[at].push(playout.final_scores(trial, edit trial_rng))
+      found[at].push(playout.final_scores(trial, edit trial_rng, coached))
     }
   }
 

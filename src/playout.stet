@@ -4,13 +4,16 @@ import ./board { Board, is_on_menu, moves_left, winning_play }
 import ./cards { Card, Seat }
 import ./deal { Deal, Move }
 import ./rules { Rewrite, worth }
-import ./scoring { Scores, posted_score, preview, scores }
+import ./scoring { Scores, final_lead, game_totals, lead, posted_score, preview, scores }
 
 // One card in this many is played at random, so that a plan can't count on one line of play.
 const whim_odds = 5
 
 // A trick is usually worth taking for its rewrite, unless it costs at least this much.
 const ducking_cost = 6
+
+// A player who follows the coach's hints, with everyone's points from earlier hands.
+pub data Coached { seat: Seat, banked: Scores }
 
 // How far the rewrite would leave this player ahead of each of the other three, added up. The
 // rewrite that gains the most on them is the one that makes this highest.
@@ -22,15 +25,21 @@ spec fn lead_after(rewrite: Rewrite, seat: Seat, board: Board) -> Int {
     + (own - posted_score(rules, board.tricks, seat.next().next().next()))
 }
 
-pub fn final_scores(take imagined: Deal, edit rng: Rng) -> Scores {
+pub fn final_scores(take imagined: Deal, edit rng: Rng, coached: Coached? = none) -> Scores {
   claim terminates
 
-  // Nobody passes up a rewrite that gains them more on the other three.
+  // Nobody passes up a rewrite that gains them more on the other three, except that a coached
+  // player ends the hand with the greatest lead that they can.
   claim before Deal.apply(deal, seat, move) {
     if move is :rewrite(chosen) {
       every other: Rewrite {
         if is_on_menu(deal.board, other) {
-          lead_after(other, seat, deal.board) <= lead_after(chosen, seat, deal.board)
+          if coached is some(player) and player.seat == seat and moves_left(deal.board) == 1 {
+            final_lead(other, seat, deal.board, player.banked)
+              <= final_lead(chosen, seat, deal.board, player.banked)
+          } else {
+            lead_after(other, seat, deal.board) <= lead_after(chosen, seat, deal.board)
+          }
         }
       }
     }
@@ -39,11 +48,29 @@ pub fn final_scores(take imagined: Deal, edit rng: Rng) -> Scores {
   while imagined.board.turn() is :play(seat) | :rewrite(seat) {
     decreases moves_left(imagined.board)
 
-    move = rule_of_thumb(imagined.moves(seat), seat, imagined.board, edit rng)
+    move = match coached {
+      some(player) if player.seat == seat and imagined.board.awaits_last_rewrite() =>
+        Move.rewrite(greatest_lead(seat, imagined.board, player.banked))
+      else => rule_of_thumb(imagined.moves(seat), seat, imagined.board, edit rng)
+    }
+
     if not imagined.apply(seat, move) { panic("a move that's on offer is legal") }
   }
 
   scores(imagined.board)
+}
+
+// Returns the rewrite that ends the hand with this player's greatest lead, as a hint would advise.
+fn greatest_lead(seat: Seat, board: Board, banked: Scores) -> Rewrite {
+  claim every other: Rewrite {
+    if is_on_menu(board, other) {
+      final_lead(other, seat, board, banked) <= final_lead(result, seat, board, banked)
+    }
+  }
+
+  totals = game_totals(board, banked)
+  best = board.rewrites().max_by(rewrite => lead(seat, preview(board, rewrite), totals))
+  best else panic("there's a rewrite")
 }
 
 pub fn rule_of_thumb(moves: [Move], seat: Seat, board: Board, edit rng: Rng) -> Move {

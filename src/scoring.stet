@@ -1,7 +1,7 @@
 // Scores, the tally that explains them, and the preview of a rewrite. No score is ever stored, so
 // each comes from the rules that are posted when it's asked for.
 import ./board { Board, Trick }
-import ./cards { Card, Seat, seat_count }
+import ./cards { Card, Seat, per_seat, seat_count }
 import ./rules { Rewrite, Rules, Value, posted_points, posted_worth, rule_count, worth }
 
 // A number for each player, by `Int(seat)`.
@@ -26,6 +26,57 @@ pub fn scores(board: Board) -> Scores {
   }
 
   totals
+}
+
+// A player's game total less the highest of the other three, if the hand ends with `outcome`.
+pub spec fn game_lead(seat: Seat, outcome: Scores, banked: Scores) -> Int {
+  (own, left, across, right) =
+    (Int(seat), Int(seat.next()), Int(seat.next().next()), Int(seat.next().next().next()))
+  banked[own]
+    + outcome[own]
+    - max(
+      banked[left] + outcome[left],
+      max(banked[across] + outcome[across], banked[right] + outcome[right]),
+    )
+}
+
+pub fn lead(seat: Seat, outcome: Scores, banked: Scores) -> Int {
+  claim result == game_lead(seat, outcome, banked)
+
+  var best_rival = Int.min_value()
+  for rival in Seat.all {
+    if rival != seat {
+      best_rival = max(best_rival, banked[Int(rival)] + outcome[Int(rival)])
+    }
+  }
+
+  banked[Int(seat)] + outcome[Int(seat)] - best_rival
+}
+
+// Returns each player's game total if the hand ended now. `banked` holds the earlier hands' points.
+pub fn game_totals(board: Board, banked: Scores) -> Scores {
+  claim every seat: Seat {
+    result[Int(seat)] == banked[Int(seat)] + posted_score(board.rules, board.tricks, seat)
+  }
+
+  current = scores(board)
+  per_seat(seat => banked[Int(seat)] + current[Int(seat)])
+}
+
+// A player's game total if the hand ends with this rewrite.
+pub spec fn final_total(rewrite: Rewrite, seat: Seat, board: Board, banked: Scores) -> Int {
+  banked[Int(seat)] + posted_score(rewrite.applied_to(board.rules), board.tricks, seat)
+}
+
+// That total less the highest of the other three.
+pub spec fn final_lead(rewrite: Rewrite, seat: Seat, board: Board, banked: Scores) -> Int {
+  final_total(rewrite, seat, board, banked) - max(
+    final_total(rewrite, seat.next(), board, banked),
+    max(
+      final_total(rewrite, seat.next().next(), board, banked),
+      final_total(rewrite, seat.next().next().next(), board, banked),
+    ),
+  )
 }
 
 // One captured card, with the points that each rule gives it.
