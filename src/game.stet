@@ -1,13 +1,14 @@
 // A game of four hands between you and three opponents. The real Deal is private to this module,
 // so the screen can't peek at it any more than the opponents can.
 import random { Rng }
-import ./board { Board }
+import ./board { Board, is_on_menu, moves_left }
 import ./cards { Seat, per_seat }
 import ./coach
 import ./deal { Deal, Move, Sight, is_legal }
 import ./opponent { Effort, Temperament }
 import ./replay { Step, review }
-import ./scoring { Scores, game_totals, posted_score, scores }
+import ./rules { Rewrite }
+import ./scoring { Scores, final_lead, game_totals, posted_score, scores }
 
 // Each player leads the first trick of one hand.
 pub const hand_count = 4
@@ -95,6 +96,21 @@ pub fn Game.move_opponent(edit self, effort: Effort) {
   // The move that it makes is the one that it chose.
   claim any opponent.choose(sight, _, _, _) returned move {
     sight == (old @deal).sight(sight.seat) and @deal == (old @deal).after(sight.seat, move)
+  }
+
+  // At the game's last rewrite it wins alone if it can, and failing that, shares the win if it can.
+  spec board = (old @deal).board
+  claim if @hand_number() == hand_count and moves_left(board) == 1 {
+    every mover: Seat {
+      every other: Rewrite {
+        if board.turn() == :rewrite(mover) and is_on_menu(board, other) {
+          (if final_lead(other, mover, board, @banked()) >= 0 { leaders(@totals()).has(mover) })
+            and if final_lead(other, mover, board, @banked()) > 0 {
+              every winner in leaders(@totals()) { winner == mover }
+            }
+        }
+      }
+    }
   }
 
   seat = @opponent_to_move() else panic("it's an opponent's turn")

@@ -111,28 +111,38 @@ fn rating(temperament: Temperament, seat: Seat, ended: Game) -> Int {
   }
 }
 
+// Returns 2 if this player has won the game alone, 1 if they share it, and otherwise 0.
+fn prize(seat: Seat, ended: Game) -> Int {
+  winners = leaders(ended.totals())
+  if not ended.is_over() or not winners.has(seat) { 0 } else if winners.size > 1 { 1 } else { 2 }
+}
+
 // Nothing is left to guess by then, so the best move is known.
-test "a hand's last rewrite suits the opponent's temperament, and the whole game's standings" {
+test "a hand's last rewrite wins the game if it can, and then suits the temperament and standings" {
+  set_time_limit(120s)
   (seat, temperament) = each(
     (Seat.west, Temperament.greedy),
     (Seat.north, Temperament.cautious),
     (Seat.east, Temperament.spiteful),
   )
 
-  var tried = 0
-  for seed in 0..200 {
-    var game = random_game(u32(seed), 1 + seed % hand_count, moves_per_hand - 1)
+  var tried = 0, sacrifices = 0
+  for seed in 0..2000 {
+    // Few games come down to their last rewrite, so most of these are fourth hands.
+    hand = if seed < 200 { 1 + seed % hand_count } else { hand_count }
+    var game = random_game(u32(seed), hand, moves_per_hand - 1)
     if game.opponent_to_move() != seat { continue }
-    ratings = game.deal.moves(seat).map(move => {
-      rating(temperament, seat, Game { ..game, deal: game.deal.after(seat, move) })
-    })
-
+    ends = game.deal.moves(seat).map(move => Game { ..game, deal: game.deal.after(seat, move) })
+    ranks = ends.map(ended => (prize(seat, ended), rating(temperament, seat, ended)))
+    first = ranks.find_where(rank => rank == ranks.max()) else panic("one is the best")
     game.move_opponent(1)
-    expect rating(temperament, seat, game) == ratings.max()
+    expect game.board() == ends[first].board()
     tried += 1
+    if ranks.any(rank => rank.1 > ranks[first].1) { sacrifices += 1 }
   }
 
-  expect tried >= 30
+  // In some of these games, winning has to cost the opponent the rewrite that it likes best.
+  expect tried >= 300 and sacrifices > 0
 }
 
 // Plays its lowest legal card, and takes the rewrite that gains it most on the others. It shares
