@@ -22,10 +22,12 @@ None.
 16. The replay shows the hand just as it was played, and neither it nor a hint changes the game.
 17. Looking back changes nothing: not the game, not my selection, and not what anyone plays next.
 18. When the seventh rewrite is mine and my last card is sure to take the last trick, no rewrite ends better than the hint, if I follow the hints afterward. A remark there gives the true difference.
+19. No opponent passes up a win of the game at its last rewrite.
 
 ## Other rules
 - The last trick's winner rewrites too, and the hand is scored after that.
 - A winner can't pass.
+- At the fourth hand's last rewrite, an opponent takes one that wins it the game alone, or failing that, one that shares the win. Among those, or among all if there's neither, its temperament chooses, and a tie goes to the lowest rule and then its topmost line. No earlier move of an opponent's counts on this, and nor does a hint.
 - The rule that was rewritten last is wet ink, and off the menu for one trick. Otherwise two players could spend a hand flipping hearts back and forth.
 - You lead the first hand, and the first lead moves clockwise with each hand. A trick's winner leads the next trick.
 - Each of your turns begins with the first choice selected.

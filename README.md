@@ -33,7 +33,7 @@ The rule that was rewritten last is *wet ink*, and the next winner has to pick a
 
 If a digit asks for a card that you can't play or don't have, or for the wet rule, the status line says so, and Enter does nothing until you choose again.
 
-Mags is greedy, Otto is cautious and Vex is spiteful. For each card or rewrite, they imagine deals that fit what's been seen, and play out about 2,000 endings. That takes a tenth of a second or so at most.
+Mags is greedy, Otto is cautious and Vex is spiteful. For each card or rewrite, they imagine deals that fit what's been seen, and play out about 2,000 endings. That takes a tenth of a second or so at most. Whatever its temperament, an opponent with the game's last rewrite takes a win if there is one.
 
 A hint reasons the same way from your seat, and picks the move with the greatest average lead at the end of the hand. Your lead is your game total less the highest of the other three. Wherever it imagines you taking the last trick, it counts on your making the last rewrite that it would then advise.
 
@@ -47,6 +47,9 @@ These rules are proved for the game behind the screen. What each key asks for, w
 **Opponents never peek.**
 - An opponent makes the same move in any two games in which it has the same hand and has seen the same plays, rewrites and scores, wherever the other cards are and whatever seed dealt them.
 - An opponent thinks with its seat's temperament and everyone's earlier scores, and makes the move that it chose.
+
+**An opponent never throws away a won game.**
+- If the fourth hand's last rewrite is an opponent's, and one on the menu would win it the game alone, it wins alone. If one would share the win, it's among the winners.
 
 **Every deal is whole, real or imagined.**
 - Each card is in just one place, each hand is the right size, and nobody holds a suit that they've failed to follow.
@@ -105,7 +108,7 @@ These rules are proved for the game behind the screen. What each key asks for, w
 - That following the hints scores more than playing plainly.
 - That each hand is a fresh deal, that the shuffle is even, and that a game is four hands.
 - That every deal that fits can be imagined, and is equally likely.
-- That each temperament weighs points as it should, that the rival it watches is the game's leader, and that it picks the move that it rates best. Its choices are compared with the best on average for a hand's last two rewrites, where that can be worked out.
+- That each temperament weighs points as it should, that the rival it watches is the game's leader, and that it picks the move that it rates best, or at the game's last rewrite, the first that it rates best of those that win. Its choices are compared with the best on average for a hand's last two rewrites, where that can be worked out.
 - That opponents think quickly, and outscore players who go by rules of thumb.
 - That they beat a plain player that shares none of their reasoning. It plays its lowest legal card, and takes the rewrite that gains it most on the others. The test is 20 games against opponents with a twentieth of their effort. At full effort, measured once, it won 2 of 60 games (seeds 0 to 59).
 - That nothing panics. In particular, it isn't proved that an opponent's count of the deals that fit is never 0.

@@ -82,19 +82,24 @@ pub fn Game.opponent_to_move(self) -> Seat? {
 
 fn Game.opponent_choice(self, seat: Seat, effort: Effort) -> Move {
   temperament = temperament_at(seat) else panic("only an opponent is asked")
-  opponent.choose(@deal.sight(seat), temperament, @banked(), effort)
+  opponent.choose(@deal.sight(seat), temperament, @banked(), @hand_number() == hand_count, effort)
 }
 
 pub fn Game.move_opponent(edit self, effort: Effort) {
   // It thinks with the temperament that the table shows, and knows everyone's earlier scores.
-  claim before opponent.choose(sight, temperament, banked, given_effort) {
+  claim before opponent.choose(sight, temperament, banked, _, given_effort) {
     temperament_at(sight.seat) == temperament and given_effort == effort and every player: Seat {
       banked[Int(player)] == banked_score(old @earlier_hands, player)
     }
   }
 
+  // It goes by its temperament alone until the last hand.
+  claim before opponent.choose(_, _, _, is_last_hand, _) {
+    is_last_hand == ((old @earlier_hands).size == hand_count - 1)
+  }
+
   // The move that it makes is the one that it chose.
-  claim any opponent.choose(sight, _, _, _) returned move {
+  claim any opponent.choose(sight, _, _, _, _) returned move {
     sight == (old @deal).sight(sight.seat) and @deal == (old @deal).after(sight.seat, move)
   }
 

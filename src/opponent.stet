@@ -1,11 +1,13 @@
 // How a computer player chooses a card or a rewrite. It's given a Sight and never a real Deal, so
 // it has nothing to peek at.
 import random
+import ./board { is_on_menu, moves_left }
 import ./cards { Seat, deck }
 import ./deal { Move, Sight, is_legal }
 import ./guessing { Possibilities }
 import ./playout { Coached }
-import ./scoring { Scores }
+import ./rules { Rewrite }
+import ./scoring { Scores, final_lead, game_totals, lead, preview }
 
 // How much each temperament cares about a point won, a point lost, and a point for its best rival.
 pub table Temperament | gain_weight: Int | loss_weight: Int | rival_weight: Int {
@@ -40,8 +42,26 @@ fn guessing_seed(sight: Sight) -> Int {
   seed
 }
 
+// Returns 1 if this move in the game's last hand ends it with this player as the only winner, and 0
+// if it ends it with a shared win. Any other move gets -1.
+fn game_prize(move: Move, sight: Sight, banked: Scores) -> Int {
+  claim if move is :rewrite(last) and moves_left(sight.board) == 1 {
+    result == final_lead(last, sight.seat, sight.board, banked).sign()
+  }
+
+  :rewrite(rewrite) = move else return -1
+  if not sight.board.awaits_last_rewrite() { return -1 }
+  lead(sight.seat, preview(sight.board, rewrite), game_totals(sight.board, banked)).sign()
+}
+
 // Returns the move that turns out best over many imagined deals. It has to be this player's turn.
-pub fn choose(sight: Sight, temperament: Temperament, banked: Scores, effort: Effort) -> Move {
+pub fn choose(
+  sight: Sight,
+  temperament: Temperament,
+  banked: Scores,
+  is_last_hand: Bool,
+  effort: Effort,
+) -> Move {
   claim sight.moves().has(result)
   claim is_legal(result, sight.seat, sight.hand, sight.board)
 
@@ -51,6 +71,16 @@ pub fn choose(sight: Sight, temperament: Temperament, banked: Scores, effort: Ef
   claim if sight.moves().size > 1 {
     playout.final_scores.calls.size >= effort
       and playout.final_scores.calls.size == Possibilities.imagine.calls.size * sight.moves().size
+  }
+
+  // At the game's last rewrite, winning alone comes first, and then sharing the win.
+  claim if is_last_hand and moves_left(sight.board) == 1 and result is :rewrite(chosen) {
+    every other: Rewrite {
+      if is_on_menu(sight.board, other) {
+        final_lead(other, sight.seat, sight.board, banked).sign()
+          <= final_lead(chosen, sight.seat, sight.board, banked).sign()
+      }
+    }
   }
 
   // An opponent imagines everyone going by rules of thumb, itself included.
@@ -64,11 +94,20 @@ pub fn choose(sight: Sight, temperament: Temperament, banked: Scores, effort: Ef
   moves = sight.moves()
   if moves is [only] { return only }
 
-  best = endings(sight, effort, coached: none).find_max_by(outcomes => {
+  ratings = endings(sight, effort, coached: none).map(outcomes => {
     outcomes.sum(outcome => temperament.satisfaction(sight.seat, outcome, banked))
   })
 
-  moves[best else panic("there's a move")]
+  ranks = List.filled_by(moves.size, at => {
+    (if is_last_hand { game_prize(moves[at], sight, banked) } else { -1 }, ratings[at])
+  })
+
+  best = ranks.find_max_by(rank => rank) else panic("there's a move")
+  prove every other: Rewrite {
+    if moves[best] is :rewrite(_) and is_on_menu(sight.board, other) { moves.has(:rewrite(other)) }
+  }
+
+  moves[best]
 }
 
 // Returns, for each of this player's moves, how the hand ended after it in each imagined deal.

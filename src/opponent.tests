@@ -6,7 +6,7 @@ import ./scoring { preview, scores }
 const nothing_banked: Scores = [0; 4]
 
 fn quick_choice(deal: Deal, seat: Seat, temperament: Temperament, effort: Effort) -> Move {
-  choose(deal.sight(seat), temperament, nothing_banked, effort)
+  choose(deal.sight(seat), temperament, nothing_banked, is_last_hand: false, effort)
 }
 
 test "there's always a legal move" (seed: u32, moves: MoveCount, temperament: Temperament) {
