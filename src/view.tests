@@ -1659,3 +1659,48 @@ test "no key moves an opponent while the replay is open, and the hand can then b
   player.skip_to_tally()
   expect player.sees("Final tally")
 }
+
+// Presses each key after the screen has shown the one before.
+fn Player.press_each(edit self, keys: [Str]) {
+  for key in keys { @press(key) }
+}
+
+fn Player.top_tally_row(self) -> Text { @replay_rows()[4].words().list()[..2].join(" ") }
+
+test "the final tally shows the same player and row after the replay or the help" {
+  set_time_limit(120s)
+  var player = plainly_until(seed: 13, hand: 1, moves: 40)
+  player.press("4")
+  visits: List<List<Str>> = [["r", "r"], ["?", "\r"], ["r", "?", "\r", escape]]
+  for visit in visits {
+    player.press_each(visit)
+    expect player.sees("Vex: 4 cards, worth +12")
+  }
+
+  player.press("1{down.repeat(20)}")
+  expect player.top_tally_row() == "3 J♠"
+
+  // The list doesn't move while the selection goes back up through the rows that are in view.
+  for _ in 0..2 {
+    for visit in [["r", escape], ["?", "?"]] {
+      player.press_each(visit)
+      expect player.top_tally_row() == "3 J♠"
+    }
+
+    player.press(up.repeat(5))
+  }
+}
+
+test "the tally that t opens, and each final tally, start at the top of your own cards" {
+  set_time_limit(120s)
+  var player = plainly_until(seed: 13, hand: 1, moves: 40)
+  player.press("{down.repeat(20)}rr4n")
+  while player.app.stage() != :your_play { player.skip_step() }
+  player.press("t")
+  expect player.sees("You: 0 cards")
+  player.press("3t")
+  player.skip_to_tally()
+  opened = player.runs
+  player.press("21")
+  expect player.sees("Final tally") and player.sees("You: ") and player.runs == opened
+}
