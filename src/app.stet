@@ -64,6 +64,11 @@ pub type App {
     identical(@game, old @game)
   }
 
+  // Only the player moves their place in the final tally, until they deal again.
+  claim every method except [inspect, step_tally, scroll_tally, deal_again] {
+    if (old self).stage() == :hand_over { @tally_place() == (old self).tally_place() }
+  }
+
   // With nothing selected, no move is made and nothing gets selected until the player chooses.
   // `after_move` starts the next turn, so a method that calls it has to keep this rule for it.
   claim every method except [
@@ -84,6 +89,8 @@ fn App.awaits_choice(self) -> Bool {
     and @selected_card() is none
     and @selected_rewrite() is none
 }
+
+spec fn App.tally_place(self) -> (Seat, Int) { (@tally_seat, @tally_row) }
 
 // Says whether two states have the same game, pause, and selection, hint or refusal.
 spec fn is_same_table(a: App, b: App) -> Bool {

@@ -7,6 +7,7 @@ import ./helpers { card, cards_of, counted_scores, counted_worth, with_rule }
 import ./opponent { Effort, full_effort }
 import ./paper { Face }
 import ./rules { Rewrite, Rule, Rules }
+import ./scoring
 
 // Runs the view with no terminal.
 type Player { app: App, session: ui.Session, screen: Text = "", runs: List<Run> = [] }
@@ -1703,4 +1704,63 @@ test "the tally that t opens, and each final tally, start at the top of your own
   opened = player.runs
   player.press("21")
   expect player.sees("Final tally") and player.sees("You: ") and player.runs == opened
+}
+
+const tally_moves: List<Text> = [
+  up,
+  up.repeat(4),
+  down,
+  down.repeat(9),
+  "\x1b[5~",
+  "\x1b[6~",
+  "\x1b[H",
+  "\x1b[F",
+]
+
+// Leaves the final tally in one of the ways that there are, and comes back.
+fn Player.look_away(edit self, size: (Int, Int), edit rng: random.Rng) {
+  visits: List<List<Str>> = [
+    ["r", right, down, "2", "r"],
+    ["r", escape],
+    ["r", "?", "\r", escape],
+    ["?", down, "3", "?"],
+    ["?", "\r"],
+    ["?", escape],
+  ]
+
+  if visits.get(rng.below(visits.size + 1)) is some(visit) {
+    @press_each(visit)
+  } else {
+    for next in [(79, 24), size] {
+      @session.resize(next)
+      @redraw()
+    }
+  }
+}
+
+// The runs have the styles too, so they tell which row is selected.
+test "a player who looks away from the final tally sees just what one who stays does" (seed: u64) {
+  set_time_limit(120s)
+  var rng = random.new(seed)
+  size = (80, 24 + rng.below(6))
+  var steady = Player(seed, size), restless = Player(seed, size)
+  steady.skip_to_tally()
+  restless.skip_to_tally()
+
+  // Only a long list scrolls, so this keeps coming back to the longest.
+  longest = Seat.all.find_max_by(seat => scoring.tally(steady.app.game.board(), seat).size)
+    else panic("there are players")
+  for round in 0..24 {
+    keys = match round % 8 {
+      0 => "{longest + 1}"
+      7 => "{rng.below(4) + 1}"
+      else => tally_moves[rng.below(tally_moves.size)]
+    }
+
+    steady.press(keys)
+    restless.press(keys)
+    expect restless.runs == steady.runs
+    restless.look_away(size, edit rng)
+    expect restless.runs == steady.runs
+  }
 }
