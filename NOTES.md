@@ -20,7 +20,7 @@ None.
 14. A hint never peeks. In play or in the replay, it depends only on my own cards and on what everyone had seen by then.
 15. I'm never shown an opponent's card until it's played or the hand is over.
 16. The replay shows the hand just as it was played, and neither it nor a hint changes the game.
-17. Looking back changes nothing: not the game, not my selection, and not what anyone plays next.
+17. Looking back changes nothing: not the game, not my selection, not my place in the final tally, and not what anyone plays next.
 18. When the seventh rewrite is mine and my last card is sure to take the last trick, no rewrite ends better than the hint, if I follow the hints afterward. A remark there gives the true difference.
 19. No opponent passes up a win of the game at its last rewrite.
 
@@ -54,6 +54,7 @@ None.
   - A move of yours has a remark if the hint's average lead was higher by 1 or more before rounding, whether or not you asked: "The hint was to play the K♠, about 6 better." It's rounded to the nearest point, a half up.
   - The arrows stay put where there's no step to go to. Keys other than those, r, Esc, ? and q do nothing, and it never moves by itself.
   - No key keeps you waiting more than a second.
+- The final tally keeps its player, its selected row and how far it's scrolled through the replay, the help or a terminal that's too small. Each hand's opens at the top of your own cards, and so does the tally that t opens.
 - A hint, a step and a remark word a rule as the menu does, as in "make rule 4 The Q♠ +10".
 - Players who tie for the highest score share the hand or the game.
 - Two rules may cover the same cards, and even be identical.

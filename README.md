@@ -91,7 +91,8 @@ These rules are proved for the game behind the screen. What each key asks for, w
 - A step gives the move that was made, and the player who made it.
 - Working out a player's earlier hand gives just the cards that they held, less any that an opponent has yet to play. That the replay does so for the right step and player is only tested, as are the cards' order and the number that are face down.
 - Every face-up card in a replay's hands is your own, or has been played.
-- Asking for a hint, and opening or moving through a replay, never change the game. A visit to the replay also keeps the card or rewrite that you've selected, and any hint or refusal, and doesn't skip a pause. It doesn't keep your place in the final tally, which goes back to the top of your own cards.
+- Asking for a hint, and opening or moving through a replay, never change the game. A visit to the replay also keeps the card or rewrite that you've selected, and any hint or refusal, and doesn't skip a pause.
+- Opening or leaving the replay or the help keeps the final tally's player and row. That its list is then drawn scrolled as it was is only tested.
 
 **Where the proofs stop.**
 - They don't cover which cards are played in an imagined ending, or how an opponent rates it. That an imagined ending is counted for the move that led to it is only tested.
@@ -102,6 +103,7 @@ These rules are proved for the game behind the screen. What each key asks for, w
 - The screen and the keys. Two whole games are checked screen by screen against a plain count of the cards: the rules, scores, previews, prompts, face-up cards and the digits that choose them. Other tests read the final tally and the winners, reach every legal rewrite from the menu, and check that nothing covers a card on larger screens.
 - That Enter makes just the move that the screen shows as selected. Random keys are pressed for whole hands, and after each the selection, the status line and the game are compared with a plain model.
 - The replay's screen and keys. Each step of several games is compared with what the screen showed when it was played, and random keys with a plain model. A player who looks back at every turn and pause sees the same game as one who never does, and it carries on by itself afterward.
+- That the final tally looks the same after the replay, the help or a terminal that's too small, wherever it was scrolled to, and that each tally opens at the top of your own cards.
 - That no opponent's card is shown early. The screen is only ever given your own cards and the public record, even for the replay.
 - That h and the replay's keys are quick, on a hand in which you take every trick. Measured once, h took under 0.2 s and r under 0.05 s, from the table or the final tally. Your moves are weighed while the game waits, so if a whole hand's keys are sent at once, r has to do that, and took 0.4 to 0.7 s.
 - That a hint and a remark are exact where "How to play" says so. For random hands and earlier scores, they're compared with how each rewrite really ends.

@@ -37,7 +37,8 @@ pub type App {
   choice: Choice = :first_on_offer,
   opened: Page = :help,
   pub readonly tally_seat: Seat = you,
-  pub readonly tally_row: Size = 0,
+  pub readonly tally_row: Size = 0,  // the one that's selected
+  pub readonly tally_top: Size = 0,  // the first row in view
   // The steps of this hand's replay that have been worked out so far.
   steps: List<Step> = [],
   // This stays open behind the help.
@@ -90,7 +91,8 @@ fn App.awaits_choice(self) -> Bool {
     and @selected_rewrite() is none
 }
 
-spec fn App.tally_place(self) -> (Seat, Int) { (@tally_seat, @tally_row) }
+// Whose cards the tally shows, the row that's selected, and the first in view.
+spec fn App.tally_place(self) -> (Seat, Int, Int) { (@tally_seat, @tally_row, @tally_top) }
 
 // Says whether two states have the same game, pause, and selection, hint or refusal.
 spec fn is_same_table(a: App, b: App) -> Bool {
@@ -121,20 +123,21 @@ pub fn App.page(self) -> Page {
   if @stage() == :hand_over { :tally } else { :card_table }
 }
 
+// The final tally keeps its place. During a hand, the tally goes back to the top of your own cards.
 pub fn App.open(edit self, page: Page) {
   claim is_same_table(self, old self)
 
   @opened = page
-  @inspect(you)
+  if @stage() != :hand_over { @inspect(you) }
 }
 
 // Shows this player's cards in the tally.
 pub fn App.inspect(edit self, seat: Seat) {
   @tally_seat = seat
-  @tally_row = 0
+  (@tally_row, @tally_top) = (0, 0)
 }
 
-pub fn App.scroll_tally(edit self, row: Size) { @tally_row = row }
+pub fn App.scroll_tally(edit self, row: Size, top: Size) { (@tally_row, @tally_top) = (row, top) }
 
 pub fn App.step_tally(edit self, step: Int) { @inspect(neighbor(Seat.all, @tally_seat, step)) }
 

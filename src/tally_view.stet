@@ -16,7 +16,8 @@ pub fn show(edit app: App) {
   seat = app.tally_seat
   lines = tally(board, seat)
   title = if board.turn() == :over { "Final tally" } else { "Tally if the hand ended now" }
-  var row = app.tally_row
+  name = "cards of {seat}"
+  var row = app.tally_row, top = app.tally_top
   ui.panel(title, width: :fill, height: :fill, padding: (1, 0), () => {
     if board.turn() == :over { ui.label(outcome(app.game), style: Style { bold: true }) }
     player_tabs(scores(board), seat)
@@ -26,20 +27,33 @@ pub fn show(edit app: App) {
     columns = [narrow_column("Trick"), narrow_column("Card")]
       + rule_titles.map(text => ui.TableColumn { title: text, align: :right })
       + [narrow_column("Sum")]
-    row = ui.table_list("cards of {seat}", columns, lines.size, app.tally_row, (at, column) => {
+    row = ui.table_list(name, columns, lines.size, app.tally_row, (at, column) => {
       (text, style) = cell(lines[at], column)
 
       // The selected row is drawn in reverse, which would turn its colors into patches.
       ui.label(text, style: if at == app.tally_row { Style {} } else { style }, align: :right)
     })
 
+    top = keep_scrolled(name, app.tally_top)
     ui.separator()
     total = signed(lines.sum(line => line.total))
     summary = "{player_name(seat)}: {lines.size} cards, worth {total}"
     ui.label(summary, style: seat_style(seat), align: :right)
   })
 
-  app.scroll_tally(row)
+  app.scroll_tally(row, top)
+}
+
+// A list forgets how far it was scrolled whenever it isn't drawn. So this puts `top` back at its
+// top as it comes into view, and from then on returns the row that's there.
+fn keep_scrolled(list: Str, top: Size) -> Size {
+  (first, end) = ui.visible_items(list)
+  is_in_view = end > 0
+
+  // Scrolling in every pass until it's in view would hold up its layout, and lose the next key.
+  has_appeared = ui.has_changed("{list} in view", "{is_in_view}")
+  if has_appeared { ui.scroll_to(list, top) }
+  if is_in_view and not has_appeared { first } else { top }
 }
 
 fn player_tabs(hand_scores: Scores, selected: Seat) {

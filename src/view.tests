@@ -1706,6 +1706,13 @@ test "the tally that t opens, and each final tally, start at the top of your own
   expect player.sees("Final tally") and player.sees("You: ") and player.runs == opened
 }
 
+test "a place in the tally that t opens in the hand's last pause isn't kept for the final tally" {
+  var player = Player()
+  while player.app.game.board().turn() != :over { player.skip_step() }
+  player.press_each(["t", "3", down, each("t", "??"), " "])
+  expect player.status_line() == "The hand is over." and player.sees("You: ")
+}
+
 const tally_moves: List<Text> = [
   up,
   up.repeat(4),
@@ -1763,4 +1770,26 @@ test "a player who looks away from the final tally sees just what one who stays 
     restless.look_away(size, edit rng)
     expect restless.runs == steady.runs
   }
+}
+
+test "the final tally keeps its place, and every key, when they all arrive at once" {
+  var slow = Player(), quick = Player()
+  slow.skip_to_tally()
+  quick.skip_to_tally()
+  for digit in ["1", "2", "3", "4"] {
+    keys: List<Str> = [digit, "\x1b[F", up, up, "r", "r", up, "?", "\r", up]
+    slow.press_each(keys)
+    quick.press(keys.join(""))
+    expect quick.runs == slow.runs
+  }
+}
+
+test "the final tally's selected row is in view after the terminal has shrunk behind the replay" {
+  set_time_limit(120s)
+  var player = plainly_until(seed: 13, hand: 1, moves: 40)
+  player.session.resize((80, 28))
+  player.press("\x1b[Fr")
+  player.session.resize((80, 24))
+  player.press("r")
+  expect player.top_tally_row() == "3 J♠" and player.sees("8 J♣")
 }
