@@ -2,6 +2,7 @@
 import sockets { FakeSignals }
 import system { FakeEnv, FakeLog, FakeStdin, FakeStdout }
 import unix { FakeTerminal }
+import extra/tui
 
 with Env = FakeEnv.new(),
   Log = FakeLog.new(),
@@ -62,4 +63,34 @@ test "without a seed, each run deals other cards" {
 test "a seed that isn't a whole number in range is refused" {
   Env.arguments = ["--seed", each("-1", "x", "18446744073709551616")]
   expect main() == 2
+}
+
+// Plays with this seed, and returns the screen just after the last of the keys. They're a minute
+// apart, which is time enough for the opponents to play on to your turn.
+fn screen_after(seed: Int, keys: [Str]) -> Text {
+  Env.arguments = ["--seed", "{seed}"]
+  start = Stdout.out.size
+  for at, key in keys { Stdin.after(1m * (at + 1), key) }
+  Stdin.after(1m * keys.size + 200ms, "q")
+  expect main() == 0
+
+  // The last thing that the program does is to leave its screen.
+  (drawn, _) = Stdout.out[start..].cut_bytes("\x1b[?1049l")
+  var pane = tui.Pane.new(80, 24, 0)
+  _ = pane.push(drawn)
+  pane.frame(0).text()
+}
+
+test "Esc and Enter together leave the replay, and play the card" {
+  run_as_written()
+  set_time_limit(120s)
+  screen = screen_after(2, List.filled(10, "\r"[..]) + ["r", "\x1b\r"])
+  expect screen.contains("Vex takes the trick. It's worth +9, for now.") and screen.contains("A♦")
+}
+
+test "Esc and an arrow together leave the replay, and turn the final tally" {
+  run_as_written()
+  set_time_limit(120s)
+  screen = screen_after(13, List.filled(17, "\r"[..]) + ["3", "r", "\x1b\x1b[C"])
+  expect screen.contains("Vex: 4 cards, worth +12")
 }
