@@ -65,13 +65,13 @@ test "a seed that isn't a whole number in range is refused" {
   expect main() == 2
 }
 
-// Plays with this seed, and returns the screen just after the last of the keys. They're a minute
-// apart, which is time enough for the opponents to play on to your turn.
-fn screen_after(seed: Int, keys: [Str]) -> Text {
+// Plays with this seed, and returns the screen just after the last of the keys. A minute between
+// them is time enough for the opponents to play on to your turn.
+fn screen_after(seed: Int, keys: [Str], gap: Duration = 1m) -> Text {
   Env.arguments = ["--seed", "{seed}"]
   start = Stdout.out.size
-  for at, key in keys { Stdin.after(1m * (at + 1), key) }
-  Stdin.after(1m * keys.size + 200ms, "q")
+  for at, key in keys { Stdin.after(gap * (at + 1), key) }
+  Stdin.after(gap * keys.size + 200ms, "q")
   expect main() == 0
 
   // The last thing that the program does is to leave its screen.
@@ -93,4 +93,30 @@ test "Esc and an arrow together leave the replay, and turn the final tally" {
   set_time_limit(120s)
   screen = screen_after(13, List.filled(17, "\r"[..]) + ["3", "r", "\x1b\x1b[C"])
   expect screen.contains("Vex: 4 cards, worth +12")
+}
+
+// The arrows come in both of their codings, and are followed by Home, End, Page Up and Page Down.
+const game_keys: List<Text> = "\r \x1b?hnrt12345678".char_list().map(key => "{key}")
+  + "[A [B [C [D OA OB OC OD [H [F [5~ [6~".words().map(code => "\x1b{code}")
+
+test "on any page, Esc and any key do together just what they do slowly" {
+  run_as_written()
+  set_time_limit(120s)
+
+  // With this seed, those keys take a trick that the tally and the replay then have to show.
+  (seed, trick) = (1619694, "\r6\r   ")
+  page = each("", "\r", "{trick}t", "{trick}r", "{trick}r?")
+  for key in game_keys {
+    together = screen_after(seed, [page, "\x1b{key}"], gap: 200ms)
+    expect together == screen_after(seed, [page, "\x1b", key], gap: 200ms)
+  }
+}
+
+test "Esc doesn't swallow a key that quits" {
+  run_as_written()
+  (key, code) = each(("q", 0), ("\x03", 130))
+  Stdin.after(1s, "\x1b{key}")
+  Stdin.after(1m, "q")
+  start = Clock.monotonic()
+  expect main() == code and Clock.monotonic() - start < 2s
 }
