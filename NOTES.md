@@ -61,6 +61,7 @@ None.
 - A preview counts only the cards that have been captured. The cards in your hand show what they'd be worth, too.
 - The sidebar keeps the selected rewrite's effect while the tally or the help is open, unless the help was opened from the replay.
 - The game waits while the help, the tally or the replay is open, or the terminal is smaller than 80 by 24.
+- Esc and a key right behind it work as they do when pressed slowly. So Alt with a key counts as Esc and that key.
 - q quits at once, and nothing is saved. It exits with 0, and Ctrl-C with 130.
 - After the fourth hand, n starts a new game with new cards.
 - An opponent always makes the same move in the same position, so the same seed and the same moves from you give the same game.

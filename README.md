@@ -102,6 +102,7 @@ These rules are proved for the game behind the screen. What each key asks for, w
 ## What's only tested
 - The screen and the keys. Two whole games are checked screen by screen against a plain count of the cards: the rules, scores, previews, prompts, face-up cards and the digits that choose them. Other tests read the final tally and the winners, reach every legal rewrite from the menu, and check that nothing covers a card on larger screens.
 - That Enter makes just the move that the screen shows as selected. Random keys are pressed for whole hands, and after each the selection, the status line and the game are compared with a plain model.
+- That Esc and any of the game's keys do the same together as they do slowly.
 - The replay's screen and keys. Each step of several games is compared with what the screen showed when it was played, and random keys with a plain model. A player who looks back at every turn and pause sees the same game as one who never does, and it carries on by itself afterward.
 - That the final tally looks the same after the replay, the help or a terminal that's too small, wherever it was scrolled to, and that each tally opens at the top of your own cards.
 - That no opponent's card is shown early. The screen is only ever given your own cards and the public record, even for the replay.

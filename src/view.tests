@@ -30,7 +30,7 @@ fn Player.redraw(edit self) {
 }
 
 fn Player.press(edit self, keys: Str) {
-  @session.send_keys(keys)
+  @session.send_keys(keys, uses_alt: false)
   @redraw()
 }
 
@@ -1777,7 +1777,7 @@ test "the final tally keeps its place, and every key, when they all arrive at on
   slow.skip_to_tally()
   quick.skip_to_tally()
   for digit in ["1", "2", "3", "4"] {
-    keys: List<Str> = [digit, "\x1b[F", up, up, "r", "r", up, "?", "\r", up]
+    keys: List<Str> = [digit, "\x1b[F", up, up, "r", "r", up, "?", "\r", up, "r", escape, up]
     slow.press_each(keys)
     quick.press(keys.join(""))
     expect quick.runs == slow.runs
