@@ -37,7 +37,7 @@ Mags is greedy, Otto is cautious and Vex is spiteful. For each card or rewrite, 
 
 A hint reasons the same way from your seat, and picks the move with the greatest average lead at the end of the hand. Your lead is your game total less the highest of the other three. Wherever it imagines you taking the last trick, it counts on your making the last rewrite that it would then advise.
 
-A hint is exact for a hand's last rewrite, and for the seventh if your last card is sure to take the last trick. Otherwise it's an estimate, and so is a remark's number. **Following every hint won 110 of 400 games, or 27.5%** (seeds 0 to 399, not counting shared wins). slow/hinted_games.stet measures that.
+A hint is exact for a hand's last rewrite, and for the seventh if your last card is sure to take the last trick. Otherwise it's an estimate, and so is a remark's number. **Following every hint won 113 of 400 games, or 28.25%** (seeds 0 to 399, not counting shared wins). slow/hinted_games.stet measures that.
 
 The replay shows everyone's cards at each of the hand's 40 steps. During a hand it opens at the latest step, the game waits for you, and the cards that your opponents have yet to play stay face down. Where the hint would have done better than your move by a point or more on average, a remark says what it was, and by how much.
 
