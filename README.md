@@ -48,7 +48,7 @@ These rules are proved for the game behind the screen. What each key asks for, w
 - An opponent makes the same move in any two games in which it has the same hand and has seen the same plays, rewrites and scores, wherever the other cards are and whatever seed dealt them.
 - An opponent thinks with its seat's temperament and everyone's earlier scores, and makes the move that it chose.
 
-**An opponent never throws away a won game.**
+**An opponent takes a win at the game's last rewrite.**
 - If the fourth hand's last rewrite is an opponent's, and one on the menu would win it the game alone, it wins alone. If one would share the win, it's among the winners.
 
 **Every deal is whole, real or imagined.**
@@ -82,7 +82,7 @@ These rules are proved for the game behind the screen. What each key asks for, w
 **A hint never peeks.**
 - You get the same hint in any two games in which you have the same hand and have seen the same plays, rewrites and scores. It's a legal move, it's worked out with the opponents' effort, and it's the move that's then selected.
 - Over the endings that are imagined for each move, no move has a greater average lead than the hint, counting earlier hands. A tie goes to the first on offer. That this is the leftmost card or the topmost line is only tested.
-- In those endings, a last rewrite of yours is one that leaves you the greatest lead, and every other rewrite is one that an opponent could imagine.
+- In those endings, a last rewrite of yours is one that leaves you the greatest lead, and every other later rewrite gains its maker the most on the other three.
 - A remark names the hint for what you knew just before that move.
 - A move earns a remark exactly when the hint's average lead is higher by 1 or more, so following the hint never does. The gap is rounded to the nearest point, a half up. That the replay has each remark that your moves earned, with that number, and no others, is only tested.
 
