@@ -7,7 +7,7 @@ A trick-taking card game for the terminal, against three computer opponents. Who
     tmp/main --seed 1    # deals the same cards each time
 
 ## How to play
-Each player gets eight cards from a deck of 32, sevens to aces. Follow suit if you can. The highest card of the suit led takes the trick, and there are no trumps. The highest total after four hands wins.
+Each player gets eight cards from a deck of 32, sevens to aces. Follow suit if you can. The highest card of the suit led takes the trick, and there are no trumps. Its winner has to rewrite a rule, and then leads the next trick. The hand is scored after the last trick's rewrite. The highest total after four hands wins.
 
 Each hand opens with these rules. A card that several rules cover gets the points of each.
 
@@ -18,7 +18,7 @@ Each hand opens with these rules. A card that several rules cover gets the point
 | Jacks +2 | the rank or the value | ±2, ±4 |
 | The Q♠ -10 | the suit, the rank or the value | ±5, ±10 |
 
-The rule that was rewritten last is *wet ink*, and the next winner has to pick another. The last trick's winner has the last word, so it pays to keep a high card.
+The rule that was rewritten last is *wet ink*, and the next winner has to pick another, so that two players can't spend a hand flipping hearts back and forth. The last trick's winner has the last word, so it pays to keep a high card.
 
 | To | Press |
 |-|-|
@@ -28,7 +28,7 @@ The rule that was rewritten last is *wet ink*, and the next winner has to pick a
 | Skip a pause | Space |
 | Inspect the tally, at any time | t, then ← → for the player and ↑ ↓ for their cards |
 | Replay the hand so far, from the table or the final tally | r, then ← → for a step and ↑ ↓ for the steps with a remark. r or Esc goes back |
-| Deal the next hand | n |
+| Deal the next hand, or a new game after the fourth | n |
 | Get help, or quit | ? or q |
 
 If a digit asks for a card that you can't play or don't have, or for the wet rule, the status line says so, and Enter does nothing until you choose again.
@@ -39,7 +39,7 @@ A hint reasons the same way from your seat, and picks the move with the greatest
 
 A hint is exact for a hand's last rewrite, and for the seventh if your last card is sure to take the last trick. Otherwise it's an estimate, and so is a remark's number. **Following every hint won 113 of 400 games, or 28.25%** (seeds 0 to 399, not counting shared wins). slow/hinted_games.stet measures that.
 
-The replay shows everyone's cards at each of the hand's 40 steps. During a hand it opens at the latest step, the game waits for you, and the cards that your opponents have yet to play stay face down. Where the hint would have done better than your move by a point or more on average, a remark says what it was, and by how much.
+The replay shows everyone's cards at each of the hand's 40 steps. From the final tally it opens at the deal. During a hand it opens at the latest step, the game waits for you, and the cards that your opponents have yet to play stay face down. Where the hint would have done better than your move by a point or more on average, a remark says what it was, and by how much.
 
 ## What's proved
 These rules are proved for the game behind the screen. What each key asks for, what's drawn, and that the game carries on after a pause are only tested. The proofs also assume that nothing panics, which is only tested too.
