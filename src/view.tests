@@ -8,9 +8,10 @@ import ./opponent { Effort, full_effort }
 import ./paper { Face }
 import ./rules { Rewrite, Rule, Rules }
 import ./scoring
+import ./view_tests/screen { Screen }
 
 // Runs the view with no terminal.
-type Player { app: App, session: ui.Session, screen: Text = "", runs: List<Run> = [] }
+type Player { app: App, session: ui.Session, screen: Screen = Screen {} }
 
 // With seed 1, the player is dealt J♠ Q♠ 8♥ 10♥ Q♥ K♥ 8♦ 9♦.
 fn Player.new(seed: u64 = 1, size: (Int, Int) = (80, 24), effort: Effort = 1) -> Player {
@@ -25,8 +26,7 @@ const forced_trick_seed: u64 = 1619694
 
 fn Player.redraw(edit self) {
   frame = @session.render((edit provider) => with ui.View = edit provider { show(edit @app) })
-  @screen = frame.text()
-  @runs = frame.runs().flat_map(row => row)
+  @screen = Screen(frame)
 }
 
 fn Player.press(edit self, keys: Str) {
@@ -39,8 +39,7 @@ fn Player.wait(edit self, time: Duration) {
   @redraw()
 }
 
-// Ignores the spacing between words.
-fn Player.sees(self, text: Str) -> Bool { @screen.words().list().join(" ").contains(text) }
+fn Player.sees(self, words: Str) -> Bool { @screen.shows(words) }
 
 const right = "\x1b[C"
 const left = "\x1b[D"
@@ -52,21 +51,11 @@ test "the table shows the opponents, and your cards with their worth" {
   )
 }
 
-// Returns the row and the middle column of the first `word` on the screen.
-fn Player.place_of(self, word: Str) -> (Int, Int) {
-  for row, line in @screen.lines() {
-    (before, some(_)) = line.cut_text(word) else continue
-    return (row, before.char_count() + word.char_count() / 2)
-  }
-
-  panic("{word} isn't on the screen")
-}
-
 test "the table and the help give each opponent its temperament" {
   (name, temperament) = each(("Mags", "greedy"), ("Otto", "cautious"), ("Vex", "spiteful"))
   var player = Player()
-  (row, column) = player.place_of("{name} 0")
-  (label_row, label_column) = player.place_of(temperament)
+  (row, column) = player.screen.place_of("{name} 0")
+  (label_row, label_column) = player.screen.place_of(temperament)
   expect label_row == row + 1 and (label_column - column).abs() <= 1
   player.press("?")
   expect player.sees("{name} is {temperament}")
@@ -190,13 +179,6 @@ test "a rewrite is announced, and the new rule is posted" {
   expect player.sees("Your lead.")
 }
 
-// Returns the four numbers on the menu's selected line.
-fn Player.previewed_shifts(self) -> List<Int> {
-  selected = @screen.lines().first_where(line => line.contains("│  ▸ ")) else panic("no menu")
-  words = (selected.split_text("│").get(1) else panic("no border")).words().list()
-  words.last_items(4).map(word => if word == "·" { 0 } else { word.to_int() else panic("{word}") })
-}
-
 test "every legal rewrite can be reached, and does what its line says" {
   var player = Player(seed: each(1, 2, 3))
   while player.app.stage() != :your_rewrite or player.app.game.board().tricks.size < 2 {
@@ -211,7 +193,7 @@ test "every legal rewrite can be reached, and does what its line says" {
       reached.push(rewrite)
       var trial = copy player.app
       trial.make_selected_rewrite()
-      expect player.previewed_shifts()
+      expect player.screen.previewed_shifts()
         == List.filled_by(4, at => trial.game.totals()[at] - before[at])
       player.press(down)
     }
@@ -381,26 +363,6 @@ fn Player.check_sidebar(self) {
   }
 }
 
-// Returns each card that's face up on a table of the smallest size, with the points printed on it.
-fn Player.face_up_cards(self) -> Map<Card, Int> {
-  var found = Map<Card, Int>()
-  lines = @screen.lines()
-  for row, line in lines {
-    for card in deck {
-      (before, some(_)) = line.cut_text("│{card.label().pad_end(3)}│") else continue
-      corner = lines[row + 1].char_list()[before.char_count() + 1..][..3]
-      printed = corner.map(letter => "{letter}").join("")
-      found[card] = if printed.is_blank() {
-        0
-      } else {
-        printed.trim().to_int() else panic("{printed}")
-      }
-    }
-  }
-
-  found
-}
-
 // Returns the plays that should be on the table, which is none while the menu covers them.
 fn Player.trick(self) -> List<Play> {
   board = @app.game.board()
@@ -414,19 +376,16 @@ fn Player.trick(self) -> List<Play> {
 // Only the player's hand and the trick are face up.
 fn Player.check_cards(self) {
   visible = @app.game.your_sight().hand + @trick().map(play => play.card)
-  expect @face_up_cards()
+  expect @screen.face_up_cards()
     == Map.of(visible, card => (card, counted_worth(@previewed_rules(), card)))
 }
-
-// Returns the row and the middle column of a card's label, on a table of the smallest size.
-fn Player.place_of_card(self, card: Card) -> (Int, Int) { @place_of("│{card.label().pad_end(3)}│") }
 
 // Each card lies on its player's side, and the highest of the suit led is lit, as is the selection.
 fn Player.check_trick(self) {
   trick = @trick()
   for play in trick {
-    (row, column) = @place_of_card(play.card)
-    (middle_row, center) = (@place_of("greedy").0, @place_of("cautious").1)
+    (row, column) = @screen.place_of_card(play.card)
+    (middle_row, center) = (@screen.place_of("greedy").0, @screen.place_of("cautious").1)
     expect match play.seat {
       :west => column < center - 2
       :east => column > center + 2
@@ -437,7 +396,10 @@ fn Player.check_trick(self) {
 
   followers = trick.filter(play => play.card.suit == trick[0].card.suit)
   best = followers.max_by(play => Int(play.card.rank))?.card
-  lit = @runs.filter(run => run.style.background == Face.lit.paper).map(run => run.text)
+  lit = @screen.runs
+    .flat_map(row => row)
+    .filter(run => run.style.background == Face.lit.paper)
+    .map(run => run.text)
   for card in deck {
     expect lit.has(card.label()) == (card == best or card == @app.selected_card())
   }
@@ -460,8 +422,8 @@ fn Player.check_prompt(self) {
 // The digit that's printed below a card or on a rule's tab is the key that chooses it.
 fn Player.check_digits(edit self) {
   for card in @app.playable() {
-    (_, column) = @place_of_card(card)
-    @press("{@screen.lines()[@place_of("▸ You").0 - 1].char_list()[column]}")
+    (_, column) = @screen.place_of_card(card)
+    @press(@screen.area(top: @screen.place_of("▸ You").0 - 1, left: column, rows: 1, columns: 1)[0])
     expect @app.selected_card() == card
   }
 
@@ -483,10 +445,10 @@ fn Player.check_seats(self) {
   tricks = board.tricks.map(trick => copy trick.plays[..]) + [board.current]
   for seat in Seat.all {
     plate = "{player_name(seat)} {signed(points[Int(seat)])}"
-    (row, column) = @place_of(plate)
+    (row, column) = @screen.place_of(plate)
     if seat == you { continue }
     played = tricks.count(plays => plays.any(play => play.seat == seat))
-    expect @text_around(row + 2, column) == "▊".repeat(8 - played)
+    expect @screen.text_around(row + 2, column) == "▊".repeat(8 - played)
 
     missed = Suit.all.filter(suit => tricks.any(plays => {
       plays.first()?.card.suit == suit
@@ -494,7 +456,8 @@ fn Player.check_seats(self) {
     }))
 
     symbols = missed.map(suit => suit.symbol).join(" ")
-    expect @text_around(row + 3, column) == if missed.is_empty() { "" } else { "no {symbols}" }
+    expect @screen.text_around(row + 3, column)
+      == if missed.is_empty() { "" } else { "no {symbols}" }
   }
 
   if @app.stage() == :showing_trick and board.tricks.last() is some(trick) {
@@ -502,11 +465,6 @@ fn Player.check_seats(self) {
     prize = trick.plays.sum(play => counted_worth(board.rules, play.card))
     expect @sees("{taker} the trick. It's worth {signed(prize)}, for now.")
   }
-}
-
-fn Player.text_around(self, row: Int, column: Int) -> Text {
-  cells = @screen.lines()[row].char_list()[column - 5..column + 5]
-  cells.map(cell => "{cell}").join("").trim()
 }
 
 // The menu lists each rewrite of this rule with its shifts, and marks the one that's selected.
@@ -574,12 +532,6 @@ test "every screen of a game tells the truth, and opponents need no key to move"
   }
 }
 
-// Counts the corners on the table, without the sidebar's.
-fn Player.corner_counts(self) -> List<Int> {
-  table_rows = @screen.lines().map(line => line.split_text("█").get(1) else "").join("")
-  ["╭", "╮", "╰", "╯"].map(corner => table_rows.count(corner))
-}
-
 // The widths are on each side of every change in the cards' size.
 test "nothing covers a card or a seat, at any size" {
   var player = Player()
@@ -589,11 +541,11 @@ test "nothing covers a card or a seat, at any size" {
   for rows in 24..=42 {
     player.session.resize((columns, rows))
     player.redraw()
-    expect player.corner_counts() == [8 + 3; 4]
-    expect player.screen.count("▊") == 3 * 7
+    expect player.screen.corner_counts() == [8 + 3; 4]
+    expect player.screen.text.count("▊") == 3 * 7
     cards = player.app.game.your_sight().hand + player.trick().map(play => play.card)
     expect cards.all(card => player.sees("│{card.label()}"))
-    expect Seat.all.all(seat => player.screen.count(" {player_name(seat)} 0 ") == 1)
+    expect Seat.all.all(seat => player.screen.text.count(" {player_name(seat)} 0 ") == 1)
   }
 }
 
@@ -606,7 +558,7 @@ test "a full trick, and then the longest menu, fit with the hand at any size" {
     for rows in 24..=42 {
       player.session.resize((columns, rows))
       player.redraw()
-      expect player.corner_counts() == [boxes; 4]
+      expect player.screen.corner_counts() == [boxes; 4]
     }
   }
 }
@@ -719,7 +671,7 @@ fn Player.check_idle_enter(edit self) {
 test "Enter plays no other card after the digit of one that can't be played" {
   var player = following_hearts()
   player.press("1")
-  expect player.status_line() == "You can't play the Q♠. Follow hearts ♥."
+  expect player.screen.status_line() == "You can't play the Q♠. Follow hearts ♥."
   expect player.raised_cards().is_empty()
   for _ in 0..2 { player.check_idle_enter() }
   expect player.app.game.your_sight().hand == cards_of("Q♠ 7♥ 10♥ 7♣ K♣ 8♦")
@@ -731,12 +683,12 @@ test "Enter plays no other card after the digit of one that can't be played" {
 test "a digit beyond the last card is refused, and an arrow then starts from its end" {
   var player = following_hearts()
   player.press("37")
-  expect player.status_line() == "You have no card 7."
+  expect player.screen.status_line() == "You have no card 7."
   player.check_idle_enter()
   (arrow, raised) = each((right, "7♥"), (left, "10♥"))
   player.press(arrow)
   expect player.raised_cards() == cards_of(raised)
-  expect player.status_line() == "Your turn. Follow hearts ♥."
+  expect player.screen.status_line() == "Your turn. Follow hearts ♥."
 }
 
 test "the hand can be played to its end after a refused digit" {
@@ -746,7 +698,7 @@ test "the hand can be played to its end after a refused digit" {
   barred = hand.find_where(held => not player.app.playable().has(held)) else panic("one is barred")
   player.press("{barred + 1}")
   player.skip_to_tally()
-  expect player.sees("Final tally") and player.status_line() == "The hand is over."
+  expect player.sees("Final tally") and player.screen.status_line() == "The hand is over."
 }
 
 test "the latest reason is still there after the tally or the help" {
@@ -754,7 +706,7 @@ test "the latest reason is still there after the tally or the help" {
   player.press("14")
   for visit in ["tt", "??", "?\r"] {
     player.press(visit)
-    expect player.status_line() == "You can't play the 7♣. Follow hearts ♥."
+    expect player.screen.status_line() == "You can't play the 7♣. Follow hearts ♥."
     player.check_idle_enter()
   }
 }
@@ -764,11 +716,12 @@ test "Enter rewrites no other rule after the wet rule's digit, and nothing is pr
   expect player.sees("4 The Q♠ +10 wet ink") and player.sees("Rewrite rule 1: Hearts ♥ +3")
   player.press(up)
   expect player.sees("▸ Diamonds ♦ +3") and player.sees("You -1 → +8")
-  expect player.face_up_cards()[card("A♦")] == 3
+  expect player.screen.face_up_cards()[card("A♦")] == 3
   player.press("4")
-  expect player.status_line() == "Rule 4 is wet ink. Pick another."
-  expect player.marked_line_count() == 0 and player.sees("│ You -1 -1 │")
-  expect player.face_up_cards()[card("A♥")] == 3 and player.face_up_cards()[card("A♦")] == 0
+  expect player.screen.status_line() == "Rule 4 is wet ink. Pick another."
+  expect player.screen.marked_line_count() == 0 and player.sees("│ You -1 -1 │")
+  expect player.screen.face_up_cards()[card("A♥")] == 3
+    and player.screen.face_up_cards()[card("A♦")] == 0
   player.check_idle_enter()
   player.press("{down}\r")
   expect player.sees("1 Hearts ♥ +2 wet ink")
@@ -777,7 +730,7 @@ test "Enter rewrites no other rule after the wet rule's digit, and nothing is pr
 test "a digit that's no rule's leaves the reason, and an arrow goes on from the rule that's shown" {
   var player = second_winner(seed: 11)
   player.press("45")
-  expect player.status_line() == "Rule 4 is wet ink. Pick another."
+  expect player.screen.status_line() == "Rule 4 is wet ink. Pick another."
   player.press(left)
   expect player.sees("Rewrite rule 3: Jacks +2") and player.sees("▸ Jacks +4")
 }
@@ -787,7 +740,7 @@ test "the first rule is refused too when it's wet, and another digit then select
   expect player.sees("Rewrite rule 2") and player.sees("You -11 →")
   player.press("1")
   player.check_idle_enter()
-  expect player.status_line() == "Rule 1 is wet ink. Pick another."
+  expect player.screen.status_line() == "Rule 1 is wet ink. Pick another."
   player.press("2\r")
   expect player.sees("2 Clubs ♣ +3 wet ink") and player.sees("│ You -7 -7 │")
 }
@@ -914,11 +867,8 @@ fn Chooser.press_arrow(edit self, arrow: Arrow) {
 // Returns the cards that stand above the rest of the hand, on a table of the smallest size.
 fn Player.raised_cards(self) -> List<Card> {
   label_row = if @app.stage() == :your_rewrite { 18 } else { 16 }
-  @app.game.your_sight().hand.filter(card => @place_of_card(card).0 != label_row)
+  @app.game.your_sight().hand.filter(card => @screen.place_of_card(card).0 != label_row)
 }
-
-fn Player.marked_line_count(self) -> Int { @screen.count("│  ▸ ") }
-fn Player.status_line(self) -> Text { @screen.lines().last_items(2)[0].trim() }
 
 // The screen shows the model's selection and no other, or else the reason that there's none.
 fn Player.check_choice(self, model: Chooser) {
@@ -926,14 +876,16 @@ fn Player.check_choice(self, model: Chooser) {
   rewrite: Rewrite? = if model.selected is some(:rewrite(chosen)) { chosen } else { none }
   expect @app.selected_card() == card and @app.selected_rewrite() == rewrite
   expect @raised_cards() == model.hand.filter(held => held == card)
-  expect @marked_line_count() == Int(rewrite is not none)
+  expect @screen.marked_line_count() == Int(rewrite is not none)
   if model.is_rewriting() { @check_menu(model.shown_slot) }
   @check_sidebar()
   @check_cards()
   @check_trick()
   match (model.reason, model.selected) {
-    (some(reason), _) => { expect @status_line() == reason }
-    (_, some(move)) if model.is_hinted => { expect @status_line() == "Hint: {advised(move)}." }
+    (some(reason), _) => { expect @screen.status_line() == reason }
+    (_, some(move)) if model.is_hinted => {
+      expect @screen.status_line() == "Hint: {advised(move)}."
+    }
     else => @check_prompt()
   }
 }
@@ -1054,10 +1006,11 @@ test "a hint ends a refusal, stays through the tally, and is a selection like an
   set_time_limit(120s)
   var player = plainly_until(seed: 13, hand: 1, moves: 32)
   player.press("2")
-  expect player.status_line() == "You can't play the A♦. Follow clubs ♣."
+  expect player.screen.status_line() == "You can't play the A♦. Follow clubs ♣."
   for keys in ["h", "tht"] {
     player.press(keys)
-    expect player.raised_cards() == cards_of("8♣") and player.status_line() == "Hint: play the 8♣."
+    expect player.raised_cards() == cards_of("8♣")
+      and player.screen.status_line() == "Hint: play the 8♣."
     expect player.app.game.your_sight().hand == cards_of("8♣ A♦")
   }
 
@@ -1068,10 +1021,11 @@ test "a hint ends a refusal, stays through the tally, and is a selection like an
   player.press(" ")
   expect player.hand_scores() == [0, 0, -3, 8]
   player.press("h")
-  expect player.status_line() == "Hint: make rule 2 Diamonds ♦ +2."
+  expect player.screen.status_line() == "Hint: make rule 2 Diamonds ♦ +2."
   expect ["▸ Diamonds ♦ +2", "You 0 → +10", "Vex +8 → 0"].all(text => player.sees(text))
   player.press(up)
-  expect player.sees("▸ Hearts ♥ +2") and player.status_line().starts_with("You rewrite one rule.")
+  expect player.sees("▸ Hearts ♥ +2")
+    and player.screen.status_line().starts_with("You rewrite one rule.")
   player.press("h\r ")
   expect player.sees("Final tally") and player.hand_scores() == [10, 0, -5, 0]
 }
@@ -1081,7 +1035,7 @@ test "a hint counts the earlier hands, even if it gives up this one" {
   var player = plainly_until(seed: 35, hand: 2, moves: 39)
   expect player.app.game.earlier_hands == [[12, 54, 0, 0]]
   player.press("h")
-  expect player.status_line() == "Hint: make rule 1 Clubs ♣ +3."
+  expect player.screen.status_line() == "Hint: make rule 1 Clubs ♣ +3."
   player.press("\r")
   expect player.app.game.totals()[1] - player.app.game.totals()[0] == 32
 }
@@ -1090,7 +1044,7 @@ test "a tie between hints goes to the lowest rule" {
   set_time_limit(120s)
   var player = plainly_until(seed: 28, hand: 1, moves: 39)
   player.press("h")
-  expect player.status_line() == "Hint: make rule 1 Clubs ♣ -2."
+  expect player.screen.status_line() == "Hint: make rule 1 Clubs ♣ -2."
 }
 
 test "h does nothing out of turn, and the line of keys tells of it just when it works" {
@@ -1100,7 +1054,7 @@ test "h does nothing out of turn, and the line of keys tells of it just when it 
     expect player.sees("h hint") == is_your_turn and player.sees("? help q quit")
     screen = player.screen
     player.press("h")
-    expect (player.screen != screen) == is_your_turn
+    expect (player.screen.text != screen.text) == is_your_turn
     player.skip_step()
     player.redraw()
   }
@@ -1115,26 +1069,6 @@ test "the help tells of the hint and the replay" {
 
 const escape = "\x1b"
 
-// Returns the words of each row inside the replay's panel, on the smallest screen.
-fn Player.replay_rows(self) -> List<Text> {
-  @screen.lines()[1..21].map(line => {
-    line.char_list()[1..50].map(cell => "{cell}").join("").words().list().join(" ")
-  })
-}
-
-fn Player.replayed_hands(self) -> List<Text> { @replay_rows()[1..5] }
-
-// Returns each name above a card of the replay's trick, with that card.
-fn Player.replayed_trick(self) -> List<Text> {
-  rows = @replay_rows()
-  labels = rows[8].replace("│", "").words().map(word => "{word}")
-  names = rows[6].words().map(word => "{word}")
-  expect names.size == labels.size
-  List.filled_by(names.size, at => "{names[at]} {labels[at]}")
-}
-
-fn Player.remark(self) -> Text { @replay_rows()[13..].join(" ").trim() }
-
 test "the replay goes from the deal to the last rewrite, and back to the tally" {
   set_time_limit(120s)
   var player = plainly_until(seed: 13, hand: 1, moves: 40)
@@ -1142,13 +1076,13 @@ test "the replay goes from the deal to the last rewrite, and back to the tally" 
     and player.sees("r replay n next hand ? help q quit")
   player.press("r")
   at_deal = player.screen
-  expect player.sees("Step 0 of 40") and player.status_line() == "The deal."
+  expect player.sees("Step 0 of 40") and player.screen.status_line() == "The deal."
   expect player.sees("←→ step ↑↓ remark r back ? help q quit")
   expect ["1 Hearts ♥ +3 │", "2 Clubs ♣ -1 │", "3 Jacks +2 │", "4 The Q♠ -10 │"].all(
     text => player.sees(text)
   )
   expect Seat.all.all(seat => player.sees("│ {player_name(seat)} 0 0 │"))
-  expect player.replayed_hands() == [
+  expect player.screen.replayed_hands() == [
     "You 9♠ K♠ A♠ 10♥ J♥ 8♣ J♦ A♦",
     "Mags 7♠ 8♠ 7♥ K♥ Q♣ K♣ 7♦ 9♦",
     "Otto 10♠ J♠ Q♠ 8♥ A♥ 10♣ J♣ 10♦",
@@ -1158,26 +1092,26 @@ test "the replay goes from the deal to the last rewrite, and back to the tally" 
   expect player.screen == at_deal
 
   player.press(right)
-  expect player.status_line() == "Trick 1: You play the 9♠."
+  expect player.screen.status_line() == "Trick 1: You play the 9♠."
   player.press(right.repeat(3))
-  expect player.sees("Step 4 of 40") and player.status_line() == "Trick 1: Vex plays the 7♣."
-  expect player.replayed_trick() == ["You 9♠", "Mags 7♠", "Otto Q♠", "Vex 7♣"]
-  expect player.replayed_hands().all(row => row.words().count() == 1 + 7)
+  expect player.sees("Step 4 of 40") and player.screen.status_line() == "Trick 1: Vex plays the 7♣."
+  expect player.screen.replayed_trick() == ["You 9♠", "Mags 7♠", "Otto Q♠", "Vex 7♣"]
+  expect player.screen.replayed_hands().all(row => row.words().count() == 1 + 7)
   expect player.sees("│ Otto -11 -11 │")
   player.press(right)
-  expect player.status_line() == "Trick 1: Otto makes rule 3 Nines +2."
+  expect player.screen.status_line() == "Trick 1: Otto makes rule 3 Nines +2."
   expect player.sees("3 Nines +2 wet ink") and player.sees("│ Otto -9 -9 │")
 
   for (keys, step) in [(right.repeat(28), 33), (right.repeat(4), 37)] {
     player.press(keys)
-    expect player.sees("Step {step} of 40") and player.status_line().contains("You play")
-    expect player.remark() == ""
+    expect player.sees("Step {step} of 40") and player.screen.status_line().contains("You play")
+    expect player.screen.remark() == ""
   }
 
   player.press(left.repeat(37) + down.repeat(16))
   expect player.sees("Step 40 of 40")
-  expect player.status_line() == "Trick 8: You make rule 2 Clubs ♣ +3."
-  expect player.remark() == "The hint was to make rule 2 Diamonds ♦ +2, about 19 better."
+  expect player.screen.status_line() == "Trick 8: You make rule 2 Clubs ♣ +3."
+  expect player.screen.remark() == "The hint was to make rule 2 Diamonds ♦ +2, about 19 better."
   at_end = player.screen
   for keys in [down, right, "n", "\r", "?\r"] {
     player.press(keys)
@@ -1194,7 +1128,8 @@ test "a move that was the hint has no remark" {
   set_time_limit(120s)
   var player = plainly_until(seed: 42, hand: 1, moves: 40)
   player.press("r{right.repeat(40)}")
-  expect player.status_line() == "Trick 8: You make rule 2 Spades ♠ +3." and player.remark() == ""
+  expect player.screen.status_line() == "Trick 8: You make rule 2 Spades ♠ +3."
+    and player.screen.remark() == ""
 }
 
 // Plays to the final tally, following every hint.
@@ -1222,11 +1157,11 @@ test "the hint for the seventh rewrite counts on the hint for the eighth" {
 
   var player = plainly_until(seed, hand, moves: 34)
   player.press("h")
-  expect player.status_line() == "Hint: {hint}."
+  expect player.screen.status_line() == "Hint: {hint}."
   player.follow_hints()
   expect player.app.game.totals() == totals
   player.press("r{right.repeat(35)}")
-  expect player.status_line() == "Trick 7: You {hint}." and player.remark() == ""
+  expect player.screen.status_line() == "Trick 7: You {hint}." and player.screen.remark() == ""
 }
 
 test "a remark on the seventh rewrite counts on the hint for the eighth" {
@@ -1242,7 +1177,7 @@ test "a remark on the seventh rewrite counts on the hint for the eighth" {
   player.follow_hints()
   expect player.app.game.totals() == totals
   player.press("r{right.repeat(35)}")
-  expect player.remark() == "The hint was to {advice}."
+  expect player.screen.remark() == "The hint was to {advice}."
 }
 
 // Plays plainly to this hand's final tally, and checks the last rewrite and the game's totals.
@@ -1282,24 +1217,19 @@ test "an opponent goes by its temperament in an earlier hand, even if it could w
 // What a replay should show of one step, as noted down while the hand was being played.
 data Moment { sidebar: List<Text>, status: Text, trick: List<Play>, hint: Text? = none }
 
-fn Player.sidebar(self) -> List<Text> {
-  lines = @screen.lines()
-  lines[..lines.size - 2].map(
-    line => line.char_list().last_items(29).map(cell => "{cell}").join("")
-  )
-}
-
 // Plays a hand with the first choice at each turn, and returns the deal and then each move. It
 // presses h twice before each choice, and once in each pause, where it also looks back.
 fn Player.watch_hand(edit self) -> List<Moment> {
-  var moments: List<Moment> = [Moment { sidebar: @sidebar(), status: "The deal.", trick: [] }]
+  var moments: List<Moment> = [
+    Moment { sidebar: @screen.sidebar(), status: "The deal.", trick: [] },
+  ]
   while @app.game.board().turn() is :play(seat) | :rewrite(seat) {
     (screen, count) = (@screen, move_count(@app.game.board()))
     var hint: Text? = none
     @press("h")
     if seat == you {
       hinted = @screen
-      hint = @status_line().trim_prefix("Hint: ").trim_suffix(".")
+      hint = @screen.status_line().trim_prefix("Hint: ").trim_suffix(".")
       @press("h")
       expect @screen == hinted
       @press("{@first_choice_digit()}\r")
@@ -1318,7 +1248,7 @@ fn Player.watch_hand(edit self) -> List<Moment> {
     }
 
     status = "Trick {count / 5 + 1}: {player_name(seat)} {deed}."
-    moments.push(Moment { sidebar: @sidebar(), status, trick, hint })
+    moments.push(Moment { sidebar: @screen.sidebar(), status, trick, hint })
     if count % 5 >= 3 {
       pause = @screen
       @press("hrr")
@@ -1339,15 +1269,15 @@ fn Player.first_choice_digit(self) -> Int {
 // `moments` has the hand so far.
 fn Player.check_step(self, moments: [Moment], at: Int) {
   moment = moments[at]
-  expect @sees("Step {at} of {moments.size - 1} ") and @status_line() == moment.status
-  expect @sidebar() == moment.sidebar
-  expect @replayed_trick()
+  expect @sees("Step {at} of {moments.size - 1} ") and @screen.status_line() == moment.status
+  expect @screen.sidebar() == moment.sidebar
+  expect @screen.replayed_trick()
     == moment.trick.map(play => "{player_name(play.seat)} {play.card.label()}")
 
   // A card is held until the step that plays it. If none does, an opponent's is face down.
   later = moments[at..].flat_map(next => next.trick).filter(play => not moment.trick.has(play))
   (plays, unplayed) = (moments.flat_map(next => next.trick), @app.game.your_sight().hand)
-  expect @replayed_hands() == Seat.all.map(seat => {
+  expect @screen.replayed_hands() == Seat.all.map(seat => {
     held = deck.filter(card => {
       later.has(Play { seat, card }) or (seat == you and unplayed.has(card))
     })
@@ -1356,9 +1286,10 @@ fn Player.check_step(self, moments: [Moment], at: Int) {
     (["{player_name(seat)}"] + held.map(card => card.label())).join(" ") + " ▊▊".repeat(hidden)
   })
 
-  if @remark() == "" { return }
+  if @screen.remark() == "" { return }
   hint = moment.hint else panic("only the player's moves have remarks")
-  expect @remark().starts_with("The hint was to {hint}, about ") and @remark().ends_with(" better.")
+  expect @screen.remark().starts_with("The hint was to {hint}, about ")
+    and @screen.remark().ends_with(" better.")
 }
 
 // Goes from the deal to the last step, and returns the steps that have a remark.
@@ -1366,7 +1297,7 @@ fn Player.check_replay(edit self, moments: [Moment]) -> List<Int> {
   var remarked = List<Int>()
   for at in 0..=40 {
     @check_step(moments, at)
-    if @remark() != "" { remarked.push(at) }
+    if @screen.remark() != "" { remarked.push(at) }
     @press(right)
   }
 
@@ -1437,9 +1368,9 @@ test "the sidebar stays at the replay's step while the help is open" {
   var player = Player()
   player.skip_to_tally()
   player.press("r{right.repeat(12)}")
-  sidebar = player.sidebar()
+  sidebar = player.screen.sidebar()
   player.press("?")
-  expect player.sidebar() == sidebar and player.sees("Enter to the replay")
+  expect player.screen.sidebar() == sidebar and player.sees("Enter to the replay")
 }
 
 test "the replay is prepared while the game waits, unseen, and is the same as one made at r" {
@@ -1474,7 +1405,8 @@ test "r in the rewrite menu opens the replay at the latest step, with no preview
   set_time_limit(120s)
   var player = plainly_until(seed: 13, hand: 1, moves: 39)
   player.press("r")
-  expect player.sees("Step 39 of 39") and player.status_line() == "Trick 8: Otto plays the J♣."
+  expect player.sees("Step 39 of 39")
+    and player.screen.status_line() == "Trick 8: Otto plays the J♣."
   expect player.sees_standings([0, 0, -3, 8], [0, 0, -3, 8])
   latest = player.screen
   for key in [right, down, "\r", " ", "h", "t", "n", "2"] {
@@ -1483,24 +1415,24 @@ test "r in the rewrite menu opens the replay at the latest step, with no preview
   }
 
   player.press(up)
-  expect player.sees("Step 26 of 39") and player.status_line() == "Trick 6: You play the J♥."
-  expect player.remark() == "The hint was to play the 8♣, about 3 better."
+  expect player.sees("Step 26 of 39") and player.screen.status_line() == "Trick 6: You play the J♥."
+  expect player.screen.remark() == "The hint was to play the 8♣, about 3 better."
   player.press(left.repeat(21))
   expect player.sees("Step 5 of 39") and player.sees("│ Otto -9 -9 │")
-  expect player.status_line() == "Trick 1: Otto makes rule 3 Nines +2."
+  expect player.screen.status_line() == "Trick 1: Otto makes rule 3 Nines +2."
 }
 
 test "a hint is still selected after the replay, and the help that's opened from it" {
   set_time_limit(120s)
   var player = plainly_until(seed: 13, hand: 1, moves: 39)
   player.press("hr{left}")
-  sidebar = player.sidebar()
+  sidebar = player.screen.sidebar()
   player.press("?")
-  expect player.sidebar() == sidebar
+  expect player.screen.sidebar() == sidebar
   player.press("\r")
   expect player.sees("Step 38 of 39")
   player.press(escape)
-  expect player.status_line() == "Hint: make rule 2 Diamonds ♦ +2."
+  expect player.screen.status_line() == "Hint: make rule 2 Diamonds ♦ +2."
   expect player.sees("▸ Diamonds ♦ +2") and player.sees("You 0 → +10")
   player.press("\r ")
   expect player.sees("Final tally") and player.hand_scores() == [10, 0, -5, 0]
@@ -1510,8 +1442,8 @@ test "a refusal is still there after the replay, and r does nothing in the tally
   set_time_limit(120s)
   var player = plainly_until(seed: 13, hand: 1, moves: 39)
   player.press("1rr")
-  expect player.status_line() == "Rule 1 is wet ink. Pick another."
-  expect player.marked_line_count() == 0
+  expect player.screen.status_line() == "Rule 1 is wet ink. Pick another."
+  expect player.screen.marked_line_count() == 0
   player.check_idle_enter()
   menu = player.screen
   for (key, title) in [("t", "Tally if the hand ended now"), ("?", "Winner Rewrites the Rules")] {
@@ -1526,11 +1458,12 @@ test "r on your turn shows the card that you still hold, and always opens at the
   set_time_limit(120s)
   var player = plainly_until(seed: 2, hand: 1, moves: 38)
   player.press("r")
-  expect player.sees("Step 38 of 38") and player.status_line() == "Trick 8: Vex plays the Q♥."
-  expect player.replayed_hands() == ["You A♦", "Mags", "Otto", "Vex"]
+  expect player.sees("Step 38 of 38")
+    and player.screen.status_line() == "Trick 8: Vex plays the Q♥."
+  expect player.screen.replayed_hands() == ["You A♦", "Mags", "Otto", "Vex"]
   player.press(left.repeat(3))
   expect player.sees("Step 35 of 38")
-  expect player.status_line() == "Trick 7: Mags makes rule 2 Clubs ♣ +3."
+  expect player.screen.status_line() == "Trick 7: Mags makes rule 2 Clubs ♣ +3."
   player.press("rr")
   expect player.sees("Step 38 of 38")
   player.press(escape)
@@ -1542,7 +1475,7 @@ test "r on your turn shows the card that you still hold, and always opens at the
 fn last_trick_lost() -> Player {
   var player = plainly_until(seed: 2, hand: 1, moves: 38)
   player.press("\r")
-  expect player.status_line() == "Vex takes the trick. It's worth +9, for now."
+  expect player.screen.status_line() == "Vex takes the trick. It's worth +9, for now."
   player
 }
 
@@ -1564,7 +1497,8 @@ test "r opens at the last step in the hand's last pause, and at the deal from th
   player.press("  r")
   expect player.sees("Step 40 of 40")
   player.press(escape)
-  expect player.status_line() == "The rules have changed." and player.sees("Vex rewrites rule 1")
+  expect player.screen.status_line() == "The rules have changed."
+    and player.sees("Vex rewrites rule 1")
   player.wait(3s)
   player.press("r")
   expect player.sees("Step 0 of 40")
@@ -1578,7 +1512,7 @@ test "looking back in a later hand stops at its deal, and counts the earlier han
   player.press("r")
   expect player.sees("Step 39 of 39")
   player.press(left.repeat(39))
-  expect player.sees("Step 0 of 39") and player.status_line() == "The deal."
+  expect player.sees("Step 0 of 39") and player.screen.status_line() == "The deal."
   expect player.sees_standings([0, 0, 0, 0], [12, 54, 0, 0])
   at_deal = player.screen
   player.press(left)
@@ -1590,11 +1524,11 @@ test "looking back shows an opponent's card only once it's been played" {
   dealt = "You J♠ Q♠ 8♥ 10♥ Q♥ K♥ A♥ 10♣"
   (seven, eight) = (" ▊▊".repeat(7), " ▊▊".repeat(8))
   player.press("r")
-  expect player.sees("Step 0 of 0") and player.status_line() == "The deal."
-  expect player.replayed_hands() == [dealt, "Mags{eight}", "Otto{eight}", "Vex{eight}"]
+  expect player.sees("Step 0 of 0") and player.screen.status_line() == "The deal."
+  expect player.screen.replayed_hands() == [dealt, "Mags{eight}", "Otto{eight}", "Vex{eight}"]
   player.press("r6\r r{left}{left}")
   expect player.sees("Step 0 of 2")
-  expect player.replayed_hands() == [dealt, "Mags J♥{seven}", "Otto{eight}", "Vex{eight}"]
+  expect player.screen.replayed_hands() == [dealt, "Mags J♥{seven}", "Otto{eight}", "Vex{eight}"]
 }
 
 test "the table's line of keys always tells of r, and fits the smallest screen" {
@@ -1666,8 +1600,6 @@ fn Player.press_each(edit self, keys: [Str]) {
   for key in keys { @press(key) }
 }
 
-fn Player.top_tally_row(self) -> Text { @replay_rows()[4].words().list()[..2].join(" ") }
-
 test "the final tally shows the same player and row after the replay or the help" {
   set_time_limit(120s)
   var player = plainly_until(seed: 13, hand: 1, moves: 40)
@@ -1679,13 +1611,13 @@ test "the final tally shows the same player and row after the replay or the help
   }
 
   player.press("1{down.repeat(20)}")
-  expect player.top_tally_row() == "3 J♠"
+  expect player.screen.top_tally_row() == "3 J♠"
 
   // The list doesn't move while the selection goes back up through the rows that are in view.
   for _ in 0..2 {
     for visit in [["r", escape], ["?", "?"]] {
       player.press_each(visit)
-      expect player.top_tally_row() == "3 J♠"
+      expect player.screen.top_tally_row() == "3 J♠"
     }
 
     player.press(up.repeat(5))
@@ -1701,16 +1633,16 @@ test "the tally that t opens, and each final tally, start at the top of your own
   expect player.sees("You: 0 cards")
   player.press("3t")
   player.skip_to_tally()
-  opened = player.runs
+  opened = player.screen
   player.press("21")
-  expect player.sees("Final tally") and player.sees("You: ") and player.runs == opened
+  expect player.sees("Final tally") and player.sees("You: ") and player.screen == opened
 }
 
 test "a place in the tally that t opens in the hand's last pause isn't kept for the final tally" {
   var player = Player()
   while player.app.game.board().turn() != :over { player.skip_step() }
   player.press_each(["t", "3", down, each("t", "??"), " "])
-  expect player.status_line() == "The hand is over." and player.sees("You: ")
+  expect player.screen.status_line() == "The hand is over." and player.sees("You: ")
 }
 
 const tally_moves: List<Text> = [
@@ -1745,7 +1677,7 @@ fn Player.look_away(edit self, size: (Int, Int), edit rng: random.Rng) {
   }
 }
 
-// The runs have the styles too, so they tell which row is selected.
+// A screen has its styles too, so it tells which row is selected.
 test "a player who looks away from the final tally sees just what one who stays does" (seed: u64) {
   set_time_limit(120s)
   var rng = random.new(seed)
@@ -1766,9 +1698,9 @@ test "a player who looks away from the final tally sees just what one who stays 
 
     steady.press(keys)
     restless.press(keys)
-    expect restless.runs == steady.runs
+    expect restless.screen == steady.screen
     restless.look_away(size, edit rng)
-    expect restless.runs == steady.runs
+    expect restless.screen == steady.screen
   }
 }
 
@@ -1780,7 +1712,7 @@ test "the final tally keeps its place, and every key, when they all arrive at on
     keys: List<Str> = [digit, "\x1b[F", up, up, "r", "r", up, "?", "\r", up, "r", escape, up]
     slow.press_each(keys)
     quick.press(keys.join(""))
-    expect quick.runs == slow.runs
+    expect quick.screen == slow.screen
   }
 }
 
@@ -1791,5 +1723,5 @@ test "the final tally's selected row is in view after the terminal has shrunk be
   player.press("\x1b[Fr")
   player.session.resize((80, 24))
   player.press("r")
-  expect player.top_tally_row() == "3 J♠" and player.sees("8 J♣")
+  expect player.screen.top_tally_row() == "3 J♠" and player.sees("8 J♣")
 }
