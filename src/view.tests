@@ -2,47 +2,14 @@ import random
 import ./board { Board, Play }
 import ./cards { Card, Rank, Suit, deck }
 import ./deal { Move }
-import ./game { Game }
 import ./helpers { card, cards_of, counted_scores, counted_worth, with_rule }
-import ./opponent { Effort, full_effort }
+import ./opponent { full_effort }
 import ./paper { Face }
 import ./rules { Rewrite, Rule, Rules }
 import ./scoring
-import ./view_tests/screen { Screen }
-
-// Runs the view with no terminal.
-type Player { app: App, session: ui.Session, screen: Screen = Screen {} }
-
-// With seed 1, the player is dealt J♠ Q♠ 8♥ 10♥ Q♥ K♥ 8♦ 9♦.
-fn Player.new(seed: u64 = 1, size: (Int, Int) = (80, 24), effort: Effort = 1) -> Player {
-  var player = Player { app: App.new(Game.new(seed), effort), session: ui.Session.new(size) }
-  player.press("\r")  // This closes the help that a game opens with.
-  player
+import ./view_tests/player {
+  Player, at_first_menu, down, escape, forced_trick_seed, left, move_count, real_game_at, right, up,
 }
-
-// This deals the player J♠ Q♠ 8♥ 10♥ Q♥ K♥ A♥ 10♣, and each opponent just one heart. So however
-// they think, a lead of the K♥ takes the J♥, 9♥ and 7♥.
-const forced_trick_seed: u64 = 1619694
-
-fn Player.redraw(edit self) {
-  frame = @session.render((edit provider) => with ui.View = edit provider { show(edit @app) })
-  @screen = Screen(frame)
-}
-
-fn Player.press(edit self, keys: Str) {
-  @session.send_keys(keys, uses_alt: false)
-  @redraw()
-}
-
-fn Player.wait(edit self, time: Duration) {
-  @session.advance(time)
-  @redraw()
-}
-
-fn Player.sees(self, words: Str) -> Bool { @screen.shows(words) }
-
-const right = "\x1b[C"
-const left = "\x1b[D"
 
 test "the table shows the opponents, and your cards with their worth" {
   player = Player(size: each((80, 24), (120, 40), (200, 60)))
@@ -90,27 +57,13 @@ test "Enter does nothing out of turn, and Space never plays a card" {
 }
 
 // Plays on until the player has to follow suit, and also holds a card of another suit.
-fn Player.skip_to_barred_card(edit self) {
-  while not 0 < @app.playable().size < @app.game.your_sight().hand.size { @skip_step() }
-  @redraw()
-}
-
-// Takes the game one step further, without drawing it.
-fn Player.skip_step(edit self) {
-  @app.close_replay()  // The game waits until the player leaves it.
-  match @app.stage() {
-    :your_play if @app.refusal() is not none => @app.step_card(1)
-    :your_rewrite if @app.refusal() is not none => @app.step_rewrite(1)
-    :your_play => @app.play_selected()
-    :your_rewrite => @app.make_selected_rewrite()
-    :hand_over => @app.deal_again()
-    else => @app.advance()
-  }
+fn Player.play_to_barred_card(edit self) {
+  @play_plainly_until(app => 0 < app.playable().size < app.game.your_sight().hand.size)
 }
 
 test "a card that doesn't follow suit can't be chosen" {
   var player = Player()
-  player.skip_to_barred_card()
+  player.play_to_barred_card()
   led = player.app.game.board().led_suit() else panic("any card may be led")
   expect player.app.game.your_sight().hand.any(card => card.suit == led)
   key = each("1", "2", "3", "4", "5", "6", "7", "8", left, right)
@@ -142,18 +95,8 @@ test "an opponent's rewrite is posted as wet, and a tall screen lists it" {
   expect player.sees("{look.shorthand(amendment.before)} → {look.shorthand(amendment.after)}")
 }
 
-const up = "\x1b[A"
-const down = "\x1b[B"
-
-// Takes the first trick, which is K♥ J♥ 9♥ 7♥.
-fn first_winner() -> Player {
-  var player = Player(forced_trick_seed)
-  player.press("6\r    ")
-  player
-}
-
 test "the preview lists each rewrite of a rule with its effect on everyone" {
-  var player = first_winner()
+  var player = at_first_menu()
   expect ["Rewrite rule 1: Hearts ♥ +3", "▸ Hearts ♥ +2 -4 · · ·", "Hearts ♥ -3 -24 · · ·"].all(
     text => player.sees(text)
   )
@@ -163,14 +106,14 @@ test "the preview lists each rewrite of a rule with its effect on everyone" {
 }
 
 test "the longest menu fits on the smallest screen, along with the hand" {
-  var player = first_winner()
+  var player = at_first_menu()
   player.press("{left}{up}")
   expect player.sees("The Q♠ +10 · · · ·") and player.sees("▸ The A♠ -10 · · · ·")
   expect player.sees("│J♠ │ │Q♠ │ │8♥ │ │10♥│")
 }
 
 test "a rewrite is announced, and the new rule is posted" {
-  var player = first_winner()
+  var player = at_first_menu()
   player.press("{down.repeat(4)}\r")
   expect player.sees("You rewrite rule 1") and player.sees("Hearts ♥ +3 → Hearts ♥ -3")
   expect player.sees("-24 · · ·") and player.sees("You -10 -10")
@@ -181,11 +124,9 @@ test "a rewrite is announced, and the new rule is posted" {
 
 test "every legal rewrite can be reached, and does what its line says" {
   var player = Player(seed: each(1, 2, 3))
-  while player.app.stage() != :your_rewrite or player.app.game.board().tricks.size < 2 {
-    player.skip_step()
-  }
-
-  player.redraw()
+  player.play_plainly_until(
+    app => app.stage() == :your_rewrite and app.game.board().tricks.size >= 2
+  )
   before = player.app.game.totals()
   var reached = List<Rewrite>()
   for _ in 0..3 {
@@ -204,14 +145,8 @@ test "every legal rewrite can be reached, and does what its line says" {
   expect reached == player.app.game.board().rewrites()
 }
 
-fn Player.finish_hand(edit self) {
+fn Player.finish_hand_by_keys(edit self) {
   while @app.stage() != :hand_over { @press(" \r") }
-}
-
-// Finishes the hand more quickly, by not drawing each move.
-fn Player.skip_to_tally(edit self) {
-  while @app.stage() != :hand_over { @skip_step() }
-  @redraw()
 }
 
 test "the tally can be opened at any time, and the game waits" {
@@ -230,11 +165,11 @@ test "the tally can be opened at any time, and the game waits" {
 test "the final tally shows every card, at what the posted rules make it worth" {
   var player = Player(seed: each(1, 2, 3, 4)), seen = 0
   for _ in 0..each(0, 3) {
-    player.skip_to_tally()
+    player.play_to_tally()
     player.press("n")
   }
 
-  player.finish_hand()
+  player.finish_hand_by_keys()
   expect player.sees("Final tally")
   board = copy player.app.game.board()
   for seat in Seat.all {
@@ -261,7 +196,7 @@ test "the final tally shows every card, at what the posted rules make it worth" 
 
 test "the tally's tabs show each score, and a digit turns to that player" {
   var player = Player(seed: 2)
-  player.skip_to_tally()
+  player.play_to_tally()
   board = copy player.app.game.board()
   points = counted_scores(board, board.rules)
   tabs = Seat.all.map(seat => "{player_name(seat)} {signed(points[Int(seat)])}").join(" ")
@@ -275,7 +210,7 @@ test "n deals the next hand, and a new game after the fourth" {
   var player = Player()
   for hand in 1..=4 {
     expect player.sees("Hand {hand} of 4") and player.sees("1 Hearts ♥ +3")
-    player.finish_hand()
+    player.finish_hand_by_keys()
     player.press("\r")
     expect player.sees(if hand < 4 { "hand {hand} with" } else { "the game with" })
     player.press("n")
@@ -298,7 +233,7 @@ test "each hand goes to its highest score, and the game to the highest total" {
     var player = Player(seed: u64(seed)), totals = [0; 4]
     for hand in 1..=4 {
       if hand > 1 { player.press("n") }
-      player.skip_to_tally()
+      player.play_to_tally()
       board = player.app.game.board()
       points = counted_scores(board, board.rules)
       for at, seat in Seat.all {
@@ -535,7 +470,7 @@ test "every screen of a game tells the truth, and opponents need no key to move"
 // The widths are on each side of every change in the cards' size.
 test "nothing covers a card or a seat, at any size" {
   var player = Player()
-  player.skip_to_tally()
+  player.play_to_tally()
   player.press("n   ")  // Mags leads the second hand, so the table is as full as it gets.
   columns = each(80, 94, 95, 110, 111, 126, 127, 200)
   for rows in 24..=42 {
@@ -614,6 +549,14 @@ const key_choices: List<Text> = [
 
 type Action = key(u8) | hurry | enter | finish_hand | wait | resize(u8, u8)
 
+// The game can't go on while the replay is open, or while nothing is selected. This uses no keys,
+// since the terminal may be too small for them to work.
+fn Player.leave_replay_and_refusal(edit self) {
+  @app.close_replay()
+  if @app.refusal() is none { return }
+  if @app.stage() == :your_play { @app.step_card(1) } else { @app.step_rewrite(1) }
+}
+
 test "no keys or sizes can break the game" (seed: u64, actions: List<Action>) {
   var player = Player(seed)
   for action in actions {
@@ -621,7 +564,10 @@ test "no keys or sizes can break the game" (seed: u64, actions: List<Action>) {
       :key(choice) => player.press(key_choices[choice % key_choices.size])
       :hurry => player.press("    ")
       :enter => player.press("\r")
-      :finish_hand => player.skip_to_tally()
+      :finish_hand => {
+        player.leave_replay_and_refusal()
+        player.play_to_tally()
+      }
       :wait => player.wait(3s)
       :resize(columns, rows) => player.session.resize((columns, rows / 4))
     }
@@ -635,28 +581,18 @@ test "no keys or sizes can break the game" (seed: u64, actions: List<Action>) {
 }
 
 test "the tally has room for the longest rule" {
-  var player = first_winner()
+  var player = at_first_menu()
   player.press("4{down.repeat(9)}\rt")
   expect player.sees("Trick Card ♥+3 ♣-1 J+2 10♠-10 Sum")
 }
 
-// This and `second_winner` meet the opponents of a real game, so they depend on how those play.
+// This meets the opponents of a real game, so it depends on how they play.
 fn following_hearts() -> Player {
   var player = Player(seed: 3, effort: full_effort)
   player.press("{left}\r")
-  while player.app.game.board().current.first()?.card.label() != "8♥" { player.skip_step() }
-  player.redraw()
+  player.play_plainly_until(app => app.game.board().current.first()?.card == card("8♥"))
   expect player.app.game.your_sight().hand == cards_of("Q♠ 7♥ 10♥ 7♣ K♣ 8♦")
   expect player.sees("Your turn. Follow hearts ♥.")
-  player
-}
-
-// Takes the first choice at each turn, until the player is to rewrite after the second trick.
-fn second_winner(seed: u64) -> Player {
-  var player = Player(seed, effort: full_effort)
-  while player.app.game.board().tricks.size < 2 { player.skip_step() }
-  player.press(" ")
-  expect player.app.stage() == :your_rewrite
   player
 }
 
@@ -693,11 +629,11 @@ test "a digit beyond the last card is refused, and an arrow then starts from its
 
 test "the hand can be played to its end after a refused digit" {
   var player = Player()
-  player.skip_to_barred_card()
+  player.play_to_barred_card()
   hand = player.app.game.your_sight().hand
   barred = hand.find_where(held => not player.app.playable().has(held)) else panic("one is barred")
-  player.press("{barred + 1}")
-  player.skip_to_tally()
+  player.press("{barred + 1}{right}")
+  player.play_to_tally()
   expect player.sees("Final tally") and player.screen.status_line() == "The hand is over."
 }
 
@@ -712,7 +648,7 @@ test "the latest reason is still there after the tally or the help" {
 }
 
 test "Enter rewrites no other rule after the wet rule's digit, and nothing is previewed" {
-  var player = second_winner(seed: 11)
+  var player = real_game_at(seed: 11, hand: 1, moves: 9)
   expect player.sees("4 The Q♠ +10 wet ink") and player.sees("Rewrite rule 1: Hearts ♥ +3")
   player.press(up)
   expect player.sees("▸ Diamonds ♦ +3") and player.sees("You -1 → +8")
@@ -728,7 +664,7 @@ test "Enter rewrites no other rule after the wet rule's digit, and nothing is pr
 }
 
 test "a digit that's no rule's leaves the reason, and an arrow goes on from the rule that's shown" {
-  var player = second_winner(seed: 11)
+  var player = real_game_at(seed: 11, hand: 1, moves: 9)
   player.press("45")
   expect player.screen.status_line() == "Rule 4 is wet ink. Pick another."
   player.press(left)
@@ -736,7 +672,7 @@ test "a digit that's no rule's leaves the reason, and an arrow goes on from the 
 }
 
 test "the first rule is refused too when it's wet, and another digit then selects as usual" {
-  var player = second_winner(seed: 7)
+  var player = real_game_at(seed: 7, hand: 1, moves: 9)
   expect player.sees("Rewrite rule 2") and player.sees("You -11 →")
   player.press("1")
   player.check_idle_enter()
@@ -760,7 +696,7 @@ test "a digit that's pressed out of turn is ignored" {
 }
 
 test "the sidebar keeps the selected rewrite's effect while the tally or the help is open" {
-  var player = first_winner()
+  var player = at_first_menu()
   player.press(each("t", "?"))
   expect player.sees("You +14 → +10") and not player.sees("Rewrite rule")
 }
@@ -777,8 +713,7 @@ type Chooser {
 
 // Takes the game on to the player's next turn, which begins with the first choice selected.
 fn Player.start_turn(edit self) -> Chooser {
-  while @app.stage() is not :your_play | :your_rewrite { @skip_step() }
-  @redraw()
+  @play_plainly_until(app => app.stage() is :your_play | :your_rewrite)
   var model = Chooser { hand: @app.game.your_sight().hand, board: @app.game.board() }
   model.select(
     if model.is_rewriting() { model.lines(model.dry_slots()[0])[0] } else { model.plays()[0] }
@@ -922,12 +857,11 @@ fn Player.take_detour(edit self, detour: Detour) {
 
 // Random presses seldom reach the wet rule, so this tries it from each of the others.
 test "the menu stays on its rule when the wet one is refused, and each arrow goes on from there" {
-  var player = Player(), model = player.start_turn()
-  while not model.is_rewriting() or model.board.amendments.is_empty() {
-    player.skip_step()
-    model = player.start_turn()
-  }
-
+  var player = Player()
+  player.play_plainly_until(
+    app => app.stage() == :your_rewrite and not app.game.board().amendments.is_empty()
+  )
+  var model = player.start_turn()
   wet = model.board.wet_slot() else panic("a rule has been rewritten")
   for slot in model.dry_slots() {
     for arrow in Arrow.all {
@@ -980,31 +914,9 @@ test "whatever is pressed, Enter makes the move that was asked for and is shown,
   }
 }
 
-// Takes the first choice at each turn, against the opponents of a real game, until this hand has
-// had this many moves and the pause after them. So its callers depend on how those opponents play.
-fn plainly_until(seed: u64, hand: Int, moves: Int) -> Player {
-  var player = Player(seed, effort: full_effort)
-  while player.app.game.hand_number() < hand
-      or move_count(player.app.game.board()) < moves
-      or player.app.stage() is :showing_trick | :showing_rewrite {
-    player.skip_step()
-  }
-
-  player.redraw()
-  player
-}
-
-fn move_count(board: Board) -> Int {
-  4 * board.tricks.size + board.current.size + board.amendments.size
-}
-
-fn Player.hand_scores(self) -> List<Int> {
-  counted_scores(@app.game.board(), @app.game.board().rules)
-}
-
 test "a hint ends a refusal, stays through the tally, and is a selection like any other" {
   set_time_limit(120s)
-  var player = plainly_until(seed: 13, hand: 1, moves: 32)
+  var player = real_game_at(seed: 13, hand: 1, moves: 32)
   player.press("2")
   expect player.screen.status_line() == "You can't play the A♦. Follow clubs ♣."
   for keys in ["h", "tht"] {
@@ -1017,7 +929,7 @@ test "a hint ends a refusal, stays through the tally, and is a selection like an
   player.press("\r")
   expect player.app.game.your_sight().hand == cards_of("A♦") and not player.sees("Hint")
 
-  while move_count(player.app.game.board()) < 39 { player.skip_step() }
+  player.play_plainly_until(app => move_count(app.game.board()) == 39)
   player.press(" ")
   expect player.hand_scores() == [0, 0, -3, 8]
   player.press("h")
@@ -1032,7 +944,7 @@ test "a hint ends a refusal, stays through the tally, and is a selection like an
 
 test "a hint counts the earlier hands, even if it gives up this one" {
   set_time_limit(120s)
-  var player = plainly_until(seed: 35, hand: 2, moves: 39)
+  var player = real_game_at(seed: 35, hand: 2, moves: 39)
   expect player.app.game.earlier_hands == [[12, 54, 0, 0]]
   player.press("h")
   expect player.screen.status_line() == "Hint: make rule 1 Clubs ♣ +3."
@@ -1042,7 +954,7 @@ test "a hint counts the earlier hands, even if it gives up this one" {
 
 test "a tie between hints goes to the lowest rule" {
   set_time_limit(120s)
-  var player = plainly_until(seed: 28, hand: 1, moves: 39)
+  var player = real_game_at(seed: 28, hand: 1, moves: 39)
   player.press("h")
   expect player.screen.status_line() == "Hint: make rule 1 Clubs ♣ -2."
 }
@@ -1055,7 +967,7 @@ test "h does nothing out of turn, and the line of keys tells of it just when it 
     screen = player.screen
     player.press("h")
     expect (player.screen.text != screen.text) == is_your_turn
-    player.skip_step()
+    player.move_on()
     player.redraw()
   }
 }
@@ -1067,11 +979,9 @@ test "the help tells of the hint and the replay" {
   expect player.sees("During a") and player.sees("None of them can see your cards.")
 }
 
-const escape = "\x1b"
-
 test "the replay goes from the deal to the last rewrite, and back to the tally" {
   set_time_limit(120s)
-  var player = plainly_until(seed: 13, hand: 1, moves: 40)
+  var player = real_game_at(seed: 13, hand: 1, moves: 40)
   expect player.hand_scores() == [3, 0, -2, 12]
     and player.sees("r replay n next hand ? help q quit")
   player.press("r")
@@ -1126,7 +1036,7 @@ test "the replay goes from the deal to the last rewrite, and back to the tally" 
 
 test "a move that was the hint has no remark" {
   set_time_limit(120s)
-  var player = plainly_until(seed: 42, hand: 1, moves: 40)
+  var player = real_game_at(seed: 42, hand: 1, moves: 40)
   player.press("r{right.repeat(40)}")
   expect player.screen.status_line() == "Trick 8: You make rule 2 Spades ♠ +3."
     and player.screen.remark() == ""
@@ -1155,7 +1065,7 @@ test "the hint for the seventh rewrite counts on the hint for the eighth" {
     (u64(227), 1, "make rule 2 Clubs ♣ +3", [20, 8, 1, 8]),
   )
 
-  var player = plainly_until(seed, hand, moves: 34)
+  var player = real_game_at(seed, hand, moves: 34)
   player.press("h")
   expect player.screen.status_line() == "Hint: {hint}."
   player.follow_hints()
@@ -1171,7 +1081,7 @@ test "a remark on the seventh rewrite counts on the hint for the eighth" {
     (u64(227), 1, 4, "The 8♦ +5", [7, -4, 1, 1], "make rule 2 Clubs ♣ +3, about 6 better"),
   )
 
-  var player = plainly_until(seed, hand, moves: 34)
+  var player = real_game_at(seed, hand, moves: 34)
   player.select_rewrite(digit, made)
   player.press("\r")
   player.follow_hints()
@@ -1182,7 +1092,7 @@ test "a remark on the seventh rewrite counts on the hint for the eighth" {
 
 // Plays plainly to this hand's final tally, and checks the last rewrite and the game's totals.
 fn check_last_rewrite(seed: u64, hand: Int, deed: Str, totals: [Int]) -> Player {
-  var player = plainly_until(seed, hand, moves: 40)
+  var player = real_game_at(seed, hand, moves: 40)
   expect replay_view.caption(player.app.game.board()) == "Trick 8: {deed}."
   expect player.app.game.totals()[..] == totals
   player
@@ -1312,7 +1222,7 @@ test "hints and a replay change nothing, and each remark names the hint that was
   player.press("r")
   expect player.check_replay(moments).size > 1
   player.press("rn")
-  unaided.skip_to_tally()
+  unaided.play_to_tally()
   unaided.press("n")
   expect player.app.game.your_sight() == unaided.app.game.your_sight()
 }
@@ -1366,7 +1276,7 @@ test "whatever is pressed in the replay, it's at the step that the arrows have l
 
 test "the sidebar stays at the replay's step while the help is open" {
   var player = Player()
-  player.skip_to_tally()
+  player.play_to_tally()
   player.press("r{right.repeat(12)}")
   sidebar = player.screen.sidebar()
   player.press("?")
@@ -1384,7 +1294,7 @@ test "the replay is prepared while the game waits, unseen, and is the same as on
       expect not patient.app.has_step_to_prepare() and patient.screen == screen
     }
 
-    hasty.skip_to_tally()
+    hasty.play_to_tally()
     expect hasty.app.has_step_to_prepare()
     patient.press("r")
     hasty.press("r")
@@ -1403,7 +1313,7 @@ fn Player.sees_standings(self, hand: [Int], game: [Int]) -> Bool {
 
 test "r in the rewrite menu opens the replay at the latest step, with no preview" {
   set_time_limit(120s)
-  var player = plainly_until(seed: 13, hand: 1, moves: 39)
+  var player = real_game_at(seed: 13, hand: 1, moves: 39)
   player.press("r")
   expect player.sees("Step 39 of 39")
     and player.screen.status_line() == "Trick 8: Otto plays the J♣."
@@ -1424,7 +1334,7 @@ test "r in the rewrite menu opens the replay at the latest step, with no preview
 
 test "a hint is still selected after the replay, and the help that's opened from it" {
   set_time_limit(120s)
-  var player = plainly_until(seed: 13, hand: 1, moves: 39)
+  var player = real_game_at(seed: 13, hand: 1, moves: 39)
   player.press("hr{left}")
   sidebar = player.screen.sidebar()
   player.press("?")
@@ -1440,7 +1350,7 @@ test "a hint is still selected after the replay, and the help that's opened from
 
 test "a refusal is still there after the replay, and r does nothing in the tally or the help" {
   set_time_limit(120s)
-  var player = plainly_until(seed: 13, hand: 1, moves: 39)
+  var player = real_game_at(seed: 13, hand: 1, moves: 39)
   player.press("1rr")
   expect player.screen.status_line() == "Rule 1 is wet ink. Pick another."
   expect player.screen.marked_line_count() == 0
@@ -1456,7 +1366,7 @@ test "a refusal is still there after the replay, and r does nothing in the tally
 
 test "r on your turn shows the card that you still hold, and always opens at the latest step" {
   set_time_limit(120s)
-  var player = plainly_until(seed: 2, hand: 1, moves: 38)
+  var player = real_game_at(seed: 2, hand: 1, moves: 38)
   player.press("r")
   expect player.sees("Step 38 of 38")
     and player.screen.status_line() == "Trick 8: Vex plays the Q♥."
@@ -1473,7 +1383,7 @@ test "r on your turn shows the card that you still hold, and always opens at the
 
 // Stops in the pause after the first hand's last trick, which Vex takes.
 fn last_trick_lost() -> Player {
-  var player = plainly_until(seed: 2, hand: 1, moves: 38)
+  var player = real_game_at(seed: 2, hand: 1, moves: 38)
   player.press("\r")
   expect player.screen.status_line() == "Vex takes the trick. It's worth +9, for now."
   player
@@ -1508,7 +1418,7 @@ test "r opens at the last step in the hand's last pause, and at the deal from th
 
 test "looking back in a later hand stops at its deal, and counts the earlier hands" {
   set_time_limit(120s)
-  var player = plainly_until(seed: 35, hand: 2, moves: 39)
+  var player = real_game_at(seed: 35, hand: 2, moves: 39)
   player.press("r")
   expect player.sees("Step 39 of 39")
   player.press(left.repeat(39))
@@ -1536,7 +1446,7 @@ test "the table's line of keys always tells of r, and fits the smallest screen" 
   player.press("6")  // This takes the trick, so the rewrite menu comes up too.
   while player.app.stage() != :hand_over {
     expect player.sees("t tally r replay ? help q quit")
-    player.skip_step()
+    player.move_on()
     player.redraw()
   }
 }
@@ -1566,7 +1476,7 @@ test "looking back at every turn and pause shows the hand so far, and changes no
         curious.wait(3s)
       }
 
-      plain.skip_step()
+      plain.move_on()
       plain.redraw()
       expect curious.screen == plain.screen
     }
@@ -1591,18 +1501,14 @@ test "no key moves an opponent while the replay is open, and the hand can then b
   var player = Player(seed: 0)
   player.press("\rr \r")
   expect player.sees("Step 1 of 1") and move_count(player.app.game.board()) == 1
-  player.skip_to_tally()
+  player.press("r")
+  player.play_to_tally()
   expect player.sees("Final tally")
-}
-
-// Presses each key after the screen has shown the one before.
-fn Player.press_each(edit self, keys: [Str]) {
-  for key in keys { @press(key) }
 }
 
 test "the final tally shows the same player and row after the replay or the help" {
   set_time_limit(120s)
-  var player = plainly_until(seed: 13, hand: 1, moves: 40)
+  var player = real_game_at(seed: 13, hand: 1, moves: 40)
   player.press("4")
   visits: List<List<Str>> = [["r", "r"], ["?", "\r"], ["r", "?", "\r", escape]]
   for visit in visits {
@@ -1626,13 +1532,13 @@ test "the final tally shows the same player and row after the replay or the help
 
 test "the tally that t opens, and each final tally, start at the top of your own cards" {
   set_time_limit(120s)
-  var player = plainly_until(seed: 13, hand: 1, moves: 40)
+  var player = real_game_at(seed: 13, hand: 1, moves: 40)
   player.press("{down.repeat(20)}rr4n")
-  while player.app.stage() != :your_play { player.skip_step() }
+  player.play_plainly_until(app => app.stage() == :your_play)
   player.press("t")
   expect player.sees("You: 0 cards")
   player.press("3t")
-  player.skip_to_tally()
+  player.play_to_tally()
   opened = player.screen
   player.press("21")
   expect player.sees("Final tally") and player.sees("You: ") and player.screen == opened
@@ -1640,7 +1546,7 @@ test "the tally that t opens, and each final tally, start at the top of your own
 
 test "a place in the tally that t opens in the hand's last pause isn't kept for the final tally" {
   var player = Player()
-  while player.app.game.board().turn() != :over { player.skip_step() }
+  player.play_plainly_until(app => app.game.board().turn() == :over)
   player.press_each(["t", "3", down, each("t", "??"), " "])
   expect player.screen.status_line() == "The hand is over." and player.sees("You: ")
 }
@@ -1683,8 +1589,8 @@ test "a player who looks away from the final tally sees just what one who stays 
   var rng = random.new(seed)
   size = (80, 24 + rng.below(6))
   var steady = Player(seed, size), restless = Player(seed, size)
-  steady.skip_to_tally()
-  restless.skip_to_tally()
+  steady.play_to_tally()
+  restless.play_to_tally()
 
   // Only a long list scrolls, so this keeps coming back to the longest.
   longest = Seat.all.find_max_by(seat => scoring.tally(steady.app.game.board(), seat).size)
@@ -1706,8 +1612,8 @@ test "a player who looks away from the final tally sees just what one who stays 
 
 test "the final tally keeps its place, and every key, when they all arrive at once" {
   var slow = Player(), quick = Player()
-  slow.skip_to_tally()
-  quick.skip_to_tally()
+  slow.play_to_tally()
+  quick.play_to_tally()
   for digit in ["1", "2", "3", "4"] {
     keys: List<Str> = [digit, "\x1b[F", up, up, "r", "r", up, "?", "\r", up, "r", escape, up]
     slow.press_each(keys)
@@ -1718,7 +1624,7 @@ test "the final tally keeps its place, and every key, when they all arrive at on
 
 test "the final tally's selected row is in view after the terminal has shrunk behind the replay" {
   set_time_limit(120s)
-  var player = plainly_until(seed: 13, hand: 1, moves: 40)
+  var player = real_game_at(seed: 13, hand: 1, moves: 40)
   player.session.resize((80, 28))
   player.press("\x1b[Fr")
   player.session.resize((80, 24))
