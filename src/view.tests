@@ -1,31 +1,17 @@
 import random
-import ./board { Board, Play }
-import ./cards { Card, Rank, Suit, deck }
+import ./board { Play }
+import ./cards { Card, deck }
 import ./deal { Move }
-import ./helpers { card, cards_of, counted_scores, counted_worth, with_rule }
+import ./helpers { card, cards_of, counted_scores }
 import ./opponent { full_effort }
-import ./paper { Face }
 import ./rules { Rewrite, Rule, Rules }
 import ./scoring
+import ./view_tests/checks {
+  check_cards, check_idle_enter, check_menu, check_prompt, check_sidebar, check_trick,
+  trick_on_table, worded,
+}
 import ./view_tests/player {
   Player, at_first_menu, down, escape, forced_trick_seed, left, move_count, real_game_at, right, up,
-}
-
-test "the table shows the opponents, and your cards with their worth" {
-  player = Player(size: each((80, 24), (120, 40), (200, 60)))
-  expect ["Mags 0", "Otto 0", "Vex 0", "10♥", "Q♠", "-10", "Your lead."].all(
-    text => player.sees(text)
-  )
-}
-
-test "the table and the help give each opponent its temperament" {
-  (name, temperament) = each(("Mags", "greedy"), ("Otto", "cautious"), ("Vex", "spiteful"))
-  var player = Player()
-  (row, column) = player.screen.place_of("{name} 0")
-  (label_row, label_column) = player.screen.place_of(temperament)
-  expect label_row == row + 1 and (label_column - column).abs() <= 1
-  player.press("?")
-  expect player.sees("{name} is {temperament}")
 }
 
 test "a digit or the arrows choose a card, and Enter plays it" {
@@ -33,19 +19,6 @@ test "a digit or the arrows choose a card, and Enter plays it" {
   var player = Player()
   player.press("{keys}\r")
   expect player.app.game.board().current.map(play => play.card.label()) == [label]
-}
-
-test "opponents play by themselves, and the finished trick stays in view for a moment" {
-  var player = Player()
-  player.press("6\r")
-  for name in ["Mags", "Otto", "Vex"] {
-    expect player.sees("{name} is thinking")
-    player.wait(600ms)
-  }
-
-  expect player.sees("the trick. It's worth") and player.sees("no ♥")
-  player.wait(1400ms)
-  expect player.app.stage() != :showing_trick
 }
 
 test "Enter does nothing out of turn, and Space never plays a card" {
@@ -71,55 +44,6 @@ test "a card that doesn't follow suit can't be chosen" {
   is_refused =
     key.to_int() is some(digit) and player.app.game.your_sight().hand.get(digit - 1)?.suit != led
   expect player.app.selected_card()?.suit == if is_refused { none } else { led }
-}
-
-test "the rules are posted beside the table" {
-  player = Player()
-  expect ["1 Hearts ♥ +3", "2 Clubs ♣ -1", "3 Jacks +2", "4 The Q♠ -10", "Hand 1 of 4"].all(
-    text => player.sees(text)
-  )
-}
-
-test "the sidebar shows who has taken each card, and what that scores" {
-  var player = Player(forced_trick_seed)
-  player.press("6\r   ")
-  expect player.sees("♥ Y · Y · Y · Y ·") and player.sees("♣ · · · · · · · ·")
-  expect player.sees("You +14 +14")
-}
-
-test "an opponent's rewrite is posted as wet, and a tall screen lists it" {
-  var player = Player(size: (100, 40))
-  player.press("7\r     ")
-  [amendment] = player.app.game.board().amendments else panic("there's been one rewrite")
-  expect player.sees("{amendment.after.subject()} {signed(amendment.after.value)} wet ink")
-  expect player.sees("{look.shorthand(amendment.before)} → {look.shorthand(amendment.after)}")
-}
-
-test "the preview lists each rewrite of a rule with its effect on everyone" {
-  var player = at_first_menu()
-  expect ["Rewrite rule 1: Hearts ♥ +3", "▸ Hearts ♥ +2 -4 · · ·", "Hearts ♥ -3 -24 · · ·"].all(
-    text => player.sees(text)
-  )
-  expect player.sees("Clubs ♣ +3 -12 · · ·") and player.sees("You +14 → +10")
-  player.press("3")
-  expect player.sees("Rewrite rule 3: Jacks +2") and player.sees("Jacks -4 -6 · · ·")
-}
-
-test "the longest menu fits on the smallest screen, along with the hand" {
-  var player = at_first_menu()
-  player.press("{left}{up}")
-  expect player.sees("The Q♠ +10 · · · ·") and player.sees("▸ The A♠ -10 · · · ·")
-  expect player.sees("│J♠ │ │Q♠ │ │8♥ │ │10♥│")
-}
-
-test "a rewrite is announced, and the new rule is posted" {
-  var player = at_first_menu()
-  player.press("{down.repeat(4)}\r")
-  expect player.sees("You rewrite rule 1") and player.sees("Hearts ♥ +3 → Hearts ♥ -3")
-  expect player.sees("-24 · · ·") and player.sees("You -10 -10")
-  expect player.sees("1 Hearts ♥ -3 wet ink")
-  player.wait(3s)
-  expect player.sees("Your lead.")
 }
 
 test "every legal rewrite can be reached, and does what its line says" {
@@ -252,252 +176,6 @@ test "each hand goes to its highest score, and the game to the highest total" {
   expect upsets > 0
 }
 
-fn worded(rule: Rule) -> Text { "{rule.subject()} {signed(rule.value)}" }
-
-// Words how each score moves between two sets of rules, as a sheet should.
-fn worded_shifts(board: Board, from: Rules, to: Rules) -> Text {
-  (before, after) = (counted_scores(board, from), counted_scores(board, to))
-  List
-    .filled_by(4, at => {
-      if after[at] == before[at] { "·" } else { signed(after[at] - before[at]) }
-    })
-    .join(" ")
-}
-
-// Returns the rules as they'd be if the player pressed Enter on the menu.
-fn Player.previewed_rules(self) -> Rules {
-  rules = @app.game.board().rules
-  rewrite = @app.selected_rewrite() else return rules
-  with_rule(rules, rewrite.slot, rewrite.rule)
-}
-
-fn Player.check_sidebar(self) {
-  board = @app.game.board()
-  for slot, rule in board.rules {
-    is_wet = board.amendments.last()?.slot == slot and board.amendments.size < 8
-    expect @sees("│ {slot + 1} {worded(rule)} {if is_wet { "wet ink │" } else { "│" }}")
-  }
-
-  (now, next) = (counted_scores(board, board.rules), counted_scores(board, @previewed_rules()))
-  for at, seat in Seat.all {
-    change = if next[at] == now[at] { "" } else { " → {signed(next[at])}" }
-    total = now[at] + @app.game.earlier_hands.sum(hand => hand[at])
-    expect @sees("│ {player_name(seat)} {signed(now[at])}{change} {signed(total)} │")
-  }
-
-  for suit in Suit.all {
-    takers = Rank.all.map(rank => {
-      won = board.tricks.first_where(trick => {
-        trick.plays.any(play => play.card == Card { suit, rank })
-      })
-
-      if won is some(trick) { player_name(trick.winner).first_bytes(1) } else { "·" }
-    })
-
-    expect @sees("│ {suit.symbol} {takers.join(" ")} │")
-  }
-}
-
-// Returns the plays that should be on the table, which is none while the menu covers them.
-fn Player.trick(self) -> List<Play> {
-  board = @app.game.board()
-  match (@app.stage(), board.turn(), board.tricks.last()) {
-    (:your_rewrite, _, _) => []
-    (_, :rewrite(_), some(finished)) => copy finished.plays[..]
-    else => board.current
-  }
-}
-
-// Only the player's hand and the trick are face up.
-fn Player.check_cards(self) {
-  visible = @app.game.your_sight().hand + @trick().map(play => play.card)
-  expect @screen.face_up_cards()
-    == Map.of(visible, card => (card, counted_worth(@previewed_rules(), card)))
-}
-
-// Each card lies on its player's side, and the highest of the suit led is lit, as is the selection.
-fn Player.check_trick(self) {
-  trick = @trick()
-  for play in trick {
-    (row, column) = @screen.place_of_card(play.card)
-    (middle_row, center) = (@screen.place_of("greedy").0, @screen.place_of("cautious").1)
-    expect match play.seat {
-      :west => column < center - 2
-      :east => column > center + 2
-      :north => row < middle_row and (column - center).abs() <= 2
-      :south => row > middle_row and (column - center).abs() <= 2
-    }
-  }
-
-  followers = trick.filter(play => play.card.suit == trick[0].card.suit)
-  best = followers.max_by(play => Int(play.card.rank))?.card
-  lit = @screen.runs
-    .flat_map(row => row)
-    .filter(run => run.style.background == Face.lit.paper)
-    .map(run => run.text)
-  for card in deck {
-    expect lit.has(card.label()) == (card == best or card == @app.selected_card())
-  }
-}
-
-// The line below the table says what the player has to do.
-fn Player.check_prompt(self) {
-  if @app.stage() == :your_rewrite { expect @sees("You rewrite one rule.") }
-  if @app.stage() != :your_play { return }
-  prompt = match @app.game.board().current.first()?.card.suit {
-    none => "Your lead."
-    some(led) if @app.game.your_sight().hand.any(card => card.suit == led) =>
-      "Your turn. Follow {led.name}"
-    some(led) => "You have no {led.name}"
-  }
-
-  expect @sees(prompt)
-}
-
-// The digit that's printed below a card or on a rule's tab is the key that chooses it.
-fn Player.check_digits(edit self) {
-  for card in @app.playable() {
-    (_, column) = @screen.place_of_card(card)
-    @press(@screen.area(top: @screen.place_of("▸ You").0 - 1, left: column, rows: 1, columns: 1)[0])
-    expect @app.selected_card() == card
-  }
-
-  if @app.stage() != :your_rewrite { return }
-  board = copy @app.game.board()
-  for slot, rule in board.rules {
-    if board.amendments.last()?.slot == slot { continue }
-    expect @sees("{slot + 1} {look.shorthand(rule)}")
-    @press("{slot + 1}")
-    expect @sees("Rewrite rule {slot + 1}: {worded(rule)}")
-  }
-}
-
-// Each seat shows its score, how many cards it has left, and the suits that it's failed to follow.
-fn Player.check_seats(self) {
-  if @app.stage() is :your_rewrite | :showing_rewrite { return }
-  board = @app.game.board()
-  points = counted_scores(board, board.rules)
-  tricks = board.tricks.map(trick => copy trick.plays[..]) + [board.current]
-  for seat in Seat.all {
-    plate = "{player_name(seat)} {signed(points[Int(seat)])}"
-    (row, column) = @screen.place_of(plate)
-    if seat == you { continue }
-    played = tricks.count(plays => plays.any(play => play.seat == seat))
-    expect @screen.text_around(row + 2, column) == "▊".repeat(8 - played)
-
-    missed = Suit.all.filter(suit => tricks.any(plays => {
-      plays.first()?.card.suit == suit
-        and plays.any(play => play.seat == seat and play.card.suit != suit)
-    }))
-
-    symbols = missed.map(suit => suit.symbol).join(" ")
-    expect @screen.text_around(row + 3, column)
-      == if missed.is_empty() { "" } else { "no {symbols}" }
-  }
-
-  if @app.stage() == :showing_trick and board.tricks.last() is some(trick) {
-    taker = if trick.winner == you { "You take" } else { "{player_name(trick.winner)} takes" }
-    prize = trick.plays.sum(play => counted_worth(board.rules, play.card))
-    expect @sees("{taker} the trick. It's worth {signed(prize)}, for now.")
-  }
-}
-
-// The menu lists each rewrite of this rule with its shifts, and marks the one that's selected.
-fn Player.check_menu(self, slot: Int) {
-  board = @app.game.board()
-  expect @sees("Rewrite rule {slot + 1}: {worded(board.rules[slot])}")
-  for rule in board.rules[slot].alternatives() {
-    marker = if @app.selected_rewrite() == Rewrite { slot, rule } { "▸ " } else { "" }
-    shifts = worded_shifts(board, board.rules, with_rule(board.rules, slot, rule))
-    expect @sees("│ {marker}{worded(rule)} {shifts} │")
-  }
-}
-
-fn Player.check_sheet(self) {
-  board = @app.game.board()
-  if @app.selected_rewrite() is some(selected) {
-    @check_menu(selected.slot)
-  } else if @app.stage() == :showing_rewrite and board.amendments.last() is some(latest) {
-    author = if latest.seat == you { "You rewrite" } else { "{player_name(latest.seat)} rewrites" }
-    expect @sees("{author} rule {latest.slot + 1}")
-    earlier = with_rule(board.rules, latest.slot, latest.before)
-    expect @sees("│ {worded(latest.before)} → {worded(board.rules[latest.slot])} │")
-    expect @sees("Scores move by {worded_shifts(board, earlier, board.rules)} │")
-  } else {
-    return
-  }
-
-  expect @sees("You Mags Otto Vex │")
-}
-
-// Enter makes the move that's selected, and nothing else happens to the rules.
-fn Player.check_enter(edit self) {
-  (card, rules) = (@app.selected_card(), @previewed_rules())
-  hand = @app.game.your_sight().hand
-  @press("\r")
-  expect @app.game.board().rules == rules
-  expect @app.game.your_sight().hand == hand.filter(held => held != card)
-}
-
-test "every screen of a game tells the truth, and opponents need no key to move" {
-  set_time_limit(120s)
-  seed: u64 = each(1, 2)
-  var player = Player(seed), rng = random.new(seed)
-  for _ in 0..4 {
-    // A hand has 40 moves and 16 pauses.
-    for _ in 0..56 {
-      is_your_turn = player.app.stage() is :your_play | :your_rewrite
-      if is_your_turn {
-        player.check_digits()
-        player.press(right.repeat(rng.below(8)) + down.repeat(rng.below(13)))
-      }
-
-      player.check_sidebar()
-      player.check_cards()
-      player.check_trick()
-      player.check_prompt()
-      player.check_seats()
-      player.check_sheet()
-      if is_your_turn { player.check_enter() } else { player.wait(3s) }
-    }
-
-    expect player.sees("Final tally")
-    player.check_sidebar()
-    player.press("n")
-  }
-}
-
-// The widths are on each side of every change in the cards' size.
-test "nothing covers a card or a seat, at any size" {
-  var player = Player()
-  player.play_to_tally()
-  player.press("n   ")  // Mags leads the second hand, so the table is as full as it gets.
-  columns = each(80, 94, 95, 110, 111, 126, 127, 200)
-  for rows in 24..=42 {
-    player.session.resize((columns, rows))
-    player.redraw()
-    expect player.screen.corner_counts() == [8 + 3; 4]
-    expect player.screen.text.count("▊") == 3 * 7
-    cards = player.app.game.your_sight().hand + player.trick().map(play => play.card)
-    expect cards.all(card => player.sees("│{card.label()}"))
-    expect Seat.all.all(seat => player.screen.text.count(" {player_name(seat)} 0 ") == 1)
-  }
-}
-
-test "a full trick, and then the longest menu, fit with the hand at any size" {
-  var player = Player(forced_trick_seed)
-  player.press("6\r   ")
-  columns = each(80, 94, 95, 110, 111, 126, 127, 200)
-  for (keys, boxes) in [("", 7 + 4), (" 4", 7 + 1)] {
-    player.press(keys)
-    for rows in 24..=42 {
-      player.session.resize((columns, rows))
-      player.redraw()
-      expect player.screen.corner_counts() == [boxes; 4]
-    }
-  }
-}
-
 test "all of the help fits on the smallest screen, and the game waits for it" {
   var player = Player()
   player.press("\r?")
@@ -596,20 +274,12 @@ fn following_hearts() -> Player {
   player
 }
 
-// Presses Enter, which has to leave the game and the screen as they were.
-fn Player.check_idle_enter(edit self) {
-  board = copy @app.game.board()
-  screen = @screen
-  @press("\r")
-  expect @app.game.board() == board and @screen == screen
-}
-
 test "Enter plays no other card after the digit of one that can't be played" {
   var player = following_hearts()
   player.press("1")
   expect player.screen.status_line() == "You can't play the Q♠. Follow hearts ♥."
   expect player.raised_cards().is_empty()
-  for _ in 0..2 { player.check_idle_enter() }
+  for _ in 0..2 { check_idle_enter(edit player) }
   expect player.app.game.your_sight().hand == cards_of("Q♠ 7♥ 10♥ 7♣ K♣ 8♦")
   expect player.app.stage() == :your_play
   player.press("3\r")
@@ -620,7 +290,7 @@ test "a digit beyond the last card is refused, and an arrow then starts from its
   var player = following_hearts()
   player.press("37")
   expect player.screen.status_line() == "You have no card 7."
-  player.check_idle_enter()
+  check_idle_enter(edit player)
   (arrow, raised) = each((right, "7♥"), (left, "10♥"))
   player.press(arrow)
   expect player.raised_cards() == cards_of(raised)
@@ -643,7 +313,7 @@ test "the latest reason is still there after the tally or the help" {
   for visit in ["tt", "??", "?\r"] {
     player.press(visit)
     expect player.screen.status_line() == "You can't play the 7♣. Follow hearts ♥."
-    player.check_idle_enter()
+    check_idle_enter(edit player)
   }
 }
 
@@ -658,7 +328,7 @@ test "Enter rewrites no other rule after the wet rule's digit, and nothing is pr
   expect player.screen.marked_line_count() == 0 and player.sees("│ You -1 -1 │")
   expect player.screen.face_up_cards()[card("A♥")] == 3
     and player.screen.face_up_cards()[card("A♦")] == 0
-  player.check_idle_enter()
+  check_idle_enter(edit player)
   player.press("{down}\r")
   expect player.sees("1 Hearts ♥ +2 wet ink")
 }
@@ -675,7 +345,7 @@ test "the first rule is refused too when it's wet, and another digit then select
   var player = real_game_at(seed: 7, hand: 1, moves: 9)
   expect player.sees("Rewrite rule 2") and player.sees("You -11 →")
   player.press("1")
-  player.check_idle_enter()
+  check_idle_enter(edit player)
   expect player.screen.status_line() == "Rule 1 is wet ink. Pick another."
   player.press("2\r")
   expect player.sees("2 Clubs ♣ +3 wet ink") and player.sees("│ You -7 -7 │")
@@ -812,16 +482,16 @@ fn Player.check_choice(self, model: Chooser) {
   expect @app.selected_card() == card and @app.selected_rewrite() == rewrite
   expect @raised_cards() == model.hand.filter(held => held == card)
   expect @screen.marked_line_count() == Int(rewrite is not none)
-  if model.is_rewriting() { @check_menu(model.shown_slot) }
-  @check_sidebar()
-  @check_cards()
-  @check_trick()
+  if model.is_rewriting() { check_menu(self, model.shown_slot) }
+  check_sidebar(self)
+  check_cards(self)
+  check_trick(self)
   match (model.reason, model.selected) {
     (some(reason), _) => { expect @screen.status_line() == reason }
     (_, some(move)) if model.is_hinted => {
       expect @screen.status_line() == "Hint: {advised(move)}."
     }
-    else => @check_prompt()
+    else => check_prompt(self)
   }
 }
 
@@ -1354,7 +1024,7 @@ test "a refusal is still there after the replay, and r does nothing in the tally
   player.press("1rr")
   expect player.screen.status_line() == "Rule 1 is wet ink. Pick another."
   expect player.screen.marked_line_count() == 0
-  player.check_idle_enter()
+  check_idle_enter(edit player)
   menu = player.screen
   for (key, title) in [("t", "Tally if the hand ended now"), ("?", "Winner Rewrites the Rules")] {
     player.press("{key}r")
@@ -1378,7 +1048,7 @@ test "r on your turn shows the card that you still hold, and always opens at the
   expect player.sees("Step 38 of 38")
   player.press(escape)
   player.press("\r")
-  expect player.trick().last() == Play { seat: you, card: card("A♦") }
+  expect trick_on_table(player).last() == Play { seat: you, card: card("A♦") }
 }
 
 // Stops in the pause after the first hand's last trick, which Vex takes.
@@ -1439,16 +1109,6 @@ test "looking back shows an opponent's card only once it's been played" {
   player.press("r6\r r{left}{left}")
   expect player.sees("Step 0 of 2")
   expect player.screen.replayed_hands() == [dealt, "Mags J♥{seven}", "Otto{eight}", "Vex{eight}"]
-}
-
-test "the table's line of keys always tells of r, and fits the smallest screen" {
-  var player = Player(forced_trick_seed)
-  player.press("6")  // This takes the trick, so the rewrite menu comes up too.
-  while player.app.stage() != :hand_over {
-    expect player.sees("t tally r replay ? help q quit")
-    player.move_on()
-    player.redraw()
-  }
 }
 
 test "looking back at every turn and pause shows the hand so far, and changes nothing" {
