@@ -3,6 +3,7 @@
 import extra/term_ui as ui
 import ../app { App }
 import ../board { Board }
+import ../cards { Card }
 import ../game { Game }
 import ../helpers { counted_scores }
 import ../opponent { Effort, full_effort }
@@ -45,6 +46,12 @@ pub fn Player.wait(edit self, time: Duration) {
 }
 
 pub fn Player.sees(self, words: Str) -> Bool { @screen.shows(words) }
+
+// Returns the cards that stand above the rest of the hand, on a table of the smallest size.
+pub fn Player.raised_cards(self) -> List<Card> {
+  label_row = if @app.stage() == :your_rewrite { 18 } else { 16 }
+  @app.game.your_sight().hand.filter(card => @screen.place_of_card(card).0 != label_row)
+}
 
 pub fn Player.hand_scores(self) -> List<Int> {
   counted_scores(@app.game.board(), @app.game.board().rules)
