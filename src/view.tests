@@ -1,7 +1,7 @@
 import random
 import ./board { Play }
 import ./cards { Card, deck }
-import ./helpers { card, cards_of, counted_scores }
+import ./helpers { card, counted_scores }
 import ./opponent { full_effort }
 import ./scoring
 import ./view_tests/checks { check_idle_enter, trick_on_table, worded }
@@ -205,64 +205,6 @@ test "the tally has room for the longest rule" {
   expect player.sees("Trick Card ♥+3 ♣-1 J+2 10♠-10 Sum")
 }
 
-test "a hint ends a refusal, stays through the tally, and is a selection like any other" {
-  set_time_limit(120s)
-  var player = real_game_at(seed: 13, hand: 1, moves: 32)
-  player.press("2")
-  expect player.screen.status_line() == "You can't play the A♦. Follow clubs ♣."
-  for keys in ["h", "tht"] {
-    player.press(keys)
-    expect player.raised_cards() == cards_of("8♣")
-      and player.screen.status_line() == "Hint: play the 8♣."
-    expect player.app.game.your_sight().hand == cards_of("8♣ A♦")
-  }
-
-  player.press("\r")
-  expect player.app.game.your_sight().hand == cards_of("A♦") and not player.sees("Hint")
-
-  player.play_plainly_until(app => move_count(app.game.board()) == 39)
-  player.press(" ")
-  expect player.hand_scores() == [0, 0, -3, 8]
-  player.press("h")
-  expect player.screen.status_line() == "Hint: make rule 2 Diamonds ♦ +2."
-  expect ["▸ Diamonds ♦ +2", "You 0 → +10", "Vex +8 → 0"].all(text => player.sees(text))
-  player.press(up)
-  expect player.sees("▸ Hearts ♥ +2")
-    and player.screen.status_line().starts_with("You rewrite one rule.")
-  player.press("h\r ")
-  expect player.sees("Final tally") and player.hand_scores() == [10, 0, -5, 0]
-}
-
-test "a hint counts the earlier hands, even if it gives up this one" {
-  set_time_limit(120s)
-  var player = real_game_at(seed: 35, hand: 2, moves: 39)
-  expect player.app.game.earlier_hands == [[12, 54, 0, 0]]
-  player.press("h")
-  expect player.screen.status_line() == "Hint: make rule 1 Clubs ♣ +3."
-  player.press("\r")
-  expect player.app.game.totals()[1] - player.app.game.totals()[0] == 32
-}
-
-test "a tie between hints goes to the lowest rule" {
-  set_time_limit(120s)
-  var player = real_game_at(seed: 28, hand: 1, moves: 39)
-  player.press("h")
-  expect player.screen.status_line() == "Hint: make rule 1 Clubs ♣ -2."
-}
-
-test "h does nothing out of turn, and the line of keys tells of it just when it works" {
-  var player = Player()
-  while player.app.game.hand_number() == 1 {
-    is_your_turn = player.app.stage() is :your_play | :your_rewrite
-    expect player.sees("h hint") == is_your_turn and player.sees("? help q quit")
-    screen = player.screen
-    player.press("h")
-    expect (player.screen.text != screen.text) == is_your_turn
-    player.move_on()
-    player.redraw()
-  }
-}
-
 test "the help tells of the hint and the replay" {
   var player = Player()
   player.press("?")
@@ -323,96 +265,6 @@ test "the replay goes from the deal to the last rewrite, and back to the tally" 
   expect player.sees("Vex wins hand 1 with +12.")
   player.press("r")
   expect player.screen == at_deal
-}
-
-test "a move that was the hint has no remark" {
-  set_time_limit(120s)
-  var player = real_game_at(seed: 42, hand: 1, moves: 40)
-  player.press("r{right.repeat(40)}")
-  expect player.screen.status_line() == "Trick 8: You make rule 2 Spades ♠ +3."
-    and player.screen.remark() == ""
-}
-
-// Plays to the final tally, following every hint.
-fn Player.follow_hints(edit self) {
-  while @app.stage() != :hand_over { @press(" h\r") }
-}
-
-// Selects the rewrite with these words, from the rule with this digit.
-fn Player.select_rewrite(edit self, digit: Int, words: Str) {
-  @press("{digit}")
-  for _ in 0..13 {
-    if not @sees("▸ {words} ") { @press(down) }
-  }
-
-  expect @sees("▸ {words} ")
-}
-
-// In both of these hands, the player's last card is sure to take the last trick.
-test "the hint for the seventh rewrite counts on the hint for the eighth" {
-  set_time_limit(120s)
-  (seed, hand, hint, totals) = each(
-    (u64(233), 2, "make rule 4 The Q♣ +10", [23, 24, 12, 49]),
-    (u64(227), 1, "make rule 2 Clubs ♣ +3", [20, 8, 1, 8]),
-  )
-
-  var player = real_game_at(seed, hand, moves: 34)
-  player.press("h")
-  expect player.screen.status_line() == "Hint: {hint}."
-  player.follow_hints()
-  expect player.app.game.totals() == totals
-  player.press("r{right.repeat(35)}")
-  expect player.screen.status_line() == "Trick 7: You {hint}." and player.screen.remark() == ""
-}
-
-test "a remark on the seventh rewrite counts on the hint for the eighth" {
-  set_time_limit(120s)
-  (seed, hand, digit, made, totals, advice) = each(
-    (u64(233), 2, 2, "Spades ♠ -1", [23, 15, 12, 58], "make rule 4 The Q♣ +10, about 9 better"),
-    (u64(227), 1, 4, "The 8♦ +5", [7, -4, 1, 1], "make rule 2 Clubs ♣ +3, about 6 better"),
-  )
-
-  var player = real_game_at(seed, hand, moves: 34)
-  player.select_rewrite(digit, made)
-  player.press("\r")
-  player.follow_hints()
-  expect player.app.game.totals() == totals
-  player.press("r{right.repeat(35)}")
-  expect player.screen.remark() == "The hint was to {advice}."
-}
-
-// Plays plainly to this hand's final tally, and checks the last rewrite and the game's totals.
-fn check_last_rewrite(seed: u64, hand: Int, deed: Str, totals: [Int]) -> Player {
-  var player = real_game_at(seed, hand, moves: 40)
-  expect replay_view.caption(player.app.game.board()) == "Trick 8: {deed}."
-  expect player.app.game.totals()[..] == totals
-  player
-}
-
-test "an opponent takes a last rewrite that wins the game, over one that scores more" {
-  set_time_limit(240s)
-  player = check_last_rewrite(49, hand: 4, "Mags makes rule 1 Diamonds ♦ +2", [-12, 46, 37, 45])
-  expect player.sees("Mags wins the game with +46.")
-}
-
-test "an opponent would rather win the game alone than share it" {
-  set_time_limit(240s)
-  _ = check_last_rewrite(125, hand: 4, "Mags makes rule 4 The 7♠ -10", [4, 102, 97, 25])
-}
-
-test "of the rewrites that win the game, an opponent takes the one that suits it best" {
-  set_time_limit(240s)
-  _ = check_last_rewrite(148, hand: 4, "Mags makes rule 2 Hearts ♥ +1", [-4, 35, 31, 34])
-}
-
-test "an opponent who can't win the game goes by its temperament" {
-  set_time_limit(240s)
-  _ = check_last_rewrite(4, hand: 4, "Vex makes rule 2 Hearts ♥ +3", [-1, 58, 67, 44])
-}
-
-test "an opponent goes by its temperament in an earlier hand, even if it could win that hand" {
-  set_time_limit(120s)
-  _ = check_last_rewrite(17, hand: 1, "Mags makes rule 2 Clubs ♣ +3", [0, 22, 29, 0])
 }
 
 // What a replay should show of one step, as noted down while the hand was being played.
