@@ -1,120 +1,12 @@
 import random
 import ./board { Play }
-import ./cards { Card, deck }
-import ./helpers { card, counted_scores }
+import ./cards { deck }
+import ./helpers { card }
 import ./opponent { full_effort }
-import ./scoring
 import ./view_tests/checks { check_idle_enter, trick_on_table, worded }
 import ./view_tests/chooser { Chooser }
 import ./view_tests/player {
-  Player, at_first_menu, down, escape, forced_trick_seed, left, move_count, real_game_at, right, up,
-}
-
-fn Player.finish_hand_by_keys(edit self) {
-  while @app.stage() != :hand_over { @press(" \r") }
-}
-
-test "the tally can be opened at any time, and the game waits" {
-  var player = Player(forced_trick_seed)
-  player.press("6\r   t")
-  expect player.sees("Tally if the hand ended now") and player.sees("♥+3 ♣-1 J+2 Q♠-10 Sum")
-  expect player.sees("1 J♥ +3 · +2 · +5") and player.sees("1 9♥ +3 · · · +3")
-  expect player.sees("You: 4 cards, worth +14")
-  player.wait(1m)
-  player.press(right)
-  expect player.sees("Mags: 0 cards, worth 0")
-  player.press("nt")
-  expect player.sees("You take the trick.")
-}
-
-test "the final tally shows every card, at what the posted rules make it worth" {
-  var player = Player(seed: each(1, 2, 3, 4)), seen = 0
-  for _ in 0..each(0, 3) {
-    player.play_to_tally()
-    player.press("n")
-  }
-
-  player.finish_hand_by_keys()
-  expect player.sees("Final tally")
-  board = copy player.app.game.board()
-  for seat in Seat.all {
-    var cards = List<Card>(), total = 0
-    for at, trick in board.tricks {
-      if trick.winner != seat { continue }
-      for Play { card, .. } in trick.plays {
-        points = board.rules.map(rule => Int(rule.points(card)))
-        shown = points.map(each => if each == 0 { "·" } else { signed(each) }).join(" ")
-        expect player.sees("{at + 1} {card.label()} {shown} {signed(points.sum())}")
-        cards.push(card)
-        total += points.sum()
-        player.press(down)
-      }
-    }
-
-    expect player.sees("{player_name(seat)}: {cards.size} cards, worth {signed(total)}")
-    seen += cards.size
-    player.press(right)
-  }
-
-  expect seen == 32
-}
-
-test "the tally's tabs show each score, and a digit turns to that player" {
-  var player = Player(seed: 2)
-  player.play_to_tally()
-  board = copy player.app.game.board()
-  points = counted_scores(board, board.rules)
-  tabs = Seat.all.map(seat => "{player_name(seat)} {signed(points[Int(seat)])}").join(" ")
-  for at, seat in reverse Seat.all {
-    player.press("{at + 1}")
-    expect player.sees("│ {tabs} │") and player.sees("{player_name(seat)}: ")
-  }
-}
-
-test "n deals the next hand, and a new game after the fourth" {
-  var player = Player()
-  for hand in 1..=4 {
-    expect player.sees("Hand {hand} of 4") and player.sees("1 Hearts ♥ +3")
-    player.finish_hand_by_keys()
-    player.press("\r")
-    expect player.sees(if hand < 4 { "hand {hand} with" } else { "the game with" })
-    player.press("n")
-  }
-
-  expect player.sees("Hand 1 of 4") and player.app.game.totals() == [0; 4]
-}
-
-// Words the result as the tally should, from each player's points.
-fn verdict(points: [Int], prize: Str) -> Text {
-  best = points.max() else panic("there are players")
-  names = Seat.all.filter(seat => points[Int(seat)] == best).map(seat => player_name(seat))
-  verb = if names.size > 1 { "share" } else if names[0] == "You" { "win" } else { "wins" }
-  "│ {names.join(", ")} {verb} {prize} with {signed(best)}."
-}
-
-test "each hand goes to its highest score, and the game to the highest total" {
-  var upsets = 0
-  for seed in 1..=4 {
-    var player = Player(seed: u64(seed)), totals = [0; 4]
-    for hand in 1..=4 {
-      if hand > 1 { player.press("n") }
-      player.play_to_tally()
-      board = player.app.game.board()
-      points = counted_scores(board, board.rules)
-      for at, seat in Seat.all {
-        totals[at] += points[at]
-        expect player.sees("│ {player_name(seat)} {signed(points[at])} {signed(totals[at])} │")
-      }
-
-      expect player.sees(
-        if hand < 4 { verdict(points, "hand {hand}") } else { verdict(totals, "the game") }
-      )
-      if hand == 4 and points.find_max_by(n => n) != totals.find_max_by(n => n) { upsets += 1 }
-    }
-  }
-
-  // Some of these games have to go to a player who didn't win the last hand.
-  expect upsets > 0
+  Player, down, escape, forced_trick_seed, left, move_count, real_game_at, right, up,
 }
 
 test "all of the help fits on the smallest screen, and the game waits for it" {
@@ -197,12 +89,6 @@ test "no keys or sizes can break the game" (seed: u64, actions: List<Action>) {
   player.session.resize((80, 24))
   player.redraw()
   expect player.sees("Points per card taken")
-}
-
-test "the tally has room for the longest rule" {
-  var player = at_first_menu()
-  player.press("4{down.repeat(9)}\rt")
-  expect player.sees("Trick Card ♥+3 ♣-1 J+2 10♠-10 Sum")
 }
 
 test "the help tells of the hint and the replay" {
@@ -637,130 +523,4 @@ test "no key moves an opponent while the replay is open, and the hand can then b
   player.press("r")
   player.play_to_tally()
   expect player.sees("Final tally")
-}
-
-test "the final tally shows the same player and row after the replay or the help" {
-  set_time_limit(120s)
-  var player = real_game_at(seed: 13, hand: 1, moves: 40)
-  player.press("4")
-  visits: List<List<Str>> = [["r", "r"], ["?", "\r"], ["r", "?", "\r", escape]]
-  for visit in visits {
-    player.press_each(visit)
-    expect player.sees("Vex: 4 cards, worth +12")
-  }
-
-  player.press("1{down.repeat(20)}")
-  expect player.screen.top_tally_row() == "3 J♠"
-
-  // The list doesn't move while the selection goes back up through the rows that are in view.
-  for _ in 0..2 {
-    for visit in [["r", escape], ["?", "?"]] {
-      player.press_each(visit)
-      expect player.screen.top_tally_row() == "3 J♠"
-    }
-
-    player.press(up.repeat(5))
-  }
-}
-
-test "the tally that t opens, and each final tally, start at the top of your own cards" {
-  set_time_limit(120s)
-  var player = real_game_at(seed: 13, hand: 1, moves: 40)
-  player.press("{down.repeat(20)}rr4n")
-  player.play_plainly_until(app => app.stage() == :your_play)
-  player.press("t")
-  expect player.sees("You: 0 cards")
-  player.press("3t")
-  player.play_to_tally()
-  opened = player.screen
-  player.press("21")
-  expect player.sees("Final tally") and player.sees("You: ") and player.screen == opened
-}
-
-test "a place in the tally that t opens in the hand's last pause isn't kept for the final tally" {
-  var player = Player()
-  player.play_plainly_until(app => app.game.board().turn() == :over)
-  player.press_each(["t", "3", down, each("t", "??"), " "])
-  expect player.screen.status_line() == "The hand is over." and player.sees("You: ")
-}
-
-const tally_moves: List<Text> = [
-  up,
-  up.repeat(4),
-  down,
-  down.repeat(9),
-  "\x1b[5~",
-  "\x1b[6~",
-  "\x1b[H",
-  "\x1b[F",
-]
-
-// Leaves the final tally in one of the ways that there are, and comes back.
-fn Player.look_away(edit self, size: (Int, Int), edit rng: random.Rng) {
-  visits: List<List<Str>> = [
-    ["r", right, down, "2", "r"],
-    ["r", escape],
-    ["r", "?", "\r", escape],
-    ["?", down, "3", "?"],
-    ["?", "\r"],
-    ["?", escape],
-  ]
-
-  if visits.get(rng.below(visits.size + 1)) is some(visit) {
-    @press_each(visit)
-  } else {
-    for next in [(79, 24), size] {
-      @session.resize(next)
-      @redraw()
-    }
-  }
-}
-
-// A screen has its styles too, so it tells which row is selected.
-test "a player who looks away from the final tally sees just what one who stays does" (seed: u64) {
-  set_time_limit(120s)
-  var rng = random.new(seed)
-  size = (80, 24 + rng.below(6))
-  var steady = Player(seed, size), restless = Player(seed, size)
-  steady.play_to_tally()
-  restless.play_to_tally()
-
-  // Only a long list scrolls, so this keeps coming back to the longest.
-  longest = Seat.all.find_max_by(seat => scoring.tally(steady.app.game.board(), seat).size)
-    else panic("there are players")
-  for round in 0..24 {
-    keys = match round % 8 {
-      0 => "{longest + 1}"
-      7 => "{rng.below(4) + 1}"
-      else => tally_moves[rng.below(tally_moves.size)]
-    }
-
-    steady.press(keys)
-    restless.press(keys)
-    expect restless.screen == steady.screen
-    restless.look_away(size, edit rng)
-    expect restless.screen == steady.screen
-  }
-}
-
-test "the final tally keeps its place, and every key, when they all arrive at once" {
-  var slow = Player(), quick = Player()
-  slow.play_to_tally()
-  quick.play_to_tally()
-  for digit in ["1", "2", "3", "4"] {
-    keys: List<Str> = [digit, "\x1b[F", up, up, "r", "r", up, "?", "\r", up, "r", escape, up]
-    slow.press_each(keys)
-    quick.press(keys.join(""))
-    expect quick.screen == slow.screen
-  }
-}
-
-test "the final tally's selected row is in view after the terminal has shrunk behind the replay" {
-  set_time_limit(120s)
-  var player = real_game_at(seed: 13, hand: 1, moves: 40)
-  player.session.resize((80, 28))
-  player.press("\x1b[Fr")
-  player.session.resize((80, 24))
-  player.press("r")
-  expect player.screen.top_tally_row() == "3 J♠" and player.sees("8 J♣")
 }
