@@ -81,6 +81,16 @@ fn screen_after(seed: Int, keys: [Str], gap: Duration = 1m) -> Text {
   pane.frame(0).text()
 }
 
+test "a terminal that has shrunk too far is told so, and q still quits" {
+  run_as_written()
+  Terminal.after(90s, 79, 24)
+  Signals.after(90s, :winch)
+  screen = screen_after(1, ["\r", "\r"])
+  expect screen.words().list().join(" ")
+    == "The table needs 80 columns and 24 rows, and this terminal has 79 and 24. "
+      + "Enlarge it to carry on, or press q to quit."
+}
+
 test "Esc and Enter together leave the replay, and play the card" {
   run_as_written()
   set_time_limit(120s)

@@ -1,5 +1,5 @@
 // Tests of the view as a whole. Each feature's tests are in view_tests/.
-import ./view_tests/player { Player, down, left, right, up }
+import ./view_tests/player { Player, at_first_menu, down, left, right, up }
 
 test "all of the help fits on the smallest screen, and the game waits for it" {
   var player = Player()
@@ -15,6 +15,17 @@ test "the help tells of the hint and the replay" {
   player.press("?")
   expect player.sees("Press h on your turn for a hint") and player.sees("press r to replay it")
   expect player.sees("During a") and player.sees("None of them can see your cards.")
+}
+
+test "hearts and diamonds are red in the replay, the tally and the sidebar" {
+  var player = at_first_menu()
+  player.press("r")
+  expect ["8♥", "10♥", "Q♥", "A♥"].all(label => player.screen.color_of(label) == :red)
+  expect ["J♠", "Q♠", "10♣"].all(label => player.screen.color_of(label) == :usual)
+  player.press("rt")
+  expect player.screen.color_of("J♥") == :red
+  expect ["│ ♥", "│ ♦"].all(row => player.screen.color_of(row) == :red)
+  expect ["│ ♠", "│ ♣"].all(row => player.screen.color_of(row) == :usual)
 }
 
 test "the game waits while the terminal is too small" {

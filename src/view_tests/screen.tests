@@ -1,6 +1,6 @@
 // Reads a screen as a player would. The rows and columns here are those of a terminal that's 80
 // columns wide, and for the cards and the panels, 24 rows high.
-import extra/tui { Frame, Run }
+import extra/tui { Color, Frame, Run }
 import ../cards { Card, deck }
 
 // The runs have the styles too, so two screens are equal only if their colors and highlights are.
@@ -35,7 +35,15 @@ pub fn Screen.place_of(self, word: Str) -> (Int, Int) {
   panic("{word} isn't on the screen")
 }
 
+// Returns the color of the last character of the first `word` on the screen.
+pub fn Screen.color_of(self, word: Str) -> Color {
+  (row, middle) = @place_of(word)
+  colors = @runs[row].flat_map(run => List.filled(run.text.char_count(), run.style.color))
+  colors[middle + (word.char_count() - 1) / 2]
+}
+
 pub fn Screen.status_line(self) -> Text { @text.lines().last_items(2)[0].trim() }
+pub fn Screen.line_of_keys(self) -> Text { single_spaced(@text.lines().last_items(1)[0]) }
 
 // The sidebar reaches down to the status line, however tall the screen is.
 pub fn Screen.sidebar(self) -> List<Text> {
@@ -88,6 +96,9 @@ fn Screen.panel_rows(self) -> List<Text> {
 
 // Returns the trick and the card of the first row that the final tally has in view, as in "3 J♠".
 pub fn Screen.top_tally_row(self) -> Text { @panel_rows()[4].words().list()[..2].join(" ") }
+
+// Returns the last row that the final tally has room for, without the scroll bar beside it.
+pub fn Screen.bottom_tally_line(self) -> Text { @panel_rows()[17].trim_suffix("┃") }
 
 pub fn Screen.replayed_hands(self) -> List<Text> { @panel_rows()[1..5] }
 

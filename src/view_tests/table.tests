@@ -7,7 +7,7 @@ import ./checks {
   check_cards, check_digits, check_enter, check_prompt, check_seats, check_sheet, check_sidebar,
   check_trick, trick_on_table,
 }
-import ./player { Player, at_first_menu, down, forced_trick_seed, left, right, up }
+import ./player { Player, at_first_menu, down, forced_trick_seed, left, real_game_at, right, up }
 
 test "the table shows the opponents, and your cards with their worth" {
   player = Player(size: each((80, 24), (120, 40), (200, 60)))
@@ -51,6 +51,15 @@ test "opponents play by themselves, and the finished trick stays in view for a m
   expect player.sees("the trick. It's worth") and player.sees("no ♥")
   player.wait(1400ms)
   expect player.app.stage() != :showing_trick
+}
+
+test "you may play any card if you can't follow, and an opponent's seat is marked as it rewrites" {
+  set_time_limit(120s)
+  var player = real_game_at(seed: 2, hand: 1, moves: 38)
+  expect player.screen.status_line() == "You have no hearts ♥, so play any card."
+  player.press("\r ")
+  expect player.screen.status_line() == "Vex is eyeing the rules…" and player.sees("▸ Vex +9 ◂")
+  expect player.screen.line_of_keys().contains("Space hurry")
 }
 
 test "the preview lists each rewrite of a rule with its effect on everyone" {

@@ -3,10 +3,12 @@ import random
 import ../board { Play }
 import ../cards { Card, Seat }
 import ../game { player_name }
-import ../helpers { counted_scores }
+import ../helpers { cards_of, counted_scores }
 import ../look { signed }
 import ../scoring
-import ./player { Player, at_first_menu, down, escape, forced_trick_seed, real_game_at, right, up }
+import ./player {
+  Player, at_first_menu, down, escape, forced_trick_seed, left, real_game_at, right, up,
+}
 
 fn Player.finish_hand_by_keys(edit self) {
   while @app.stage() != :hand_over { @press(" \r") }
@@ -65,6 +67,30 @@ test "the tally can be opened at any time, and the game waits" {
   expect player.sees("You take the trick.")
 }
 
+test "the tally pauses the rewrite menu, its arrows go around the table, and Esc goes back" {
+  var player = at_first_menu()
+  player.press("t")
+  expect player.screen.status_line() == "The game is paused."
+  expect player.screen.line_of_keys().contains("t back")
+  player.press(left)
+  expect player.sees("Vex: 0 cards, worth 0")
+  player.press(right)
+  expect player.sees("You: 4 cards, worth +14")
+  player.press(escape)
+  expect player.sees("Rewrite rule 1") and player.sees("▸ Hearts ♥ +2")
+}
+
+test "the help that's opened from the tally goes back to the table" {
+  var player = at_first_menu()
+  menu = player.screen
+  player.press("t3?")
+  expect player.screen.line_of_keys().contains("Enter to the table")
+  player.press("\r")
+  expect player.screen == menu
+  player.press("t")
+  expect player.sees("You: 4 cards, worth +14")
+}
+
 test "the tally has room for the longest rule" {
   var player = at_first_menu()
   player.press("4{down.repeat(9)}\rt")
@@ -115,6 +141,16 @@ test "the final tally shows every card, at what the posted rules make it worth" 
   expect seen == 32
 }
 
+test "End reaches the last row of a tally that has all 32 cards" {
+  set_time_limit(120s)
+  var player = real_game_at(seed: 2128600, hand: 1, moves: 40)
+  expect player.sees("You win hand 1 with +38.") and player.sees("You: 32 cards, worth +38")
+  player.press("\x1b[F")
+  expect player.screen.top_tally_row() == "5 K♥"
+  last = player.screen.bottom_tally_line()
+  expect last.starts_with("8 J♣ ") and last.ends_with(" +4")
+}
+
 test "each hand goes to its highest score, and the game to the highest total" {
   var upsets = 0
   for seed in 1..=4 {
@@ -151,6 +187,25 @@ test "n deals the next hand, and a new game after the fourth" {
   }
 
   expect player.sees("Hand 1 of 4") and player.app.game.totals() == [0; 4]
+}
+
+test "nothing closes the game's last tally, and a new game keeps nothing of the old one" {
+  set_time_limit(240s)
+  var player = real_game_at(seed: 49, hand: 4, moves: 40)
+  expect player.screen.status_line() == "The game is over."
+  expect player.screen.line_of_keys().contains("n new game")
+  tally = player.screen
+  for key in ["t", escape] {
+    player.press(key)
+    expect player.screen == tally
+  }
+
+  player.press("3r{right.repeat(5)}rn")
+  expect player.sees("Hand 1 of 4")
+  expect Seat.all.all(seat => player.sees("│ {player_name(seat)} 0 0 │"))
+  expect player.screen.face_up_cards().keys() == cards_of("9♠ J♠ 8♥ 10♥ K♥ 9♣ J♣ Q♦")
+  player.press("r")
+  expect player.sees("Step 0 of 0")
 }
 
 test "the tally that t opens, and each final tally, start at the top of your own cards" {
