@@ -2,6 +2,7 @@
 import ./board { dry_rule_has_a_rewrite, some_rewrite_is_on_menu }
 import ./cards { Card, Seat }
 import ./deal { Move, is_legal }
+import ./direction { Direction, neighbor }
 import ./game { Game, you }
 import ./opponent { Effort }
 import ./replay { Replay, Step }
@@ -66,7 +67,7 @@ pub type App {
   }
 
   // Only the player moves their place in the final tally, until they deal again.
-  claim every method except [inspect, step_tally, scroll_tally, deal_again] {
+  claim every method except [inspect, cycle_tally, scroll_tally, deal_again] {
     if (old self).stage() == :hand_over { @tally_place() == (old self).tally_place() }
   }
 
@@ -74,10 +75,10 @@ pub type App {
   // `after_move` starts the next turn, so a method that calls it has to keep this rule for it.
   claim every method except [
     choose_card,
-    step_card,
+    cycle_card,
     choose_rule,
-    step_rule,
-    step_rewrite,
+    cycle_rule,
+    cycle_rewrite,
     choose_hint,
     after_move,
   ] {
@@ -139,7 +140,9 @@ pub fn App.inspect(edit self, seat: Seat) {
 
 pub fn App.scroll_tally(edit self, row: Size, top: Size) { (@tally_row, @tally_top) = (row, top) }
 
-pub fn App.step_tally(edit self, step: Int) { @inspect(neighbor(Seat.all, @tally_seat, step)) }
+pub fn App.cycle_tally(edit self, direction: Direction) {
+  @inspect(neighbor(Seat.all, @tally_seat, direction))
+}
 
 pub fn App.has_step_to_prepare(self) -> Bool { @steps.size <= @game.move_count() }
 
@@ -168,16 +171,16 @@ pub fn App.close_replay(edit self) {
   @replay = none
 }
 
-pub fn App.step_replay(edit self, goes_back: Bool) {
+pub fn App.step_replay(edit self, direction: Direction) {
   claim is_same_table(self, old self)
 
-  if edit @replay is some(replay) { replay.turn(goes_back) }
+  if edit @replay is some(replay) { replay.go(direction) }
 }
 
-pub fn App.seek_remark(edit self, goes_back: Bool) {
+pub fn App.seek_remark(edit self, direction: Direction) {
   claim is_same_table(self, old self)
 
-  if edit @replay is some(replay) { replay.seek_remark(goes_back) }
+  if edit @replay is some(replay) { replay.seek_remark(direction) }
 }
 
 // Deals the next hand, or the first of a new game.
@@ -285,9 +288,9 @@ pub fn App.choose_card(edit self, position: Int) {
   }
 }
 
-pub fn App.step_card(edit self, step: Int) {
+pub fn App.cycle_card(edit self, direction: Direction) {
   if @stage() != :your_play { return }
-  @choice = :card(neighbor(@playable(), @selected_card(), step))
+  @choice = :card(neighbor(@playable(), @selected_card(), direction))
 }
 
 pub fn App.play_selected(edit self) {
@@ -346,18 +349,18 @@ pub fn App.choose_rule(edit self, slot: Slot) {
   }
 }
 
-pub fn App.step_rule(edit self, step: Int) {
+pub fn App.cycle_rule(edit self, direction: Direction) {
   shown = @shown_slot() else return
   var slots = @rewrites().map(rewrite => rewrite.slot)
   slots.dedup()
-  @choose_rule(neighbor(slots, shown, step))
+  @choose_rule(neighbor(slots, shown, direction))
 }
 
 // Moves through the rewrites of the rule that's shown.
-pub fn App.step_rewrite(edit self, step: Int) {
+pub fn App.cycle_rewrite(edit self, direction: Direction) {
   shown = @shown_slot() else return
   lines = @rewrites().filter(rewrite => rewrite.slot == shown)
-  @choice = :rewrite(neighbor(lines, @selected_rewrite(), step))
+  @choice = :rewrite(neighbor(lines, @selected_rewrite(), direction))
 }
 
 pub fn App.make_selected_rewrite(edit self) {
@@ -371,15 +374,4 @@ pub fn App.make_selected_rewrite(edit self) {
   rewrite = @selected_rewrite() else return
   if not @game.make_your_move(:rewrite(rewrite)) { panic("only a legal rewrite can be selected") }
   @after_move()
-}
-
-// Returns the choice that's `step` places from `current`, going around at the ends. If there's
-// no current one, a step forward reaches the first, and a step back the last.
-fn neighbor<T: Equal + Copy>(choices: [T], current: T?, step: Int) -> T {
-  at = match current {
-    some(choice) => choices.find(choice) else panic("the current choice is on offer")
-    none => if step > 0 { -1 } else { choices.size }
-  }
-
-  choices[(at + step).floor_mod(choices.size)]
 }

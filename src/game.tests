@@ -236,7 +236,7 @@ test "each hand's replay has every position, move and hint as they were at the t
         }
 
       if replay.step().remark is some(remark) { expect remark.hint == positions[at - 1].hint(1) }
-      replay.turn(goes_back: false)
+      replay.go(:forward)
     }
 
     if game.is_over() { game.start_again() } else { game.deal_next_hand() }
@@ -262,6 +262,6 @@ test "a replay during a hand has all of your cards, and of the others' just thos
       expect replay.hidden_count(seat) == secret.size
     }
 
-    replay.turn(goes_back: false)
+    replay.go(:forward)
   }
 }

@@ -4,6 +4,7 @@ import ./board { Board, Play, all_plays, plays_are_in_tricks }
 import ./cards { Card, Seat, deck, deck_has_each_card_once }
 import ./coach { Remark, remark_on }
 import ./deal { Deal, Move, Sight }
+import ./direction { Direction }
 import ./opponent { Effort }
 import ./rules { Rewrite }
 import ./scoring { Scores }
@@ -132,14 +133,14 @@ pub fn replayed_hands_are_true(
 }
 
 // Goes to the next step or the previous one, if there is one.
-pub fn Replay.turn(edit self, goes_back: Bool) {
-  to = if goes_back { @at - 1 } else { @at + 1 }
+pub fn Replay.go(edit self, direction: Direction) {
+  to = if direction == :back { @at - 1 } else { @at + 1 }
   if 0 <= to < @steps.size { @at = to }
 }
 
 // Goes to the next step that has a remark or the previous one, if there is one.
-pub fn Replay.seek_remark(edit self, goes_back: Bool) {
-  if goes_back {
+pub fn Replay.seek_remark(edit self, direction: Direction) {
+  if direction == :back {
     @at = @steps[..@at].find_last_where(step => step.remark is not none) else return
   } else {
     @at += 1 + (@steps[@at + 1..].find_where(step => step.remark is not none) else return)

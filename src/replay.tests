@@ -11,9 +11,10 @@ fn replay_at(at: Size, remarked: [Int]) -> Replay {
 }
 
 test "a turn goes one step, and stays put at each end" {
-  (from, goes_back, to) = each((0, true, 0), (0, false, 1), (3, true, 2), (6, false, 6))
+  (from, direction, to) =
+    each((0, Direction.back, 0), (0, :forward, 1), (3, :back, 2), (6, :forward, 6))
   var replay = replay_at(from, [])
-  replay.turn(goes_back)
+  replay.go(direction)
   expect replay.at == to
 }
 
@@ -24,8 +25,8 @@ test "seeking goes to the nearest remark that way, or stays put" {
     ([6], [0, 1, 2, 3, 4, 5, 6], [6, 6, 6, 6, 6, 6, 6]),
   )
 
-  (from, goes_back) = (each(0..7), each(true, false))
+  (from, direction) = (each(0..7), each(Direction.all))
   var replay = replay_at(from, remarked)
-  replay.seek_remark(goes_back)
-  expect replay.at == if goes_back { backward[from] } else { forward[from] }
+  replay.seek_remark(direction)
+  expect replay.at == if direction == :back { backward[from] } else { forward[from] }
 }

@@ -88,8 +88,8 @@ fn table_keys(edit app: App) {
 }
 
 fn card_keys(edit app: App) {
-  if ui.is_pressed(:left) { app.step_card(-1) }
-  if ui.is_pressed(:right) { app.step_card(1) }
+  if ui.is_pressed(:left) { app.cycle_card(:back) }
+  if ui.is_pressed(:right) { app.cycle_card(:forward) }
   for position, digit in "12345678".char_list() {
     if ui.is_pressed(:char(digit)) { app.choose_card(position) }
   }
@@ -98,21 +98,21 @@ fn card_keys(edit app: App) {
 }
 
 fn rewrite_keys(edit app: App) {
-  if ui.is_pressed(:left) { app.step_rule(-1) }
-  if ui.is_pressed(:right) { app.step_rule(1) }
+  if ui.is_pressed(:left) { app.cycle_rule(:back) }
+  if ui.is_pressed(:right) { app.cycle_rule(:forward) }
   for slot, digit in "1234".char_list() {
     if ui.is_pressed(:char(digit)) { app.choose_rule(slot) }
   }
 
-  if ui.is_pressed(:up) { app.step_rewrite(-1) }
-  if ui.is_pressed(:down) { app.step_rewrite(1) }
+  if ui.is_pressed(:up) { app.cycle_rewrite(:back) }
+  if ui.is_pressed(:down) { app.cycle_rewrite(:forward) }
   if ui.is_pressed(:enter) { app.make_selected_rewrite() }
 }
 
 // Dealing again isn't on Enter, so that one press too many can't sweep the tally away.
 fn tally_keys(edit app: App) {
-  if ui.is_pressed(:left) { app.step_tally(-1) }
-  if ui.is_pressed(:right) { app.step_tally(1) }
+  if ui.is_pressed(:left) { app.cycle_tally(:back) }
+  if ui.is_pressed(:right) { app.cycle_tally(:forward) }
   for at, digit in "1234".char_list() {
     if ui.is_pressed(:char(digit)) { app.inspect(Seat.all[at]) }
   }
@@ -126,10 +126,10 @@ fn tally_keys(edit app: App) {
 }
 
 fn replay_keys(edit app: App) {
-  if ui.is_pressed(:left) { app.step_replay(goes_back: true) }
-  if ui.is_pressed(:right) { app.step_replay(goes_back: false) }
-  if ui.is_pressed(:up) { app.seek_remark(goes_back: true) }
-  if ui.is_pressed(:down) { app.seek_remark(goes_back: false) }
+  if ui.is_pressed(:left) { app.step_replay(:back) }
+  if ui.is_pressed(:right) { app.step_replay(:forward) }
+  if ui.is_pressed(:up) { app.seek_remark(:back) }
+  if ui.is_pressed(:down) { app.seek_remark(:forward) }
   if ui.is_pressed(:char('r')) or ui.is_pressed(:escape) { app.close_replay() }
 }
 

@@ -96,7 +96,7 @@ type Action = key(u8) | hurry | enter | finish_hand | wait | resize(u8, u8)
 fn Player.leave_replay_and_refusal(edit self) {
   @app.close_replay()
   if @app.refusal() is none { return }
-  if @app.stage() == :your_play { @app.step_card(1) } else { @app.step_rewrite(1) }
+  if @app.stage() == :your_play { @app.cycle_card(:forward) } else { @app.cycle_rewrite(:forward) }
 }
 
 test "no keys or sizes can break the game" (seed: u64, actions: List<Action>) {
