@@ -26,7 +26,7 @@ pub type Refusal = barred_card(Card) | no_card(position: Int) | wet_rule(slot: S
 
 // What came of the player's latest choice in this turn. Until they make one, the first on offer is
 // selected, and after one that's refused, nothing is.
-type Choice = first_on_offer | card(Card) | rewrite(Rewrite) | hinted(Move) | refused(Refusal)
+type Choice = first_on_offer | selected(move: Move, is_hint: Bool) | refused(Refusal)
 
 pub type App {
   pub readonly game: Game,
@@ -61,8 +61,8 @@ pub type App {
   // The interface sees the player's cards, so it mustn't have a say in how hard opponents think.
   claim every method { @effort == old @effort }
 
-  // Looking around and choosing never change the game. Each of these four says how it does.
-  claim every method except [deal_again, advance, play_selected, make_selected_rewrite] {
+  // Looking around and choosing never change the game. Each of these three says how it does.
+  claim every method except [deal_again, advance, make_selected_move] {
     identical(@game, old @game)
   }
 
@@ -86,11 +86,7 @@ pub type App {
   }
 
 // Says whether it's the player's turn, and nothing is selected. Claims use this.
-fn App.awaits_choice(self) -> Bool {
-  @stage() is :your_play | :your_rewrite
-    and @selected_card() is none
-    and @selected_rewrite() is none
-}
+fn App.awaits_choice(self) -> Bool { @is_your_turn() and @selected_move() is none }
 
 // Whose cards the tally shows, the row that's selected, and the first in view.
 spec fn App.tally_place(self) -> (Seat, Int, Int) { (@tally_seat, @tally_row, @tally_top) }
@@ -116,6 +112,8 @@ pub fn App.stage(self) -> Stage {
     :over => :hand_over
   }
 }
+
+fn App.is_your_turn(self) -> Bool { @stage() is :your_play | :your_rewrite }
 
 // The replay takes the table's place while it's open, and so does the tally once a hand is over.
 pub fn App.page(self) -> Page {
@@ -226,6 +224,52 @@ fn App.after_move(edit self) {
   @choice = :first_on_offer
 }
 
+// Returns the moves that the player may make now.
+fn App.offered(self) -> List<Move> {
+  if @is_your_turn() { @game.your_sight().moves() } else { [] }
+}
+
+// Returns the cards that the player may play now.
+pub fn App.playable(self) -> List<Card> {
+  if @stage() != :your_play { return [] }
+  @offered().filter_map(move => if move is :play(card) { card } else { none })
+}
+
+// Returns the rewrites that the player may make now.
+fn App.rewrites(self) -> List<Rewrite> {
+  if @stage() == :your_rewrite { @game.board().rewrites() } else { [] }
+}
+
+// Returns the move that Enter would make.
+fn App.selected_move(self) -> Move? {
+  match @choice {
+    :first_on_offer => @offered().first()
+    :selected(move, _) => move
+    :refused(_) => none
+  }
+}
+
+pub fn App.selected_card(self) -> Card? {
+  if @selected_move() is some(:play(card)) { card } else { none }
+}
+
+pub fn App.selected_rewrite(self) -> Rewrite? {
+  if @selected_move() is some(:rewrite(rewrite)) { rewrite } else { none }
+}
+
+pub fn App.make_selected_move(edit self) {
+  require @replay is none
+  claim if (old self).selected_move() is some(selected) {
+    identical(@game, (old @game).after_your_move(selected))
+  } else {
+    identical(@game, old @game)
+  }
+
+  move = @selected_move() else return
+  if not @game.make_your_move(move) { panic("only a legal move can be selected") }
+  @after_move()
+}
+
 // Returns why nothing is selected, if the player's latest choice was refused.
 pub fn App.refusal(self) -> Refusal? {
   if @choice is :refused(refusal) { refusal } else { none }
@@ -237,35 +281,20 @@ pub fn App.hinted_move(self) -> Move? {
   claim if result is some(:play(card)) { @selected_card() == card }
   claim if result is some(:rewrite(rewrite)) { @selected_rewrite() == rewrite }
 
-  if @choice is :hinted(move) { move } else { none }
+  if @choice is :selected(move, true) { move } else { none }
 }
 
 // Selects the move that's best for the player, if it's their turn.
 pub fn App.choose_hint(edit self) {
-  claim if @stage() is :your_play | :your_rewrite and (old self).hinted_move() is none {
+  claim if @is_your_turn() and (old self).hinted_move() is none {
     @hinted_move() == @game.hint(@effort)
   } else {
     identical(self, old self)
   }
 
   // Asking again would give the same hint, and a key that's held down mustn't pile up thinking.
-  if @stage() is not :your_play | :your_rewrite or @choice is :hinted(_) { return }
-  @choice = :hinted(@game.hint(@effort))
-}
-
-// Returns the cards that the player may play now.
-pub fn App.playable(self) -> List<Card> {
-  if @stage() != :your_play { return [] }
-  @game.your_sight().moves().filter_map(move => if move is :play(card) { card } else { none })
-}
-
-// Returns the card that Enter would play.
-pub fn App.selected_card(self) -> Card? {
-  match @choice {
-    :first_on_offer => @playable().first()
-    :card(card) | :hinted(:play(card)) => card
-    :rewrite(_) | :hinted(:rewrite(_)) | :refused(_) => none
-  }
+  if not @is_your_turn() or @hinted_move() is not none { return }
+  @choice = :selected(@game.hint(@effort), is_hint: true)
 }
 
 // Chooses the card at this position in the hand, or refuses it.
@@ -282,7 +311,7 @@ pub fn App.choose_card(edit self, position: Int) {
 
   if @stage() != :your_play { return }
   @choice = match @game.your_sight().hand.get(position) {
-    some(card) if @playable().has(card) => :card(card)
+    some(card) if @playable().has(card) => :selected(:play(card), is_hint: false)
     some(card) => :refused(:barred_card(card))
     none => :refused(:no_card(position))
   }
@@ -290,40 +319,13 @@ pub fn App.choose_card(edit self, position: Int) {
 
 pub fn App.cycle_card(edit self, direction: Direction) {
   if @stage() != :your_play { return }
-  @choice = :card(neighbor(@playable(), @selected_card(), direction))
-}
-
-pub fn App.play_selected(edit self) {
-  require @replay is none
-  claim if (old self).selected_card() is some(selected) {
-    identical(@game, (old @game).after_your_move(:play(selected)))
-  } else {
-    identical(@game, old @game)
-  }
-
-  card = @selected_card() else return
-  if not @game.make_your_move(:play(card)) { panic("only a playable card can be selected") }
-  @after_move()
-}
-
-// Returns the rewrites that the player may make now.
-fn App.rewrites(self) -> List<Rewrite> {
-  if @stage() == :your_rewrite { @game.board().rewrites() } else { [] }
-}
-
-// Returns the rewrite that's being previewed, which Enter would make.
-pub fn App.selected_rewrite(self) -> Rewrite? {
-  match @choice {
-    :first_on_offer => @rewrites().first()
-    :rewrite(rewrite) | :hinted(:rewrite(rewrite)) => rewrite
-    :card(_) | :hinted(:play(_)) | :refused(_) => none
-  }
+  @choice = :selected(neighbor(@offered(), @selected_move(), direction), is_hint: false)
 }
 
 // Returns the rule that the rewrite menu is on, or none if there's no menu.
 pub fn App.shown_slot(self) -> Slot? {
   match @choice {
-    :rewrite(rewrite) | :hinted(:rewrite(rewrite)) => rewrite.slot
+    :selected(:rewrite(rewrite), _) => rewrite.slot
     :refused(:wet_rule(_, shown)) => shown
     else => @rewrites().first()?.slot
   }
@@ -344,7 +346,7 @@ pub fn App.choose_rule(edit self, slot: Slot) {
   proof some_rewrite_is_on_menu(@game.board())
   shown = @shown_slot() else return
   @choice = match @rewrites().first_where(rewrite => rewrite.slot == slot) {
-    some(first) => :rewrite(first)
+    some(first) => :selected(:rewrite(first), is_hint: false)
     none => :refused(:wet_rule(slot, shown))
   }
 }
@@ -360,18 +362,6 @@ pub fn App.cycle_rule(edit self, direction: Direction) {
 pub fn App.cycle_rewrite(edit self, direction: Direction) {
   shown = @shown_slot() else return
   lines = @rewrites().filter(rewrite => rewrite.slot == shown)
-  @choice = :rewrite(neighbor(lines, @selected_rewrite(), direction))
-}
-
-pub fn App.make_selected_rewrite(edit self) {
-  require @replay is none
-  claim if (old self).selected_rewrite() is some(selected) {
-    identical(@game, (old @game).after_your_move(:rewrite(selected)))
-  } else {
-    identical(@game, old @game)
-  }
-
-  rewrite = @selected_rewrite() else return
-  if not @game.make_your_move(:rewrite(rewrite)) { panic("only a legal rewrite can be selected") }
-  @after_move()
+  next = neighbor(lines, @selected_rewrite(), direction)
+  @choice = :selected(:rewrite(next), is_hint: false)
 }

@@ -132,11 +132,11 @@ fn draw_trick(edit frame: Frame, middle: Int, size: Extent, board: Board) {
 // The selected card is raised, and each that may be played has its key below it.
 fn draw_hand(edit frame: Frame, top: Int, size: Extent, app: App, rules: Rules) {
   hand = app.game.your_sight().hand
-  playable = app.playable()
+  (playable, selected) = (app.playable(), app.selected_card())
   left = (frame.columns - hand.size * (size.width + 1) + 1) / 2
   for at, card in hand {
     column = left + at * (size.width + 1)
-    is_selected = app.selected_card() == card
+    is_selected = selected == card
     is_barred = not playable.is_empty() and not playable.has(card)
     face = if is_selected { Face.lit } else if is_barred { Face.dull } else { Face.plain }
     row = if is_selected { top - 1 } else { top }

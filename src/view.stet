@@ -94,7 +94,7 @@ fn card_keys(edit app: App) {
     if ui.is_pressed(:char(digit)) { app.choose_card(position) }
   }
 
-  if ui.is_pressed(:enter) { app.play_selected() }
+  if ui.is_pressed(:enter) { app.make_selected_move() }
 }
 
 fn rewrite_keys(edit app: App) {
@@ -106,7 +106,7 @@ fn rewrite_keys(edit app: App) {
 
   if ui.is_pressed(:up) { app.cycle_rewrite(:back) }
   if ui.is_pressed(:down) { app.cycle_rewrite(:forward) }
-  if ui.is_pressed(:enter) { app.make_selected_rewrite() }
+  if ui.is_pressed(:enter) { app.make_selected_move() }
 }
 
 // Dealing again isn't on Enter, so that one press too many can't sweep the tally away.

@@ -155,7 +155,7 @@ test "every legal rewrite can be reached, and does what its line says" {
     while player.app.selected_rewrite() is some(rewrite) and not reached.has(rewrite) {
       reached.push(rewrite)
       var trial = copy player.app
-      trial.make_selected_rewrite()
+      trial.make_selected_move()
       expect player.screen.previewed_shifts()
         == List.filled_by(4, at => trial.game.totals()[at] - before[at])
       player.press(down)

@@ -66,8 +66,7 @@ pub fn move_count(board: Board) -> Int {
 pub fn Player.move_on(edit self) {
   if @app.refusal() is not none { panic("nothing is selected") }
   match @app.stage() {
-    :your_play => @app.play_selected()
-    :your_rewrite => @app.make_selected_rewrite()
+    :your_play | :your_rewrite => @app.make_selected_move()
     :hand_over => @app.deal_again()
     :opponent_thinking | :showing_trick | :showing_rewrite => @app.advance()
   }
