@@ -28,6 +28,9 @@ pub type Refusal = barred_card(Card) | no_card(position: Int) | wet_rule(slot: S
 // selected, and after one that's refused, nothing is.
 type Choice = first_on_offer | selected(move: Move, is_hint: Bool) | refused(Refusal)
 
+// Whose cards the tally shows, the row that's selected, and the first row in view.
+pub data TallyPlace { seat: Seat = you, row: Size = 0, top: Size = 0 }
+
 pub type App {
   pub readonly game: Game,
   effort: Effort,
@@ -37,9 +40,7 @@ pub type App {
   pub readonly beat: Int = 0,
   choice: Choice = :first_on_offer,
   opened: Page = :help,
-  pub readonly tally_seat: Seat = you,
-  pub readonly tally_row: Size = 0,  // the one that's selected
-  pub readonly tally_top: Size = 0,  // the first row in view
+  pub readonly tally_place: TallyPlace = TallyPlace {},
   // The steps of this hand's replay that have been worked out so far.
   steps: List<Step> = [],
   // This stays open behind the help.
@@ -68,7 +69,7 @@ pub type App {
 
   // Only the player moves their place in the final tally, until they deal again.
   claim every method except [inspect, cycle_tally, scroll_tally, deal_again] {
-    if (old self).stage() == :hand_over { @tally_place() == (old self).tally_place() }
+    if (old self).stage() == :hand_over { @tally_place == old @tally_place }
   }
 
   // With nothing selected, no move is made and nothing gets selected until the player chooses.
@@ -87,9 +88,6 @@ pub type App {
 
 // Says whether it's the player's turn, and nothing is selected. Claims use this.
 fn App.awaits_choice(self) -> Bool { @is_your_turn() and @selected_move() is none }
-
-// Whose cards the tally shows, the row that's selected, and the first in view.
-spec fn App.tally_place(self) -> (Seat, Int, Int) { (@tally_seat, @tally_row, @tally_top) }
 
 // Says whether two states have the same game, pause, and selection, hint or refusal.
 spec fn is_same_table(a: App, b: App) -> Bool {
@@ -130,16 +128,15 @@ pub fn App.open(edit self, page: Page) {
   if @stage() != :hand_over { @inspect(you) }
 }
 
-// Shows this player's cards in the tally.
-pub fn App.inspect(edit self, seat: Seat) {
-  @tally_seat = seat
-  (@tally_row, @tally_top) = (0, 0)
+// Shows the top of this player's cards in the tally.
+pub fn App.inspect(edit self, seat: Seat) { @tally_place = TallyPlace { seat } }
+
+pub fn App.scroll_tally(edit self, row: Size, top: Size) {
+  @tally_place = TallyPlace { ..@tally_place, row, top }
 }
 
-pub fn App.scroll_tally(edit self, row: Size, top: Size) { (@tally_row, @tally_top) = (row, top) }
-
 pub fn App.cycle_tally(edit self, direction: Direction) {
-  @inspect(neighbor(Seat.all, @tally_seat, direction))
+  @inspect(neighbor(Seat.all, @tally_place.seat, direction))
 }
 
 pub fn App.has_step_to_prepare(self) -> Bool { @steps.size <= @game.move_count() }

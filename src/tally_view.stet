@@ -13,11 +13,12 @@ const first_rule_column = 2
 
 pub fn show(edit app: App) {
   board = app.game.board()
-  seat = app.tally_seat
+  place = app.tally_place
+  seat = place.seat
   lines = tally(board, seat)
   title = if board.turn() == :over { "Final tally" } else { "Tally if the hand ended now" }
   name = "cards of {seat}"
-  var row = app.tally_row, top = app.tally_top
+  var row = place.row, top = place.top
   ui.panel(title, width: :fill, height: :fill, padding: (1, 0), () => {
     if board.turn() == :over { ui.label(outcome(app.game), style: Style { bold: true }) }
     player_tabs(scores(board), seat)
@@ -27,20 +28,22 @@ pub fn show(edit app: App) {
     columns = [narrow_column("Trick"), narrow_column("Card")]
       + rule_titles.map(text => ui.TableColumn { title: text, align: :right })
       + [narrow_column("Sum")]
-    row = ui.table_list(name, columns, lines.size, app.tally_row, (at, column) => {
+    row = ui.table_list(name, columns, lines.size, place.row, (at, column) => {
       (text, style) = cell(lines[at], column)
 
       // The selected row is drawn in reverse, which would turn its colors into patches.
-      ui.label(text, style: if at == app.tally_row { Style {} } else { style }, align: :right)
+      ui.label(text, style: if at == place.row { Style {} } else { style }, align: :right)
     })
 
-    top = keep_scrolled(name, app.tally_top)
+    top = keep_scrolled(name, place.top)
     ui.separator()
     total = signed(lines.sum(line => line.total))
     summary = "{player_name(seat)}: {lines.size} cards, worth {total}"
     ui.label(summary, style: seat_style(seat), align: :right)
   })
 
+  // The list takes its own keys, so there's no handler to do this in. Doing it again changes
+  // nothing.
   app.scroll_tally(row, top)
 }
 

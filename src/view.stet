@@ -28,7 +28,8 @@ const preparing_beat = 20ms
 const min_columns = 80
 const min_rows = 24
 
-// This runs again after every key or timer, so it changes the state only inside a handler.
+// This runs several times for each key or timer, so it changes the state only inside a handler. The
+// one exception is `tally_view.show`, which notes its list's place in every pass.
 pub fn show(edit app: App) {
   ui.with_size((columns, rows) => {
     if columns >= min_columns and rows >= min_rows {
