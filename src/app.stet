@@ -43,8 +43,8 @@ pub type App {
   pub readonly tally_place: TallyPlace = TallyPlace {},
   // The steps of this hand's replay that have been worked out so far.
   steps: List<Step> = [],
-  // This stays open behind the help.
-  pub readonly replay: Replay? = none,
+  // The step that the replay is at, if it's open. It stays open behind the help.
+  replay_at: Size? = none,
 }
   // A step that was worked out early is just what it would be if it were worked out now.
   claim @steps.size <= @game.move_count() + 1
@@ -52,12 +52,8 @@ pub type App {
     if @game.step(at, @effort) returns fresh { step == fresh }
   }
 
-  // A replay has all of this hand's steps so far, and knows just what the player does.
-  claim if @replay is some(shown) {
-    shown.viewer == @game.your_sight()
-      and shown.steps == @steps
-      and @steps.size > @game.move_count()
-  }
+  // Every step is ready while the replay is open.
+  claim if @replay_at is some(at) { at < @steps.size and @steps.size > @game.move_count() }
 
   // The interface sees the player's cards, so it mustn't have a say in how hard opponents think.
   claim every method { @effort == old @effort }
@@ -116,7 +112,7 @@ fn App.is_your_turn(self) -> Bool { @stage() is :your_play | :your_rewrite }
 // The replay takes the table's place while it's open, and so does the tally once a hand is over.
 pub fn App.page(self) -> Page {
   if @opened != :card_table { return @opened }
-  if @replay is not none { return :replay }
+  if @replay_at is not none { return :replay }
   if @stage() == :hand_over { :tally } else { :card_table }
 }
 
@@ -149,33 +145,49 @@ pub fn App.prepare_step(edit self) {
   @steps.push(@game.step(@steps.size, @effort))
 }
 
+// Returns the replay, if it's open.
+pub fn App.replay(self) -> Replay? {
+  // It has all of this hand's steps so far, and knows just what the player does.
+  claim result?.at == @replay_at
+  claim if result is some(shown) {
+    shown.viewer == @game.your_sight()
+      and shown.steps == @steps
+      and @steps.size > @game.move_count()
+  }
+
+  Replay.new(@steps, @game.your_sight(), try @replay_at)
+}
+
 // Opens the replay at the latest step, or from the final tally at the deal.
 pub fn App.open_replay(edit self) {
-  claim @replay?.at == if @stage() == :hand_over { 0 } else { @game.move_count() }
+  claim @replay_at == if @stage() == :hand_over { 0 } else { @game.move_count() }
   claim is_same_table(self, old self)
 
   while @has_step_to_prepare() { @prepare_step() }
-  at = if @stage() == :hand_over { 0 } else { @steps.size - 1 }
-  @replay = Replay.new(@steps, @game.your_sight(), at)
+  @replay_at = if @stage() == :hand_over { 0 } else { @steps.size - 1 }
   @open(:card_table)
 }
 
 pub fn App.close_replay(edit self) {
   claim is_same_table(self, old self)
 
-  @replay = none
+  @replay_at = none
 }
 
 pub fn App.step_replay(edit self, direction: Direction) {
   claim is_same_table(self, old self)
 
-  if edit @replay is some(replay) { replay.go(direction) }
+  var replay = @replay() else return
+  replay.go(direction)
+  @replay_at = replay.at
 }
 
 pub fn App.seek_remark(edit self, direction: Direction) {
   claim is_same_table(self, old self)
 
-  if edit @replay is some(replay) { replay.seek_remark(direction) }
+  var replay = @replay() else return
+  replay.seek_remark(direction)
+  @replay_at = replay.at
 }
 
 // Deals the next hand, or the first of a new game.
@@ -187,14 +199,14 @@ pub fn App.deal_again(edit self) {
     @game.earlier_hands == (old @game).earlier_hands + [scores((old @game).board())]
   }
 
-  (@replay, @steps) = (none, [])
+  (@replay_at, @steps) = (none, [])
   if @game.is_over() { @game.start_again() } else { @game.deal_next_hand() }
   @open(:card_table)
 }
 
 // Ends a pause, or has an opponent move. It does nothing if the game is waiting for the player.
 pub fn App.advance(edit self) {
-  require @replay is none
+  require @replay_at is none
   claim if (old self).stage() == :opponent_thinking {
     identical(@game, (old @game).after_opponent(@effort))
   } else {
@@ -255,7 +267,7 @@ pub fn App.selected_rewrite(self) -> Rewrite? {
 }
 
 pub fn App.make_selected_move(edit self) {
-  require @replay is none
+  require @replay_at is none
   claim if (old self).selected_move() is some(selected) {
     identical(@game, (old @game).after_your_move(selected))
   } else {

@@ -200,8 +200,8 @@ test "a plain player wins less than its share of games, and each opponent outsco
 expect leaders([3, -1, 7, 0]) == [:north]
 expect leaders([-2, -2, -9, -3]) == [:south, :west]
 
-fn replay_from_deal(game: Game) -> Replay {
-  Replay.new(List.filled_by(game.move_count() + 1, at => game.step(at, 1)), game.your_sight(), 0)
+fn all_steps(game: Game) -> List<Step> {
+  List.filled_by(game.move_count() + 1, at => game.step(at, 1))
 }
 
 // The real hands are private to this module, so this is where a replay can be compared with them.
@@ -222,7 +222,8 @@ test "each hand's replay has every position, move and hint as they were at the t
       positions.push(game)
     }
 
-    var replay = replay_from_deal(game)
+    steps = all_steps(game)
+    var replay = Replay.new(steps, game.your_sight(), 0)
     expect replay.steps.size == moves_per_hand + 1
     for at, then in positions {
       expect replay.at == at and replay.step().board == then.board()
@@ -254,7 +255,8 @@ test "a replay during a hand has all of your cards, and of the others' just thos
     deals.push(game.deal)
   }
 
-  var replay = replay_from_deal(game)
+  steps = all_steps(game)
+  var replay = Replay.new(steps, game.your_sight(), 0)
   for then in deals {
     for seat in Seat.all {
       secret = if seat == you { List<Card>() } else { game.deal.sight(seat).hand }

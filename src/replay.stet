@@ -12,8 +12,9 @@ import ./scoring { Scores }
 // The hand as it stood at the deal or just after a move, with any remark on that move.
 pub data Step { board: Board, remark: Remark? }
 
+// One place in a hand's steps, which it only borrows.
 pub type Replay {
-  pub readonly steps: List<Step>,
+  pub readonly steps: [Step],
   pub readonly viewer: Sight,  // what the player knows at the last step
   pub readonly at: Size,
 }
@@ -23,7 +24,7 @@ pub type Replay {
   claim every method { @steps == old @steps and @viewer == old @viewer }
 
 // The first of `steps` is the deal.
-pub fn Replay.new(take steps: List<Step>, take viewer: Sight, at: Size) -> Replay {
+pub fn Replay.new(steps: [Step], take viewer: Sight, at: Size) -> Replay {
   require at < steps.size
 
   Replay { steps, viewer, at }

@@ -1,19 +1,18 @@
 import ./helpers { card, sample_deal }
 
-// Returns a replay of seven steps, which is at `at` and has remarks at `remarked`.
-fn replay_at(at: Size, remarked: [Int]) -> Replay {
+// Returns seven steps, which have remarks at `remarked`.
+fn seven_steps(remarked: [Int]) -> List<Step> {
   remark = Remark { hint: :play(card("7♠")), points: 1 }
-  steps = List.filled_by(7, step => {
+  List.filled_by(7, step => {
     Step { board: Board.new(:south), remark: if remarked.has(step) { remark } else { none } }
   })
-
-  Replay.new(steps, sample_deal().sight(:south), at)
 }
 
 test "a turn goes one step, and stays put at each end" {
   (from, direction, to) =
     each((0, Direction.back, 0), (0, :forward, 1), (3, :back, 2), (6, :forward, 6))
-  var replay = replay_at(from, [])
+  steps = seven_steps([])
+  var replay = Replay.new(steps, sample_deal().sight(:south), from)
   replay.go(direction)
   expect replay.at == to
 }
@@ -26,7 +25,8 @@ test "seeking goes to the nearest remark that way, or stays put" {
   )
 
   (from, direction) = (each(0..7), each(Direction.all))
-  var replay = replay_at(from, remarked)
+  steps = seven_steps(remarked)
+  var replay = Replay.new(steps, sample_deal().sight(:south), from)
   replay.seek_remark(direction)
   expect replay.at == if direction == :back { backward[from] } else { forward[from] }
 }

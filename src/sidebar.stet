@@ -4,8 +4,9 @@ import extra/tui { Run, Style }
 import ./app { App }
 import ./board { Board }
 import ./cards { Card, Rank, Seat, Suit, seat_count }
-import ./game { hand_count, player_name }
+import ./game { Game, hand_count, player_name }
 import ./look { muted, points_style, run, seat_style, shorthand, signed }
+import ./rules { Rewrite }
 import ./scoring { preview, scores }
 
 const width = 29
@@ -14,10 +15,15 @@ const width = 29
 const rows_for_history = 25
 
 pub fn show(app: App) {
-  board = if app.replay is some(replay) { replay.step().board } else { app.game.board() }
+  replay = app.replay()
+  board = if replay is some(open) { open.step().board } else { app.game.board() }
+  previewed = if replay is none { app.selected_rewrite() } else { none }
   ui.with_size(width: :fixed(width), (_, rows) => {
     ui.panel("Points per card taken", () => posted_rules(board))
-    ui.panel("Hand {app.game.hand_number()} of {hand_count}", () => standings(app, board))
+    ui.panel(
+      "Hand {app.game.hand_number()} of {hand_count}",
+      () => standings(app.game, board, previewed),
+    )
     if rows < rows_for_history {
       ui.panel("Taken by", height: :fill, () => taken_cards(board))
     } else {
@@ -41,12 +47,11 @@ fn posted_rules(board: Board) {
   }
 }
 
-// Outside a replay, this also shows the scores that the selected rewrite would leave.
-fn standings(app: App, board: Board) {
+// This also shows the scores that the `previewed` rewrite would leave.
+fn standings(game: Game, board: Board, previewed: Rewrite?) {
   current = scores(board)
-  totals = app.game.totals_at(board)
-  selected = if app.replay is none { app.selected_rewrite() } else { none }
-  shifts = selected.map(rewrite => preview(board, rewrite)) else [0; seat_count]
+  totals = game.totals_at(board)
+  shifts = previewed.map(rewrite => preview(board, rewrite)) else [0; seat_count]
   ui.label("     this hand        game", style: muted)
   for at, seat in Seat.all {
     after = current[at] + shifts[at]

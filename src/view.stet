@@ -50,7 +50,7 @@ fn show_game(edit app: App) {
     match app.page() {
       :card_table => ui.canvas((edit frame) => felt.draw(edit frame, app))
       :tally => tally_view.show(edit app)
-      :replay => replay_view.show(app.replay else panic("the replay is open"))
+      :replay => replay_view.show(app.replay() else panic("the replay is open"))
       :help => help.show()
     }
 
@@ -139,7 +139,7 @@ fn working_keys(app: App) -> List<(Str, Str)> {
   browsing = [("←→ 1-4", "player"), ("↑↓", "scroll")]
   looking = [("t", "tally"), ("r", "replay")]
   match (app.page(), app.stage()) {
-    (:help, _) if app.replay is not none => [("Enter", "to the replay")]
+    (:help, _) if app.replay() is not none => [("Enter", "to the replay")]
     (:help, _) => [("Enter", "to the table")]
     (:replay, _) => [("←→", "step"), ("↑↓", "remark"), ("r", "back")]
     (_, :hand_over) =>
@@ -178,7 +178,7 @@ fn reason(refusal: Refusal, board: Board) -> Text {
 fn status(app: App) -> Text {
   if app.page() == :help { return "Press Enter when you're ready." }
   if app.page() == :tally and app.stage() != :hand_over { return "The game is paused." }
-  if app.replay is some(replay) { return replay_view.caption(replay.step().board) }
+  if app.replay() is some(replay) { return replay_view.caption(replay.step().board) }
 
   board = app.game.board()
   if app.refusal() is some(refusal) { return reason(refusal, board) }

@@ -67,7 +67,7 @@ test "the replay is prepared while the game waits, unseen, and is the same as on
     expect hasty.app.has_step_to_prepare()
     patient.press("r")
     hasty.press("r")
-    expect patient.app.replay?.steps.size == 41 and patient.app.replay == hasty.app.replay
+    expect patient.app.replay()?.steps.size == 41 and patient.app.replay() == hasty.app.replay()
     patient.press("rn")
     hasty.press("rn")
   }
