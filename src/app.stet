@@ -18,8 +18,22 @@ pub type Stage =
   | showing_rewrite
   | hand_over
 
-// The game only moves on while the table is showing.
-pub type Page = card_table | tally | replay | help
+// What's showing beside the sidebar. The game only moves on while that's the table.
+pub type Page =
+  | card_table
+  | tally        // during a hand
+  | final_tally  // in the table's place, once the hand is over
+  | replay(at: Size)
+  | help(replay_at: Size?)  // The replay stays open behind the help.
+
+// Returns the step that the replay is at, if it's open.
+pub fn Page.replay_at(self) -> Size? {
+  match self {
+    :replay(at) => at
+    :help(behind) => behind
+    :card_table | :tally | :final_tally => none
+  }
+}
 
 // Why the player can't have what they asked for. The menu stays on the rule that it had `shown`.
 pub type Refusal = barred_card(Card) | no_card(position: Int) | wet_rule(slot: Slot, shown: Slot)
@@ -39,12 +53,10 @@ pub type App {
   // This counts moves and pauses, so that each gets a timer of its own.
   pub readonly beat: Int = 0,
   choice: Choice = :first_on_offer,
-  opened: Page = :help,
+  pub readonly page: Page = :help(none),
   pub readonly tally_place: TallyPlace = TallyPlace {},
   // The steps of this hand's replay that have been worked out so far.
   steps: List<Step> = [],
-  // The step that the replay is at, if it's open. It stays open behind the help.
-  replay_at: Size? = none,
 }
   // A step that was worked out early is just what it would be if it were worked out now.
   claim @steps.size <= @game.move_count() + 1
@@ -53,7 +65,7 @@ pub type App {
   }
 
   // Every step is ready while the replay is open.
-  claim if @replay_at is some(at) { at < @steps.size and @steps.size > @game.move_count() }
+  claim if @page.replay_at() is some(at) { at < @steps.size and @steps.size > @game.move_count() }
 
   // The interface sees the player's cards, so it mustn't have a say in how hard opponents think.
   claim every method { @effort == old @effort }
@@ -63,8 +75,13 @@ pub type App {
     identical(@game, old @game)
   }
 
-  // Only the player moves their place in the final tally, until they deal again.
-  claim every method except [inspect, cycle_tally, scroll_tally, deal_again] {
+  // The final tally takes the table's place when a hand is over, and at no other time.
+  claim every pub method {
+    if (old self).page_suits_stage() { @page_suits_stage() }
+  }
+
+  // Only the player moves their place in the final tally.
+  claim every method except [inspect, cycle_tally, scroll_tally] {
     if (old self).stage() == :hand_over { @tally_place == old @tally_place }
   }
 
@@ -85,13 +102,21 @@ pub type App {
 // Says whether it's the player's turn, and nothing is selected. Claims use this.
 fn App.awaits_choice(self) -> Bool { @is_your_turn() and @selected_move() is none }
 
+spec fn App.page_suits_stage(self) -> Bool {
+  match @page {
+    :card_table | :tally => @stage() != :hand_over
+    :final_tally => @stage() == :hand_over
+    :replay(_) | :help(_) => true
+  }
+}
+
 // Says whether two states have the same game, pause, and selection, hint or refusal.
 spec fn is_same_table(a: App, b: App) -> Bool {
   identical(a.game, b.game) and a.is_lingering == b.is_lingering and a.choice == b.choice
 }
 
 pub fn App.new(take game: Game, effort: Effort) -> App {
-  claim result.effort == effort
+  claim result.effort == effort and result.page is :help(none)
 
   App { game, effort }
 }
@@ -109,19 +134,30 @@ pub fn App.stage(self) -> Stage {
 
 fn App.is_your_turn(self) -> Bool { @stage() is :your_play | :your_rewrite }
 
-// The replay takes the table's place while it's open, and so does the tally once a hand is over.
-pub fn App.page(self) -> Page {
-  if @opened != :card_table { return @opened }
-  if @replay_at is not none { return :replay }
-  if @stage() == :hand_over { :tally } else { :card_table }
-}
-
-// The final tally keeps its place. During a hand, the tally goes back to the top of your own cards.
-pub fn App.open(edit self, page: Page) {
+// Opens the tally during a hand, at the top of your own cards.
+pub fn App.open_tally(edit self) {
+  require @stage() != :hand_over
   claim is_same_table(self, old self)
 
-  @opened = page
-  if @stage() != :hand_over { @inspect(you) }
+  @page = :tally
+  @inspect(you)
+}
+
+pub fn App.open_help(edit self) {
+  claim is_same_table(self, old self)
+
+  @page = :help(@page.replay_at())
+}
+
+// Leaves the tally, the replay or the help for what's behind it.
+pub fn App.close_page(edit self) {
+  claim is_same_table(self, old self)
+
+  @page = match @page {
+    :help(some(at)) => :replay(at)
+    _ if @stage() == :hand_over => :final_tally
+    else => :card_table
+  }
 }
 
 // Shows the top of this player's cards in the tally.
@@ -148,30 +184,23 @@ pub fn App.prepare_step(edit self) {
 // Returns the replay, if it's open.
 pub fn App.replay(self) -> Replay? {
   // It has all of this hand's steps so far, and knows just what the player does.
-  claim result?.at == @replay_at
+  claim result?.at == @page.replay_at()
   claim if result is some(shown) {
     shown.viewer == @game.your_sight()
       and shown.steps == @steps
       and @steps.size > @game.move_count()
   }
 
-  Replay.new(@steps, @game.your_sight(), try @replay_at)
+  Replay.new(@steps, @game.your_sight(), try @page.replay_at())
 }
 
 // Opens the replay at the latest step, or from the final tally at the deal.
 pub fn App.open_replay(edit self) {
-  claim @replay_at == if @stage() == :hand_over { 0 } else { @game.move_count() }
+  claim @page == :replay(if @stage() == :hand_over { 0 } else { @game.move_count() })
   claim is_same_table(self, old self)
 
   while @has_step_to_prepare() { @prepare_step() }
-  @replay_at = if @stage() == :hand_over { 0 } else { @steps.size - 1 }
-  @open(:card_table)
-}
-
-pub fn App.close_replay(edit self) {
-  claim is_same_table(self, old self)
-
-  @replay_at = none
+  @page = :replay(if @stage() == :hand_over { 0 } else { @steps.size - 1 })
 }
 
 pub fn App.step_replay(edit self, direction: Direction) {
@@ -179,7 +208,7 @@ pub fn App.step_replay(edit self, direction: Direction) {
 
   var replay = @replay() else return
   replay.go(direction)
-  @replay_at = replay.at
+  @page = :replay(replay.at)
 }
 
 pub fn App.seek_remark(edit self, direction: Direction) {
@@ -187,7 +216,7 @@ pub fn App.seek_remark(edit self, direction: Direction) {
 
   var replay = @replay() else return
   replay.seek_remark(direction)
-  @replay_at = replay.at
+  @page = :replay(replay.at)
 }
 
 // Deals the next hand, or the first of a new game.
@@ -199,14 +228,14 @@ pub fn App.deal_again(edit self) {
     @game.earlier_hands == (old @game).earlier_hands + [scores((old @game).board())]
   }
 
-  (@replay_at, @steps) = (none, [])
+  (@page, @steps) = (:card_table, [])
   if @game.is_over() { @game.start_again() } else { @game.deal_next_hand() }
-  @open(:card_table)
 }
 
-// Ends a pause, or has an opponent move. It does nothing if the game is waiting for the player.
+// Ends a pause, or has an opponent move. It does nothing if the game is waiting for the player. The
+// end of a hand's last pause brings up the final tally.
 pub fn App.advance(edit self) {
-  require @replay_at is none
+  require @page.replay_at() is none
   claim if (old self).stage() == :opponent_thinking {
     identical(@game, (old @game).after_opponent(@effort))
   } else {
@@ -217,6 +246,12 @@ pub fn App.advance(edit self) {
     :showing_trick | :showing_rewrite => {
       @is_lingering = false
       @beat += 1
+
+      // The tally may be showing too, if t was pressed just as the pause ran out.
+      if @stage() == :hand_over {
+        if @page is not :help(_) { @page = :final_tally }
+        @inspect(you)
+      }
     }
     :opponent_thinking => {
       @game.move_opponent(@effort)
@@ -267,7 +302,7 @@ pub fn App.selected_rewrite(self) -> Rewrite? {
 }
 
 pub fn App.make_selected_move(edit self) {
-  require @replay_at is none
+  require @page.replay_at() is none
   claim if (old self).selected_move() is some(selected) {
     identical(@game, (old @game).after_your_move(selected))
   } else {

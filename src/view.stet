@@ -47,11 +47,11 @@ pub fn show(edit app: App) {
 
 fn show_game(edit app: App) {
   ui.row(height: :fill, () => {
-    match app.page() {
+    match app.page {
       :card_table => ui.canvas((edit frame) => felt.draw(edit frame, app))
-      :tally => tally_view.show(edit app)
-      :replay => replay_view.show(app.replay() else panic("the replay is open"))
-      :help => help.show()
+      :tally | :final_tally => tally_view.show(edit app)
+      :replay(_) => replay_view.show(app.replay() else panic("the replay is open"))
+      :help(_) => help.show()
     }
 
     sidebar.show(app)
@@ -59,16 +59,17 @@ fn show_game(edit app: App) {
 
   ui.label(" {status(app)}", style: Style { bold: true })
   line_of_keys(app)
-  match app.page() {
+  match app.page {
     :card_table => table_keys(edit app)
     :tally => tally_keys(edit app)
-    :replay => replay_keys(edit app)
-    :help => if ui.is_pressed(:enter) or ui.is_pressed(:escape) { app.open(:card_table) }
+    :final_tally => final_tally_keys(edit app)
+    :replay(_) => replay_keys(edit app)
+    :help(_) => if ui.is_pressed(:enter) or ui.is_pressed(:escape) { app.close_page() }
   }
 
   if app.has_step_to_prepare() and ui.every("prepare", preparing_beat) { app.prepare_step() }
   if ui.is_pressed(:char('?')) {
-    app.open(if app.page() == :help { :card_table } else { :help })
+    if app.page is :help(_) { app.close_page() } else { app.open_help() }
   }
 }
 
@@ -76,7 +77,7 @@ fn table_keys(edit app: App) {
   if app.stage() == :your_play { card_keys(edit app) }
   if app.stage() == :your_rewrite { rewrite_keys(edit app) }
   if ui.is_pressed(:char('h')) { app.choose_hint() }
-  if ui.is_pressed(:char('t')) { app.open(:tally) }
+  if ui.is_pressed(:char('t')) { app.open_tally() }
 
   // Hurrying has a key of its own, so that one press too many can't play a card.
   if pause_for(app.stage()) is some(pause) {
@@ -110,20 +111,24 @@ fn rewrite_keys(edit app: App) {
   if ui.is_pressed(:enter) { app.make_selected_move() }
 }
 
-// Dealing again isn't on Enter, so that one press too many can't sweep the tally away.
-fn tally_keys(edit app: App) {
+fn tally_player_keys(edit app: App) {
   if ui.is_pressed(:left) { app.cycle_tally(:back) }
   if ui.is_pressed(:right) { app.cycle_tally(:forward) }
   for at, digit in "1234".char_list() {
     if ui.is_pressed(:char(digit)) { app.inspect(Seat.all[at]) }
   }
+}
 
-  if app.stage() == :hand_over {
-    if ui.is_pressed(:char('n')) { app.deal_again() }
-    if ui.is_pressed(:char('r')) { app.open_replay() }
-  } else if ui.is_pressed(:char('t')) or ui.is_pressed(:escape) {
-    app.open(:card_table)
-  }
+fn tally_keys(edit app: App) {
+  tally_player_keys(edit app)
+  if ui.is_pressed(:char('t')) or ui.is_pressed(:escape) { app.close_page() }
+}
+
+// Dealing again isn't on Enter, so that one press too many can't sweep the tally away.
+fn final_tally_keys(edit app: App) {
+  tally_player_keys(edit app)
+  if ui.is_pressed(:char('n')) { app.deal_again() }
+  if ui.is_pressed(:char('r')) { app.open_replay() }
 }
 
 fn replay_keys(edit app: App) {
@@ -131,24 +136,29 @@ fn replay_keys(edit app: App) {
   if ui.is_pressed(:right) { app.step_replay(:forward) }
   if ui.is_pressed(:up) { app.seek_remark(:back) }
   if ui.is_pressed(:down) { app.seek_remark(:forward) }
-  if ui.is_pressed(:char('r')) or ui.is_pressed(:escape) { app.close_replay() }
+  if ui.is_pressed(:char('r')) or ui.is_pressed(:escape) { app.close_page() }
 }
 
 // Returns the keys that work now, each with what it does.
 fn working_keys(app: App) -> List<(Str, Str)> {
   browsing = [("←→ 1-4", "player"), ("↑↓", "scroll")]
-  looking = [("t", "tally"), ("r", "replay")]
-  match (app.page(), app.stage()) {
-    (:help, _) if app.replay() is not none => [("Enter", "to the replay")]
-    (:help, _) => [("Enter", "to the table")]
-    (:replay, _) => [("←→", "step"), ("↑↓", "remark"), ("r", "back")]
-    (_, :hand_over) =>
+  match app.page {
+    :card_table => working_keys_at_table(app.stage()) + [("t", "tally"), ("r", "replay")]
+    :tally => browsing + [("t", "back")]
+    :final_tally =>
       browsing + [("r", "replay"), ("n", if app.game.is_over() { "new game" } else { "next hand" })]
-    (:tally, _) => browsing + [("t", "back")]
-    (_, :your_play) => [("←→ 1-8", "choose"), ("Enter", "play"), ("h", "hint")] + looking
-    (_, :your_rewrite) =>
-      [("←→ 1-4", "rule"), ("↑↓", "line"), ("Enter", "rewrite"), ("h", "hint")] + looking
-    (_, :opponent_thinking | :showing_trick | :showing_rewrite) => [("Space", "hurry")] + looking
+    :replay(_) => [("←→", "step"), ("↑↓", "remark"), ("r", "back")]
+    :help(some(_)) => [("Enter", "to the replay")]
+    :help(none) => [("Enter", "to the table")]
+  }
+}
+
+fn working_keys_at_table(stage: Stage) -> List<(Str, Str)> {
+  match stage {
+    :your_play => [("←→ 1-8", "choose"), ("Enter", "play"), ("h", "hint")]
+    :your_rewrite => [("←→ 1-4", "rule"), ("↑↓", "line"), ("Enter", "rewrite"), ("h", "hint")]
+    :opponent_thinking | :showing_trick | :showing_rewrite => [("Space", "hurry")]
+    :hand_over => panic("the final tally has taken the table's place")
   }
 }
 
@@ -176,8 +186,8 @@ fn reason(refusal: Refusal, board: Board) -> Text {
 }
 
 fn status(app: App) -> Text {
-  if app.page() == :help { return "Press Enter when you're ready." }
-  if app.page() == :tally and app.stage() != :hand_over { return "The game is paused." }
+  if app.page is :help(_) { return "Press Enter when you're ready." }
+  if app.page == :tally { return "The game is paused." }
   if app.replay() is some(replay) { return replay_view.caption(replay.step().board) }
 
   board = app.game.board()

@@ -94,7 +94,7 @@ type Action = key(u8) | hurry | enter | finish_hand | wait | resize(u8, u8)
 // The game can't go on while the replay is open, or while nothing is selected. This uses no keys,
 // since the terminal may be too small for them to work.
 fn Player.leave_replay_and_refusal(edit self) {
-  @app.close_replay()
+  while @app.page.replay_at() is not none { @app.close_page() }
   if @app.refusal() is none { return }
   if @app.stage() == :your_play { @app.cycle_card(:forward) } else { @app.cycle_rewrite(:forward) }
 }

@@ -229,6 +229,16 @@ test "a place in the tally that t opens in the hand's last pause isn't kept for 
   expect player.screen.status_line() == "The hand is over." and player.sees("You: ")
 }
 
+test "t at the very moment that a hand ends leaves the final tally showing" {
+  var player = Player()
+  player.play_plainly_until(app => app.game.board().turn() == :over)
+  player.session.advance(3s)
+  player.press("t")
+  expect player.screen.status_line() == "The hand is over."
+  player.press("n")
+  expect player.sees("Hand 2 of 4") and player.sees("Mags is thinking")
+}
+
 test "the final tally shows the same player and row after the replay or the help" {
   set_time_limit(120s)
   var player = real_game_at(seed: 13, hand: 1, moves: 40)
