@@ -4,7 +4,7 @@ import ./cards { Seat }
 import ./deal { Move, Sight, is_legal }
 import ./opponent { Effort, endings }
 import ./playout { Coached }
-import ./scoring { Scores, game_lead, lead }
+import ./scoring { Scores, added, game_lead, lead }
 
 // Every move is tried on as many deals, so these totals rank the moves as their averages do.
 spec fn total_lead(seat: Seat, outcomes: [Scores], banked: Scores) -> Int {
@@ -31,7 +31,7 @@ fn total_leads(sight: Sight, banked: Scores, effort: Effort) -> List<Int> {
   }
 
   coached_endings(sight, banked, effort)
-    .map(outcomes => outcomes.sum(outcome => lead(sight.seat, outcome, banked)))
+    .map(outcomes => outcomes.sum(outcome => lead(sight.seat, added(banked, outcome))))
 }
 
 // Returns the position of the highest total, or of the first of those that tie.

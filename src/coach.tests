@@ -100,7 +100,7 @@ test "a remark at any point names the hint, and its average gap over the imagine
   seat = mover(deal) else return
   (sight, moves, banked) = (deal.sight(seat), deal.moves(seat), [3, -8, 12, 0])
   leads = coached_endings(sight, banked, 30)
-    .map(outcomes => outcomes.map(outcome => lead(seat, outcome, banked)))
+    .map(outcomes => outcomes.map(outcome => lead(seat, added(banked, outcome))))
   at = choice % moves.size
   best = leads.map(per_deal => per_deal.sum()).max() else panic("there's a move")
   gap = F64(best - leads[at].sum()) / F64(leads[at].size)

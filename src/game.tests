@@ -103,11 +103,11 @@ test "an opponent with the same cards answers the same lead alike, whichever see
 fn rating(temperament: Temperament, seat: Seat, ended: Game) -> Int {
   own = scores(ended.board())[Int(seat)]
   rival_totals = Seat.all.filter(rival => rival != seat).map(rival => ended.totals()[Int(rival)])
-  lead = rival_totals.max() else panic("there are rivals")
+  best_rival = rival_totals.max() else panic("there are rivals")
   match temperament {
-    :greedy => 6 * max(own, 0) + 3 * min(own, 0) - lead
-    :cautious => 2 * max(own, 0) + 8 * min(own, 0) - lead
-    :spiteful => 2 * own - 4 * lead
+    :greedy => 6 * max(own, 0) + 3 * min(own, 0) - best_rival
+    :cautious => 2 * max(own, 0) + 8 * min(own, 0) - best_rival
+    :spiteful => 2 * own - 4 * best_rival
   }
 }
 

@@ -7,7 +7,7 @@ import ./deal { Move, Sight, is_legal }
 import ./guessing { Possibilities }
 import ./playout { Coached }
 import ./rules { Rewrite }
-import ./scoring { Scores, final_lead, game_totals, lead, preview }
+import ./scoring { Scores, added, best_rival_total, final_lead, game_totals, lead, preview }
 
 // How much each temperament cares about a point won, a point lost, and a point for its best rival.
 pub table Temperament | gain_weight: Int | loss_weight: Int | rival_weight: Int {
@@ -24,9 +24,7 @@ pub const full_effort: Effort = 2000
 // from earlier hands, which count toward who the best rival is.
 fn Temperament.satisfaction(self, seat: Seat, outcome: Scores, banked: Scores) -> Int {
   own = outcome[Int(seat)]
-  rivals = Seat.all.filter(other => other != seat)
-  best_rival = rivals.map(rival => banked[Int(rival)] + outcome[Int(rival)]).max()
-    else panic("there are rivals")
+  best_rival = best_rival_total(seat, added(banked, outcome))
   own * (if own > 0 { @gain_weight } else { @loss_weight }) - best_rival * @rival_weight
 }
 
@@ -51,7 +49,7 @@ fn game_prize(move: Move, sight: Sight, banked: Scores) -> Int {
 
   :rewrite(rewrite) = move else return -1
   if not sight.board.awaits_last_rewrite() { return -1 }
-  lead(sight.seat, preview(sight.board, rewrite), game_totals(sight.board, banked)).sign()
+  lead(sight.seat, added(game_totals(sight.board, banked), preview(sight.board, rewrite))).sign()
 }
 
 // Returns the move that turns out best over many imagined deals. It has to be this player's turn.

@@ -4,7 +4,7 @@ import ./board { Board, is_on_menu, moves_left, winning_play }
 import ./cards { Card, Seat }
 import ./deal { Deal, Move }
 import ./rules { Rewrite, worth }
-import ./scoring { Scores, final_lead, game_totals, lead, posted_score, preview, scores }
+import ./scoring { Scores, added, final_lead, game_totals, lead, posted_score, preview, scores }
 
 // One card in this many is played at random, so that a plan can't count on one line of play.
 const whim_odds = 5
@@ -15,9 +15,10 @@ const ducking_cost = 6
 // A player who follows the coach's hints, with everyone's points from earlier hands.
 pub data Coached { seat: Seat, banked: Scores }
 
-// How far the rewrite would leave this player ahead of each of the other three, added up. The
-// rewrite that gains the most on them is the one that makes this highest.
-spec fn lead_after(rewrite: Rewrite, seat: Seat, board: Board) -> Int {
+// How far the rewrite would leave this player ahead of each of the other three, added up. That's
+// their advantage, whereas their lead is over just the best rival. The rewrite that gains the most
+// on all three is the one that makes this highest.
+spec fn advantage_after(rewrite: Rewrite, seat: Seat, board: Board) -> Int {
   rules = rewrite.applied_to(board.rules)
   own = posted_score(rules, board.tricks, seat)
   (own - posted_score(rules, board.tricks, seat.next()))
@@ -38,7 +39,7 @@ pub fn final_scores(take imagined: Deal, edit rng: Rng, coached: Coached? = none
             final_lead(other, seat, deal.board, player.banked)
               <= final_lead(chosen, seat, deal.board, player.banked)
           } else {
-            lead_after(other, seat, deal.board) <= lead_after(chosen, seat, deal.board)
+            advantage_after(other, seat, deal.board) <= advantage_after(chosen, seat, deal.board)
           }
         }
       }
@@ -69,7 +70,7 @@ fn greatest_lead(seat: Seat, board: Board, banked: Scores) -> Rewrite {
   }
 
   totals = game_totals(board, banked)
-  best = board.rewrites().max_by(rewrite => lead(seat, preview(board, rewrite), totals))
+  best = board.rewrites().max_by(rewrite => lead(seat, added(totals, preview(board, rewrite))))
   best else panic("there's a rewrite")
 }
 
@@ -79,7 +80,7 @@ pub fn rule_of_thumb(moves: [Move], seat: Seat, board: Board, edit rng: Rng) -> 
   claim if moves[0] is :rewrite(_) and result is :rewrite(chosen) {
     every move in moves {
       if move is :rewrite(other) {
-        lead_after(other, seat, board) <= lead_after(chosen, seat, board)
+        advantage_after(other, seat, board) <= advantage_after(chosen, seat, board)
       }
     }
   }

@@ -28,7 +28,8 @@ pub fn scores(board: Board) -> Scores {
   totals
 }
 
-// A player's game total less the highest of the other three, if the hand ends with `outcome`.
+// A player's lead if the hand ends with `outcome`: their game total less the highest of the other
+// three.
 pub spec fn game_lead(seat: Seat, outcome: Scores, banked: Scores) -> Int {
   (own, left, across, right) =
     (Int(seat), Int(seat.next()), Int(seat.next().next()), Int(seat.next().next().next()))
@@ -40,17 +41,29 @@ pub spec fn game_lead(seat: Seat, outcome: Scores, banked: Scores) -> Int {
     )
 }
 
-pub fn lead(seat: Seat, outcome: Scores, banked: Scores) -> Int {
-  claim result == game_lead(seat, outcome, banked)
+pub fn added(a: Scores, b: Scores) -> Scores { per_seat(seat => a[Int(seat)] + b[Int(seat)]) }
 
-  var best_rival = Int.min_value()
+// Returns the highest of the other three players' totals.
+pub fn best_rival_total(seat: Seat, totals: Scores) -> Int {
+  var best = Int.min_value()
   for rival in Seat.all {
-    if rival != seat {
-      best_rival = max(best_rival, banked[Int(rival)] + outcome[Int(rival)])
-    }
+    if rival != seat { best = max(best, totals[Int(rival)]) }
   }
 
-  banked[Int(seat)] + outcome[Int(seat)] - best_rival
+  best
+}
+
+// In scores, a player's lead always means how far they're ahead of their best rival.
+pub fn lead(seat: Seat, totals: Scores) -> Int {
+  claim every rival: Seat {
+    if rival != seat { result <= totals[Int(seat)] - totals[Int(rival)] }
+  }
+
+  claim any rival: Seat {
+    rival != seat and result == totals[Int(seat)] - totals[Int(rival)]
+  }
+
+  totals[Int(seat)] - best_rival_total(seat, totals)
 }
 
 // Returns each player's game total if the hand ended now. `banked` holds the earlier hands' points.
@@ -59,8 +72,7 @@ pub fn game_totals(board: Board, banked: Scores) -> Scores {
     result[Int(seat)] == banked[Int(seat)] + posted_score(board.rules, board.tricks, seat)
   }
 
-  current = scores(board)
-  per_seat(seat => banked[Int(seat)] + current[Int(seat)])
+  added(banked, scores(board))
 }
 
 // A player's game total if the hand ends with this rewrite.
@@ -68,7 +80,7 @@ pub spec fn final_total(rewrite: Rewrite, seat: Seat, board: Board, banked: Scor
   banked[Int(seat)] + posted_score(rewrite.applied_to(board.rules), board.tricks, seat)
 }
 
-// That total less the highest of the other three.
+// Their lead if the hand ends with this rewrite: that total less the highest of the other three.
 pub spec fn final_lead(rewrite: Rewrite, seat: Seat, board: Board, banked: Scores) -> Int {
   final_total(rewrite, seat, board, banked) - max(
     final_total(rewrite, seat.next(), board, banked),

@@ -34,6 +34,6 @@ test "the tally lists just the cards a player took" (seed: u32, moves: MoveCount
     == won.flat_map(trick => trick.plays.map(made => made.card))
 }
 
-expect lead(:south, [10, 0, -5, 0], [0; 4]) == 10
-expect lead(:south, [9, 2, 0, 0], [12, 54, 0, 0]) == -35
-expect lead(:north, [-1, -2, -9, -3], [0, 0, 0, 5]) == -11
+expect lead(:south, [10, 0, -5, 0]) == 10
+expect lead(:south, added([9, 2, 0, 0], [12, 54, 0, 0])) == -35
+expect lead(:north, added([-1, -2, -9, -3], [0, 0, 0, 5])) == -11
