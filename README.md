@@ -123,7 +123,8 @@ The game panics, rather than make a wrong move, if an opponent's move or the pla
 | Files in src/ | What they have |
 |-|-|
 | cards, rules, board, deal, scoring | One hand: its public record, its hidden cards and its scores |
-| guessing, playout, opponent | How an opponent thinks |
+| guessing, playout, search | Imagining deals and playing them out, for opponents and hints alike |
+| opponent | How an opponent picks its move |
 | coach, replay | The hint, the remarks, and a hand's steps |
 | game | Four hands, and the only real deal |
 | app, view, main | The interface's state, its keys, and the terminal |

@@ -4,10 +4,10 @@ import ./cards { Card, Seat }
 import ./deal { Move, is_legal }
 import ./direction { Direction, neighbor }
 import ./game { Game, you }
-import ./opponent { Effort }
 import ./replay { Replay, Step }
 import ./rules { Rewrite, Slot }
 import ./scoring { scores }
+import ./search { Effort }
 
 // What the game is waiting for.
 pub type Stage =

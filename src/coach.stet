@@ -2,9 +2,9 @@
 // has nothing to peek at.
 import ./cards { Seat }
 import ./deal { Move, Sight, is_legal }
-import ./opponent { Effort, endings }
 import ./playout { Coached }
 import ./scoring { Scores, added, game_lead, lead }
+import ./search { Effort, endings }
 
 // Every move is tried on as many deals, so these totals rank the moves as their averages do.
 spec fn total_lead(seat: Seat, outcomes: [Scores], banked: Scores) -> Int {

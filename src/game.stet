@@ -5,10 +5,11 @@ import ./board { Board, is_on_menu, moves_left }
 import ./cards { Seat, per_seat }
 import ./coach
 import ./deal { Deal, Move, Sight, is_legal }
-import ./opponent { Effort, Temperament }
+import ./opponent { Temperament }
 import ./replay { Step, review }
 import ./rules { Rewrite }
 import ./scoring { Scores, final_lead, game_totals, posted_score, scores }
+import ./search { Effort }
 
 // Each player leads the first trick of one hand.
 pub const hand_count = 4

@@ -94,8 +94,8 @@ test "an opponent with the same cards answers the same lead alike, whichever see
   var game = Game.new(7183), other = Game.new(7513)
   expect game.make_your_move(:play(card("8♣"))) and other.make_your_move(:play(card("8♣")))
   expect game.deal.sight(:west) == other.deal.sight(:west)
-  game.move_opponent(opponent.full_effort)
-  other.move_opponent(opponent.full_effort)
+  game.move_opponent(search.full_effort)
+  other.move_opponent(search.full_effort)
   expect game.board().current == other.board().current
 }
 
@@ -181,7 +181,7 @@ fn plain_game(seed: u64, effort: Effort) -> Scores {
 // slow/hinted_games.stet measures the share of wins at full effort, which takes too long for here.
 test "following every hint scores more than playing plainly" {
   set_time_limit(240s)
-  effort = opponent.full_effort / 20
+  effort = search.full_effort / 20
   hinted = List.filled_by(8, seed => whole_game(u64(seed), effort, game => game.hint(effort)))
   plain = List.filled_by(8, seed => plain_game(u64(seed), effort))
   expect hinted.sum(totals => totals[Int(you)]) > plain.sum(totals => totals[Int(you)])
@@ -191,7 +191,7 @@ test "following every hint scores more than playing plainly" {
 // To save time, the opponents get a twentieth of their real effort, which makes them weaker.
 test "a plain player wins less than its share of games, and each opponent outscores it" {
   set_time_limit(240s)
-  games = List.filled_by(20, seed => plain_game(u64(seed), opponent.full_effort / 20))
+  games = List.filled_by(20, seed => plain_game(u64(seed), search.full_effort / 20))
   expect 4 * games.count(totals => leaders(totals).has(you)) < games.size
   points = per_seat(seat => games.sum(totals => totals[Int(seat)]))
   expect Seat.all.all(seat => seat == you or points[Int(seat)] > points[Int(you)])

@@ -8,8 +8,8 @@ import terminal
 import extra/term_ui as ui
 import ./app { App }
 import ./game { Game }
-import ./opponent
 import ./view
+import ./search
 
 // A trick-taking card game in which each trick's winner changes one scoring rule.
 data Options {
@@ -44,7 +44,7 @@ fn main() -> u8 {
 
   options = cli.read<Options>("winner-rewrites") catch e { return cli.report(e) }
   seed = options.seed else Random.bytes(8).load_le64(0)
-  var app = App.new(Game.new(seed), opponent.full_effort)
+  var app = App.new(Game.new(seed), search.full_effort)
   ending = run_on_screen(edit app) catch e {
     return io.report(1, "winner-rewrites: can't use the terminal: {e}")
   }

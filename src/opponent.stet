@@ -1,13 +1,13 @@
 // How a computer player chooses a card or a rewrite. It's given a Sight and never a real Deal, so
 // it has nothing to peek at.
-import random
 import ./board { is_on_menu, moves_left }
-import ./cards { Seat, deck }
+import ./cards { Seat }
 import ./deal { Move, Sight, is_legal }
 import ./guessing { Possibilities }
-import ./playout { Coached }
+import ./playout
 import ./rules { Rewrite }
 import ./scoring { Scores, added, best_rival_total, final_lead, game_totals, lead, preview }
+import ./search { Effort, endings }
 
 // How much each temperament cares about a point won, a point lost, and a point for its best rival.
 pub table Temperament | gain_weight: Int | loss_weight: Int | rival_weight: Int {
@@ -16,28 +16,12 @@ pub table Temperament | gain_weight: Int | loss_weight: Int | rival_weight: Int 
   spiteful            | 2                | 2                | 4
 }
 
-// How many imagined hands are played out for one decision, shared among the moves on offer.
-pub type Effort = Int where it >= 1
-pub const full_effort: Effort = 2000
-
 // Returns how pleased a player would be if the hand ended with `outcome`. `banked` holds the points
 // from earlier hands, which count toward who the best rival is.
 fn Temperament.satisfaction(self, seat: Seat, outcome: Scores, banked: Scores) -> Int {
   own = outcome[Int(seat)]
   best_rival = best_rival_total(seat, added(banked, outcome))
   own * (if own > 0 { @gain_weight } else { @loss_weight }) - best_rival * @rival_weight
-}
-
-// Gives each decision its own guesses, by numbering which cards are held, played and hidden. The
-// seed comes from the Sight so that it can't say anything about the hidden cards.
-fn guessing_seed(sight: Sight) -> Int {
-  var seed = 0
-  for card in deck {
-    place = if sight.hand.has(card) { 0 } else if sight.board.was_played(card) { 1 } else { 2 }
-    seed = 3 * seed + place
-  }
-
-  seed
 }
 
 // Returns 1 if this move in the game's last hand ends it with this player as the only winner, and 0
@@ -106,40 +90,4 @@ pub fn choose(
   }
 
   moves[best]
-}
-
-// Returns, for each of this player's moves, how the hand ended after it in each imagined deal.
-pub fn endings(sight: Sight, effort: Effort, coached: Coached?) -> List<List<Scores>> {
-  require not sight.moves().is_empty()
-  claim result.size == sight.moves().size
-  claim every outcomes in result { outcomes.size == effort.ceil_div(result.size) }
-
-  claim terminates
-
-  // It plays out all the endings that it's asked to, each deal for every move.
-  claim playout.final_scores.calls.size >= effort
-  claim playout.final_scores.calls.size == Possibilities.imagine.calls.size * sight.moves().size
-
-  moves = sight.moves()
-  possible = Possibilities(sight)
-  var found = List.filled(moves.size, List<Scores>()), rng = random.new(guessing_seed(sight))
-  for round in 0..effort.ceil_div(moves.size) {
-    invariant playout.final_scores.calls.size == round * moves.size
-    invariant every outcomes in found { outcomes.size == round }
-
-    imagined = possible.imagine(edit rng)
-
-    // Every move meets the same cards and the same luck, so that a few deals can tell them apart.
-    luck = rng.next()
-    for at, move in moves {
-      invariant playout.final_scores.calls.size == round * moves.size + at
-      invariant every other, outcomes in found { outcomes.size == round + Int(other < at) }
-
-      var trial = copy imagined, trial_rng = random.new(luck)
-      if not trial.apply(sight.seat, move) { panic("an imagined deal allows the same moves") }
-      found[at].push(playout.final_scores(trial, edit trial_rng, coached))
-    }
-  }
-
-  found
 }

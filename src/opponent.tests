@@ -1,7 +1,9 @@
+import random
 import ./cards { per_seat }
 import ./deal { Deal }
 import ./helpers { MoveCount, mover, moves_per_hand, random_deal }
 import ./scoring { preview, scores }
+import ./search { full_effort }
 
 const nothing_banked: Scores = [0; 4]
 

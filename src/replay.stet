@@ -5,9 +5,9 @@ import ./cards { Card, Seat, deck, deck_has_each_card_once }
 import ./coach { Remark, remark_on }
 import ./deal { Deal, Move, Sight }
 import ./direction { Direction }
-import ./opponent { Effort }
 import ./rules { Rewrite }
 import ./scoring { Scores }
+import ./search { Effort }
 
 // The hand as it stood at the deal or just after a move, with any remark on that move.
 pub data Step { board: Board, remark: Remark? }

@@ -3,13 +3,13 @@ import random
 import ../cards { Card }
 import ../deal { Move }
 import ../helpers { card, cards_of }
-import ../opponent { full_effort }
 import ../rules { Rewrite }
 import ./checks {
   check_cards, check_idle_enter, check_menu, check_prompt, check_sidebar, check_trick, worded,
 }
 import ./chooser { Arrow, Chooser }
 import ./player { Player, at_first_menu, down, left, real_game_at, right, up }
+import ../search { full_effort }
 
 // Plays on until the player has to follow suit, and also holds a card of another suit.
 fn Player.play_to_barred_card(edit self) {

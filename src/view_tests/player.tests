@@ -6,9 +6,9 @@ import ../board { Board }
 import ../cards { Card }
 import ../game { Game }
 import ../helpers { counted_scores }
-import ../opponent { Effort, full_effort }
 import ../view
 import ./screen { Screen }
+import ../search { Effort, full_effort }
 
 pub const up = "\x1b[A"
 pub const down = "\x1b[B"

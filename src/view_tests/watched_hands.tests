@@ -3,10 +3,10 @@ import random
 import ../board { Play }
 import ../cards { Seat, deck }
 import ../game { player_name, you }
-import ../opponent { full_effort }
 import ./checks { worded }
 import ./chooser { Chooser }
 import ./player { Player, down, escape, left, move_count, right, up }
+import ../search { full_effort }
 
 // What a replay should show of one step, as noted down while the hand was being played.
 data Moment { sidebar: List<Text>, status: Text, trick: List<Play>, hint: Text? = none }
