@@ -24,16 +24,31 @@ fn Temperament.satisfaction(self, seat: Seat, outcome: Scores, banked: Scores) -
   own * (if own > 0 { @gain_weight } else { @loss_weight }) - best_rival * @rival_weight
 }
 
-// Returns 1 if this move in the game's last hand ends it with this player as the only winner, and 0
-// if it ends it with a shared win. Any other move gets -1.
-fn game_prize(move: Move, sight: Sight, banked: Scores) -> Int {
-  claim if move is :rewrite(last) and moves_left(sight.board) == 1 {
-    result == final_lead(last, sight.seat, sight.board, banked).sign()
+// How the game ends for a player, from worst to best.
+type Finish = loss | shared_win | sole_win
+
+// Returns how the game would end for this player, if `move` were its last rewrite.
+fn finish_after(move: Move, sight: Sight, banked: Scores) -> Finish {
+  claim if move is :rewrite(last) {
+    match result {
+      :loss => final_lead(last, sight.seat, sight.board, banked) < 0
+      :shared_win => final_lead(last, sight.seat, sight.board, banked) == 0
+      :sole_win => final_lead(last, sight.seat, sight.board, banked) > 0
+    }
   }
 
-  :rewrite(rewrite) = move else return -1
-  if not sight.board.awaits_last_rewrite() { return -1 }
-  lead(sight.seat, added(game_totals(sight.board, banked), preview(sight.board, rewrite))).sign()
+  :rewrite(rewrite) = move else panic("a game ends with a rewrite")
+  totals = added(game_totals(sight.board, banked), preview(sight.board, rewrite))
+  ahead = lead(sight.seat, totals)
+  if ahead > 0 { :sole_win } else if ahead == 0 { :shared_win } else { :loss }
+}
+
+// Returns the position of the move that finishes the game best. Only among those that finish it
+// alike do the ratings count.
+fn best_last_move(moves: [Move], ratings: [Int], sight: Sight, banked: Scores) -> Int {
+  ranks =
+    List.filled_by(moves.size, at => (Int(finish_after(moves[at], sight, banked)), ratings[at]))
+  ranks.find_max_by(rank => rank) else panic("there's a move")
 }
 
 // Returns the move that turns out best over many imagined deals. It has to be this player's turn.
@@ -80,11 +95,12 @@ pub fn choose(
     outcomes.sum(outcome => temperament.satisfaction(sight.seat, outcome, banked))
   })
 
-  ranks = List.filled_by(moves.size, at => {
-    (if is_last_hand { game_prize(moves[at], sight, banked) } else { -1 }, ratings[at])
-  })
+  best = if is_last_hand and sight.board.awaits_last_rewrite() {
+    best_last_move(moves, ratings, sight, banked)
+  } else {
+    ratings.find_max_by(rating => rating) else panic("there's a move")
+  }
 
-  best = ranks.find_max_by(rank => rank) else panic("there's a move")
   prove every other: Rewrite {
     if moves[best] is :rewrite(_) and is_on_menu(sight.board, other) { moves.has(:rewrite(other)) }
   }
