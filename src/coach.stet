@@ -11,6 +11,12 @@ spec fn total_lead(seat: Seat, outcomes: [Scores], banked: Scores) -> Int {
   outcomes.sum(outcome => game_lead(seat, outcome, banked))
 }
 
+fn summed_lead(seat: Seat, outcomes: [Scores], banked: Scores) -> Int {
+  claim result == total_lead(seat, outcomes, banked)
+
+  outcomes.sum(outcome => lead(seat, added(banked, outcome)))
+}
+
 // Returns the endings that an opponent would imagine for each move, except that a last rewrite of
 // this player's is the one that they'd be advised to make.
 fn coached_endings(sight: Sight, banked: Scores, effort: Effort) -> List<List<Scores>> {
@@ -22,23 +28,25 @@ fn coached_endings(sight: Sight, banked: Scores, effort: Effort) -> List<List<Sc
   endings(sight, effort, Coached { seat: sight.seat, banked })
 }
 
-// Returns the player's lead after each move, added up over the deals that were imagined.
-fn total_leads(sight: Sight, banked: Scores, effort: Effort) -> List<Int> {
-  require not sight.moves().is_empty()
-  claim result.size == sight.moves().size
-  claim every at, outcomes in coached_endings(sight, banked, effort) {
-    result[at] == total_lead(sight.seat, outcomes, banked)
-  }
-
-  coached_endings(sight, banked, effort)
-    .map(outcomes => outcomes.sum(outcome => lead(sight.seat, added(banked, outcome))))
+// How the moves on offer compare.
+type Weighing {
+  totals: List<Int>,  // the player's lead after each move, added up over the imagined deals
+  deal_count: Int,
+  best: Int,  // the position of the highest total, or of the first of those that tie
 }
 
-// Returns the position of the highest total, or of the first of those that tie.
-fn first_best(totals: [Int]) -> Int {
-  require not totals.is_empty()
+fn weigh(sight: Sight, banked: Scores, effort: Effort) -> Weighing {
+  require not sight.moves().is_empty()
+  claim result.totals.size == sight.moves().size
+  claim every at, outcomes in coached_endings(sight, banked, effort) {
+    result.totals[at] == total_lead(sight.seat, outcomes, banked)
+      and result.deal_count == outcomes.size
+  }
 
-  totals.find_max_by(total => total) else panic("there's a move")
+  imagined = coached_endings(sight, banked, effort)
+  totals = imagined.map(outcomes => summed_lead(sight.seat, outcomes, banked))
+  best = totals.find_max_by(total => total) else panic("there's a move")
+  Weighing { totals, deal_count: imagined[0].size, best }
 }
 
 // Returns the move that leaves the greatest lead on average. It has to be this player's turn.
@@ -58,7 +66,7 @@ pub fn hint(sight: Sight, banked: Scores, effort: Effort) -> Move {
 
   moves = sight.moves()
   if moves is [only] { return only }
-  moves[first_best(total_leads(sight, banked, effort))]
+  moves[weigh(sight, banked, effort).best]
 }
 
 // Says that the hint would have left a greater lead than the move that was made, by about `points`.
@@ -90,11 +98,10 @@ pub fn remark_on(made: Move, sight: Sight, banked: Scores, effort: Effort) -> Re
 
   moves = sight.moves()
   if moves.size == 1 { return none }
-  totals = total_leads(sight, banked, effort)
-  best = first_best(totals)
+  Weighing { totals, deal_count, best } = weigh(sight, banked, effort)
   if moves[best] == made { return none }
   gap = totals[best] - totals[moves.find(made) else panic("the move was legal")]
-  Remark { hint: moves[best], points: try average_gap(gap, effort.ceil_div(moves.size)) }
+  Remark { hint: moves[best], points: try average_gap(gap, deal_count) }
 }
 
 // Says whether `points` is the average gap to the nearest point, a half up, or none if it's

@@ -117,7 +117,7 @@ test "a tie between cards goes to the leftmost" {
     deal = random_deal(u32(seed), 30 + seed % 4)
     seat = mover(deal) else panic("a card is due")
     sight = deal.sight(seat)
-    [one, other] = total_leads(sight, [0; 4], 4) else continue
+    [one, other] = weigh(sight, [0; 4], 4).totals else continue
     if one != other { continue }
     expect hint(sight, [0; 4], 4) == :play(sight.hand[0])
     ties += 1
