@@ -121,6 +121,15 @@ pub fn Board.awaits_last_rewrite(self) -> Bool {
 
 pub fn Board.led_suit(self) -> Suit? { @current.first()?.card.suit }
 
+// Returns the trick that's being played, or else the last one that was finished.
+pub fn Board.latest_trick(self) -> List<Play> {
+  if @current.is_empty() and @tricks.last() is some(finished) {
+    copy finished.plays[..]
+  } else {
+    @current
+  }
+}
+
 // Records a card from the player whose turn it is. Only a Deal can tell whether they may play it.
 pub fn Board.add_play(edit self, play: Play) {
   require @turn() == :play(play.seat)

@@ -110,11 +110,8 @@ fn draw_opponent(edit frame: Frame, center: Int, top: Int, seat: Seat, board: Bo
 
 // Each card lies on its player's side, and the one that's winning is lit.
 fn draw_trick(edit frame: Frame, middle: Int, size: Extent, board: Board) {
-  plays = match (board.turn(), board.tricks.last()) {
-    (:rewrite(_), some(finished)) => copy finished.plays[..]
-    else => board.current
-  }
-
+  // The table is cleared for the next lead once a rewrite is made, unlike the replay.
+  plays = if board.turn() is :rewrite(_) { board.latest_trick() } else { board.current }
   left = (frame.columns - size.width) / 2
   for play in plays {
     (column, row) = match play.seat {

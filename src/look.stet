@@ -1,6 +1,6 @@
 // The wording and colors that several parts of the screen share.
 import extra/tui { Color, Run, Style }
-import ./cards { Seat }
+import ./cards { Seat, Suit }
 import ./deal { Move }
 import ./rules { Rule }
 
@@ -18,6 +18,11 @@ pub table seat_color(seat: Seat) -> Color {
 }
 
 pub fn seat_style(seat: Seat) -> Style { Style { color: seat_color(seat), bold: true } }
+
+// This is for text on the terminal's own background. Cards on paper have inks of their own.
+pub fn suit_style(suit: Suit) -> Style {
+  Style { color: if suit.is_red { :red } else { :usual } }
+}
 
 pub fn points_style(points: Int) -> Style {
   if points == 0 {

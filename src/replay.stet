@@ -38,15 +38,6 @@ pub fn review(before: Sight, after: Board, banked: Scores, effort: Effort) -> Re
   if seat == before.seat { remark_on(move, before, banked, effort) } else { none }
 }
 
-// Returns the trick that's being played, or else the one that has just been finished.
-pub fn trick_in_view(board: Board) -> List<Play> {
-  if board.current.is_empty() and board.tricks.last() is some(finished) {
-    copy finished.plays[..]
-  } else {
-    board.current
-  }
-}
-
 // Returns the latest card or rewrite and whose it was, or none at the deal.
 pub fn latest_move(board: Board) -> (Seat, Move)? {
   if board.current.is_empty() and board.amendments.size == board.tricks.size {
@@ -54,7 +45,7 @@ pub fn latest_move(board: Board) -> (Seat, Move)? {
     return (latest.seat, :rewrite(Rewrite { slot: latest.slot, rule: latest.after }))
   }
 
-  play = try trick_in_view(board).last()
+  play = try board.latest_trick().last()
   (play.seat, :play(play.card))
 }
 

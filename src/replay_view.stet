@@ -4,9 +4,9 @@ import extra/tui { Frame, Style }
 import ./board { Board, winning_play }
 import ./cards { Card, Seat }
 import ./game { player_name, you }
-import ./look { in_words, muted, run, seat_style }
+import ./look { in_words, muted, run, seat_style, suit_style }
 import ./paper { Extent, Face, draw_card }
-import ./replay { Replay, latest_move, trick_in_view }
+import ./replay { Replay, latest_move }
 import ./rules { worth }
 
 const card_size = Extent { width: 7, height: 5 }
@@ -36,10 +36,7 @@ pub fn show(replay: Replay) {
 
 // The cards that the player hasn't seen lie face down, after the rest.
 fn show_hand(seat: Seat, hand: [Card], hidden_count: Int) {
-  labels = hand.map(card => {
-    run(card.label().pad_start(4), Style { color: if card.suit.is_red { :red } else { :usual } })
-  })
-
+  labels = hand.map(card => run(card.label().pad_start(4), suit_style(card.suit)))
   name = run(player_name(seat).pad_end(5), seat_style(seat))
   backs = run("  ▊▊".repeat(hidden_count), muted)
   ui.styled_text([name] + labels + [backs], wraps: false)
@@ -47,7 +44,9 @@ fn show_hand(seat: Seat, hand: [Card], hidden_count: Int) {
 
 // The cards lie in the order they were played, each below its player's name. The best is lit.
 fn draw_trick(edit frame: Frame, board: Board) {
-  plays = trick_in_view(board)
+  // Unlike at the table, a trick is still in view after its rewrite, so that a rewrite's step shows
+  // the trick that earned it.
+  plays = board.latest_trick()
   for at, play in plays {
     left = at * (card_size.width + 2)
     face = if play == winning_play(plays) { Face.lit } else { Face.plain }

@@ -5,7 +5,7 @@ import ./app { App }
 import ./board { Board }
 import ./cards { Card, Rank, Seat, Suit, seat_count }
 import ./game { Game, hand_count, player_name }
-import ./look { muted, points_style, run, seat_style, shorthand, signed }
+import ./look { muted, points_style, run, seat_style, shorthand, signed, suit_style }
 import ./rules { Rewrite }
 import ./scoring { preview, scores }
 
@@ -71,7 +71,7 @@ fn standings(game: Game, board: Board, previewed: Rewrite?) {
 fn taken_cards(board: Board) {
   ui.label("  " + Rank.all.map(rank => rank.symbol.pad_start(3)).join(""), style: muted)
   for suit in Suit.all {
-    symbol = run(" {suit.symbol}", Style { color: if suit.is_red { :red } else { :usual } })
+    symbol = run(" {suit.symbol}", suit_style(suit))
     line(
       [symbol] + Rank.all.map(rank => match board.taker_of(Card { suit, rank }) {
         some(seat) => run("  {player_name(seat).first_bytes(1)}", seat_style(seat))

@@ -4,7 +4,7 @@ import extra/tui { Style }
 import ./app { App }
 import ./cards { Seat }
 import ./game { Game, leaders, player_name, you }
-import ./look { muted, points_style, run, seat_style, shorthand, signed }
+import ./look { muted, points_style, run, seat_style, shorthand, signed, suit_style }
 import ./rules { rule_count }
 import ./scoring { Scores, TallyLine, scores, tally }
 
@@ -76,7 +76,7 @@ fn cell(line: TallyLine, column: Int) -> (Text, Style) {
   slot = column - first_rule_column
   match column {
     0 => ("{line.trick_number}", muted)
-    1 => (line.card.label(), Style { color: if line.card.suit.is_red { :red } else { :usual } })
+    1 => (line.card.label(), suit_style(line.card.suit))
     _ if slot == rule_count =>
       (signed(line.total), Style { ..points_style(line.total), bold: true })
     _ if line.points[slot] == 0 => ("·", muted)
