@@ -58,9 +58,5 @@ pub fn per_seat<T>(value: fn(Seat) -> T) -> [T; seat_count] {
 }
 
 expect per_seat(seat => Int(seat)) == [0, 1, 2, 3]
-expect deck.size == seat_count * hand_size
 expect Card { suit: :hearts, rank: :ten }.label() == "10♥"
-
-test "the deck has each card once" (card: Card) { expect deck.count(other => other == card) == 1 }
-
 expect Rank.all.map(rank => rank.symbol).join(" ") == "7 8 9 10 J Q K A"

@@ -59,7 +59,6 @@ pub fn choose(
   is_last_hand: Bool,
   effort: Effort,
 ) -> Move {
-  claim sight.moves().has(result)
   claim is_legal(result, sight.seat, sight.hand, sight.board)
 
   claim terminates

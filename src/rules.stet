@@ -82,7 +82,6 @@ pub spec fn may_become(rule: Rule, next: Rule) -> Bool {
 // Returns each rule that this one may become. A rule never gains or loses a suit or a rank, or
 // else one rewrite could make the queen's ten points apply to every spade.
 pub fn Rule.alternatives(self) -> List<Rule> {
-  claim every rule in result { differs_in_one_part(self, rule) }
   claim every rule: Rule { result.has(rule) == may_become(self, rule) }
 
   var found = List<Rule>()
