@@ -91,10 +91,18 @@ pub fn Rule.alternatives(self) -> List<Rule> {
     if value != @value { found.push(Rule { ..self, value }) }
   }
 
+  prove every rule: Rule {
+    if may_become(self, rule) and rule.value != @value { found.has(rule) }
+  }
+
   for suit in Suit.all {
     invariant every rule in found { may_become(self, rule) }
 
     if @suit is some(current) and suit != current { found.push(Rule { ..self, suit }) }
+  }
+
+  prove every rule: Rule {
+    if may_become(self, rule) and rule.rank == @rank { found.has(rule) }
   }
 
   for rank in Rank.all {
