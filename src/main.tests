@@ -81,6 +81,32 @@ fn screen_after(seed: Int, keys: [Str], gap: Duration = 1m) -> Text {
   pane.frame(0).text()
 }
 
+test "the first trick in README.md runs as shown" {
+  run_as_written()
+  dealt = screen_after(1619694, ["\r"])
+  expect dealt.contains("│J♠ │") and dealt.contains("│Q♠ │ │8♥ │ │10♥│ │Q♥ │ │K♥ │ │A♥ │ │10♣│")
+  expect dealt.contains("Your lead.")
+
+  // The empty key leaves time for the others to play.
+  taken = screen_after(1619694, ["\r", "6\r", ""], gap: 2s)
+  expect ["│J♥ │", "│9♥ │", "│7♥ │", "You take the trick. It's worth +14, for now."].all(
+    text => taken.contains(text)
+  )
+
+  menu = screen_after(1619694, ["\r", "6\r", ""])
+  expect [
+    "╭─ Rewrite rule 1: Hearts ♥ +3 ───────────────╮",
+    "│   1 ♥+3  2 ♣-1  3 J+2  4 Q♠-10              │",
+    "│    becomes           You  Mags  Otto   Vex  │",
+    "│  ▸ Hearts ♥ +2        -4     ·     ·     ·  │",
+    "│    Hearts ♥ +1        -8     ·     ·     ·  │",
+    "│    Hearts ♥ -1       -16     ·     ·     ·  │",
+  ].all(line => menu.contains(line))
+
+  rewritten = screen_after(1619694, ["\r", "6\r", "3\r", ""])
+  expect ["3 Jacks       +4", "▸ You +16 ◂", "Your lead."].all(text => rewritten.contains(text))
+}
+
 test "a terminal that has shrunk too far is told so, and q still quits" {
   run_as_written()
   Terminal.after(90s, 79, 24)
