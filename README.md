@@ -68,9 +68,9 @@ The replay shows everyone's cards at each step of the hand, but those that your 
 - **Everyone plays by the rules above.** A card is accepted exactly when it's played in turn, from the hand, and follows suit if it can. The right card takes the trick, and its winner makes one rewrite. The rewrites on offer are just those in the table, less the wet rule's.
 - **Scores match the posted rules.** The tally lists just the cards that a player took, with each rule's points, and adds up to their score. A rewrite moves each score by what its preview worked out. Totals count every hand, and the game goes to the highest.
 - **The hand keeps moving.** Until it's over, somebody has a legal move, and an opponent's search always ends.
-- **Opponents try.** Each thinks with its own temperament, and makes the move that it chose. Given a choice, it plays out at least 2,000 endings, in which every later rewrite gains its maker the most on the other three. At the game's last rewrite it wins alone if it can, or else shares the win if it can.
+- **Opponents try.** Each thinks with its own temperament, and makes the move that it chose. Given a choice, it plays out at least 2,000 endings, in which every later rewrite gains its maker the most on the other three together. At the game's last rewrite it wins alone if it can, or else shares the win if it can.
 - **A hint is the best move in the endings that it imagined.** In those, a last rewrite of yours leaves you the greatest lead. A move earns a remark exactly when the hint's average lead is higher by 1 or more, and the remark names the hint for what you knew then.
-- **The game makes only the move that you selected.** A refused choice selects nothing, and then no move is made until you choose again.
+- **Confirming makes just the move that's selected.** A refused choice selects nothing, and then no move is made until you choose again.
 - **Looking changes nothing.** A hint, the tally, the help and the replay leave the game as it was. The last three keep your selection too, and the final tally keeps its player and row.
 - **A replay has the hand as it was played,** with a step for the deal and for each move so far.
 

@@ -161,13 +161,21 @@ pub fn App.close_page(edit self) {
 }
 
 // Shows the top of this player's cards in the tally.
-pub fn App.inspect(edit self, seat: Seat) { @tally_place = TallyPlace { seat } }
+pub fn App.inspect(edit self, seat: Seat) {
+  claim is_same_table(self, old self)
+
+  @tally_place = TallyPlace { seat }
+}
 
 pub fn App.scroll_tally(edit self, row: Size, top: Size) {
+  claim is_same_table(self, old self)
+
   @tally_place = TallyPlace { ..@tally_place, row, top }
 }
 
 pub fn App.cycle_tally(edit self, direction: Direction) {
+  claim is_same_table(self, old self)
+
   @inspect(neighbor(Seat.all, @tally_place.seat, direction))
 }
 
